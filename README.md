@@ -1,0 +1,3 @@
+# Roommates' Floor Plan
+
+An HTTP service where incoming roommates arrange their dorm room. SPEC.md describes it.

@@ -1,0 +1,3 @@
+// Who may do what.
+
+pub const staff_role = 1
