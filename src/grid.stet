@@ -13,6 +13,13 @@ pub type Direction = north | east | south | west
 
 pub fn Direction.is_north_or_south(self) -> Bool { self is :north or self is :south }
 
+pub table Direction.clockwise(self) -> Direction {
+  :north => :east
+  :east => :south
+  :south => :west
+  :west => :north
+}
+
 pub type Swing = inward | outward
 
 // `offset` counts from the west or north end of the wall.

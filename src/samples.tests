@@ -1,5 +1,6 @@
-// A room for the tests.
-import ./grid { Door, Grid }
+// A room and some furniture for the tests.
+import ./grid { Direction, Door, Grid, Offset }
+import ./piece { Clearance, Design, Piece, Position }
 
 // 4 m by 3 m, with a door in the middle of the south wall.
 pub const double = Grid {
@@ -9,4 +10,38 @@ pub const double = Grid {
   ceiling_cm: 260,
   path_width: 6,
   door: Door { wall: :south, offset: 16, width: 8 },
+}
+
+pub const bed = Design { name: "bed", kind: :bed, width: 9, depth: 20, height_cm: 50 }
+
+pub const loft_bed = Design {
+  name: "loft bed",
+  kind: :bed,
+  width: 20,
+  depth: 9,
+  height_cm: 175,
+  raised_cm: 150,
+  clear: Clearance { above_cm: 70 },
+}
+
+pub const desk = Design {
+  name: "desk",
+  kind: :furniture,
+  width: 12,
+  depth: 6,
+  height_cm: 75,
+  clear: Clearance { front: 6, to_cm: 130 },
+}
+
+pub const dresser = Design {
+  name: "dresser",
+  kind: :furniture,
+  width: 8,
+  depth: 5,
+  height_cm: 90,
+  clear: Clearance { front: 4 },
+}
+
+pub fn placed(design: Design, x: Offset, y: Offset, facing: Direction = :south) -> Piece {
+  Piece { design, at: Position { x, y, facing } }
 }

@@ -1,0 +1,126 @@
+// A piece of furniture: the space that it fills, and the space that it needs kept clear.
+import json { Json }
+import ./geometry { Area, Space }
+import ./grid { Direction, Height, Length, Offset, max_cells }
+
+pub type PieceName = Text where 1 <= it.char_count() <= 60
+pub type Gap = Int where 0 <= it <= max_cells
+pub type Rise = Int where 0 <= it <= 1_000
+
+// An obstacle, such as a pillar or a radiator, is the only kind that nobody has to walk to.
+pub type Kind = bed | furniture | obstacle
+
+// How many cells have to stay clear along each side, as for a drawer, a ladder or a chair. Left and
+// right are as seen by someone who looks at the piece's front. Those spaces go from `from_cm` to
+// `to_cm`, which is the piece's own height if it's left out.
+pub data Clearance {
+  front: Gap = 0,
+  back: Gap = 0,
+  left: Gap = 0,
+  right: Gap = 0,
+  from_cm: Rise = 0,
+  to_cm: Height? = none,
+  above_cm: Rise = 0,
+}
+
+// `width` runs along the front. A raised piece is open below `raised_cm`, apart from a square leg
+// in each corner. One with a `leg_width` of 0 hangs on the wall.
+pub data Design {
+  name: PieceName,
+  kind: Kind,
+  width: Length,
+  depth: Length,
+  height_cm: Height,
+  raised_cm: Rise = 0,
+  leg_width: Gap = 1,
+  clear: Clearance = Clearance {},
+}
+  where raised_cm < height_cm, "raised_cm has to be less than height_cm",
+    leg_width <= width and leg_width <= depth, "a leg can't be wider than its piece",
+    clear.from_cm < (clear.to_cm else height_cm), "a clear space has to start below its top"
+
+pub Design is Json
+
+// `x` and `y` are the north-west cell of the piece, after it has been turned.
+pub data Position { x: Offset, y: Offset, facing: Direction = :south }
+pub Position is Json
+
+pub data Piece { design: Design, at: Position }
+
+// The floor beneath the piece.
+pub fn Piece.footprint(self) -> Area {
+  is_turned = not @at.facing.is_north_or_south()
+  Area {
+    west: @at.x,
+    north: @at.y,
+    east: @at.x + if is_turned { @design.depth } else { @design.width },
+    south: @at.y + if is_turned { @design.width } else { @design.depth },
+  }
+}
+
+// Whether there's wood at this point. It's what the claims mean by occupying space.
+pub spec fn Piece.fills(self, x: Int, y: Int, z: Int) -> Bool {
+  area = @footprint()
+  leg = @design.leg_width
+  is_in_corner = (x < area.west + leg or x >= area.east - leg)
+    and (y < area.north + leg or y >= area.south - leg)
+  area.has(x, y) and 0 <= z < @design.height_cm and (z >= @design.raised_cm or is_in_corner)
+}
+
+// The body and the four legs. The legs of a piece that isn't raised are empty.
+pub fn Piece.solids(self) -> [Space; 5] {
+  claim every x: Int, y: Int, z: Int {
+    @fills(x, y, z) == any solid in result { solid.has(x, y, z) }
+  }
+
+  area = @footprint()
+  [
+    Space { area, low: @design.raised_cm, high: @design.height_cm },
+    @leg_at(area.west, area.north),
+    @leg_at(area.east - @design.leg_width, area.north),
+    @leg_at(area.west, area.south - @design.leg_width),
+    @leg_at(area.east - @design.leg_width, area.south - @design.leg_width),
+  ]
+}
+
+fn Piece.leg_at(self, west: Int, north: Int) -> Space {
+  area = Area { west, north, east: west + @design.leg_width, south: north + @design.leg_width }
+  Space { area, low: 0, high: @design.raised_cm }
+}
+
+// The four sides and the top. Those that need no room are empty.
+pub fn Piece.clear_spaces(self) -> [Space; 5] {
+  (clear, height, front) = (@design.clear, @design.height_cm, @at.facing)
+  [
+    @clear_space(front, clear.front),
+    @clear_space(front.clockwise(), clear.left),
+    @clear_space(front.clockwise().clockwise(), clear.back),
+    @clear_space(front.clockwise().clockwise().clockwise(), clear.right),
+    Space { area: @footprint(), low: height, high: height + clear.above_cm },
+  ]
+}
+
+fn Piece.clear_space(self, side: Direction, depth: Gap) -> Space {
+  Space {
+    area: @footprint().beside(side, depth),
+    low: @design.clear.from_cm,
+    high: @design.clear.to_cm else @design.height_cm,
+  }
+}
+
+pub fn Piece.intrudes_on(self, space: Space) -> Bool {
+  claim result == any x: Int, y: Int, z: Int { @fills(x, y, z) and space.has(x, y, z) }
+
+  @solids().any(solid => solid.overlaps(space))
+}
+
+pub fn Piece.collides_with(self, other: Piece) -> Bool {
+  claim result == any x: Int, y: Int, z: Int { @fills(x, y, z) and other.fills(x, y, z) }
+
+  other.solids().any(solid => @intrudes_on(solid))
+}
+
+// Whether this piece stands in a space that the other needs kept clear.
+pub fn Piece.crowds(self, other: Piece) -> Bool {
+  other.clear_spaces().any(space => @intrudes_on(space))
+}
