@@ -1,5 +1,15 @@
 // Rectangles of floor, and boxes of air above them.
-import ./grid { Direction }
+
+pub type Direction = north | east | south | west
+
+pub fn Direction.is_north_or_south(self) -> Bool { self is :north or self is :south }
+
+pub table Direction.clockwise(self) -> Direction {
+  :north => :east
+  :east  => :south
+  :south => :west
+  :west  => :north
+}
 
 // These are wide enough for anything that sticks out of a room.
 pub type Coordinate = Int where -1_000 <= it <= 1_000

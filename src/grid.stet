@@ -1,6 +1,7 @@
 // The empty room, as housing staff measured it. Lengths along the floor are in cells, and heights
 // are in centimeters. Cell (0, 0) is the north-west corner, x grows eastward and y southward.
 import json { Json }
+import ./geometry { Area, Direction, Space }
 
 pub const max_cells = 100
 
@@ -8,17 +9,6 @@ pub type Length = Int where 1 <= it <= max_cells
 pub type Offset = Int where 0 <= it < max_cells
 pub type Height = Int where 1 <= it <= 1_000
 pub type CellSize = Int where 1 <= it <= 100
-
-pub type Direction = north | east | south | west
-
-pub fn Direction.is_north_or_south(self) -> Bool { self is :north or self is :south }
-
-pub table Direction.clockwise(self) -> Direction {
-  :north => :east
-  :east => :south
-  :south => :west
-  :west => :north
-}
 
 pub type Swing = inward | outward
 
@@ -49,3 +39,28 @@ pub data Grid {
     "the door's height has to be between the headroom and the ceiling"
 
 pub Grid is Json
+
+pub fn Grid.floor(self) -> Area { Area { west: 0, north: 0, east: @width, south: @depth } }
+
+pub fn Grid.interior(self) -> Space { Space { area: @floor(), low: 0, high: @ceiling_cm } }
+
+// The floor just inside the door, as wide as the door and `depth` cells deep.
+pub fn Grid.doorway(self, depth: Length) -> Area {
+  (start, end) = (@door.offset, @door.offset + @door.width)
+  match @door.wall {
+    :north => Area { west: start, north: 0, east: end, south: depth }
+    :east => Area { west: @width - depth, north: start, east: @width, south: end }
+    :south => Area { west: start, north: @depth - depth, east: end, south: @depth }
+    :west => Area { west: 0, north: start, east: depth, south: end }
+  }
+}
+
+// What has to stay clear: the square that the door swings through, or else its threshold.
+pub fn Grid.door_space(self) -> Space {
+  depth: Length = match @door.opens {
+    :inward => @door.width
+    :outward => 1
+  }
+
+  Space { area: @doorway(depth), low: 0, high: @door.height_cm }
+}

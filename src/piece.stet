@@ -1,7 +1,7 @@
 // A piece of furniture: the space that it fills, and the space that it needs kept clear.
 import json { Json }
-import ./geometry { Area, Space }
-import ./grid { Direction, Height, Length, Offset, max_cells }
+import ./geometry { Area, Direction, Space }
+import ./grid { Height, Length, Offset, max_cells }
 
 pub type PieceName = Text where 1 <= it.char_count() <= 60
 pub type Gap = Int where 0 <= it <= max_cells
@@ -46,6 +46,9 @@ pub data Position { x: Offset, y: Offset, facing: Direction = :south }
 pub Position is Json
 
 pub data Piece { design: Design, at: Position }
+
+// A room's pieces, by id.
+pub type Pieces = Map<Int, Piece>
 
 // The floor beneath the piece.
 pub fn Piece.footprint(self) -> Area {

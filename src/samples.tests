@@ -1,6 +1,7 @@
 // A room and some furniture for the tests.
-import ./grid { Direction, Door, Grid, Offset }
-import ./piece { Clearance, Design, Piece, Position }
+import ./geometry { Direction }
+import ./grid { Door, Grid, Offset }
+import ./piece { Clearance, Design, Piece, Pieces, Position }
 
 // 4 m by 3 m, with a door in the middle of the south wall.
 pub const double = Grid {
@@ -44,4 +45,11 @@ pub const dresser = Design {
 
 pub fn placed(design: Design, x: Offset, y: Offset, facing: Direction = :south) -> Piece {
   Piece { design, at: Position { x, y, facing } }
+}
+
+// Gives the pieces the ids 1, 2, 3 and so on.
+pub fn numbered(list: [Piece]) -> Pieces {
+  var pieces = Map<Int, Piece>()
+  for index, piece in list { pieces[index + 1] = piece }
+  pieces
 }

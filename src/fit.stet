@@ -1,0 +1,111 @@
+// Whether pieces fit in the room, beside each other and clear of the door.
+import ./clash { Clash }
+import ./grid { Grid }
+import ./piece { Piece, Pieces }
+
+// The rule itself. `clashes` says where it's broken.
+pub fn all_fit(grid: Grid, pieces: Pieces) -> Bool {
+  every id, piece in pieces {
+    fits_among(grid, pieces, id, piece) and not piece.intrudes_on(grid.door_space())
+  }
+}
+
+// Each pair is tested for an overlap once, at the piece with the higher id.
+fn fits_among(grid: Grid, pieces: Pieces, id: Int, piece: Piece) -> Bool {
+  is_inside(grid, piece) and has_room_to_use(grid, piece) and every other_id, other in pieces {
+    not (other_id < id and other.collides_with(piece))
+      and not (other_id != id and other.crowds(piece))
+  }
+}
+
+fn is_inside(grid: Grid, piece: Piece) -> Bool {
+  grid.floor().contains(piece.footprint()) and piece.design.height_cm <= grid.ceiling_cm
+}
+
+// Whether the walls and the ceiling leave the piece's clear spaces alone.
+fn has_room_to_use(grid: Grid, piece: Piece) -> Bool {
+  piece.clear_spaces().all(space => grid.interior().contains(space))
+}
+
+pub fn clashes(grid: Grid, pieces: Pieces) -> List<Clash> {
+  claim result.is_empty() == all_fit(grid, pieces)
+
+  var found = List<Clash>()
+  for id, piece in pieces {
+    invariant found.is_empty() == every done_id, done in pieces {
+      _rest.has(done_id) or fits_among(grid, pieces, done_id, done)
+    }
+
+    found.append(clashes_of(grid, pieces, id, piece))
+  }
+
+  at_door = ids_where(pieces, (_, piece) => piece.intrudes_on(grid.door_space()))
+  if not at_door.is_empty() {
+    found.push(Clash { problem: :door_blocked, piece: none, obstructed_by: at_door })
+  }
+
+  found
+}
+
+fn clashes_of(grid: Grid, pieces: Pieces, id: Int, piece: Piece) -> List<Clash> {
+  claim result.is_empty() == fits_among(grid, pieces, id, piece)
+
+  var found = List<Clash>()
+  if not is_inside(grid, piece) { found.push(Clash { problem: :outside_room, piece: id }) }
+  if not has_room_to_use(grid, piece) { found.push(Clash { problem: :no_room_to_use, piece: id }) }
+
+  colliding = ids_where(pieces, (other_id, other) => other_id < id and other.collides_with(piece))
+  if not colliding.is_empty() {
+    found.push(Clash { problem: :overlap, piece: id, obstructed_by: colliding })
+  }
+
+  crowding = ids_where(pieces, (other_id, other) => other_id != id and other.crowds(piece))
+  if not crowding.is_empty() {
+    found.push(Clash { problem: :clear_space_blocked, piece: id, obstructed_by: crowding })
+  }
+
+  found
+}
+
+fn ids_where(pieces: Pieces, is_wanted: fn(Int, Piece) -> Bool) -> List<Int> {
+  claim result.is_empty() == every id, piece in pieces { not is_wanted(id, piece) }
+
+  pieces.keys().filter(id => is_wanted(id, pieces[id]))
+}
+
+// What fitting means for each point of the room, in terms that don't depend on the tests above.
+pub proof fn fitting_pieces_keep_apart(
+  grid: Grid,
+  pieces: Pieces,
+  a: Int,
+  b: Int,
+  x: Int,
+  y: Int,
+  z: Int,
+) {
+  require all_fit(grid, pieces), pieces.has(a), pieces.has(b)
+
+  claim if a != b { not (pieces[a].fills(x, y, z) and pieces[b].fills(x, y, z)) }
+  claim if pieces[a].fills(x, y, z) {
+    0 <= x < grid.width and 0 <= y < grid.depth and 0 <= z < grid.ceiling_cm
+  }
+}
+
+pub proof fn fitting_pieces_leave_room(
+  grid: Grid,
+  pieces: Pieces,
+  a: Int,
+  b: Int,
+  x: Int,
+  y: Int,
+  z: Int,
+) {
+  require all_fit(grid, pieces), pieces.has(a), pieces.has(b)
+
+  claim not (pieces[a].fills(x, y, z) and grid.door_space().has(x, y, z))
+  claim every space in pieces[a].clear_spaces() {
+    if space.has(x, y, z) {
+      grid.interior().has(x, y, z) and not pieces[b].fills(x, y, z)
+    }
+  }
+}
