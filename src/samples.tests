@@ -1,6 +1,6 @@
 // A room and some furniture for the tests.
 import ./geometry { Direction }
-import ./grid { Door, Grid, Offset }
+import ./grid { Door, Grid, Length, Offset }
 import ./piece { Clearance, Design, Piece, Pieces, Position }
 
 // 4 m by 3 m, with a door in the middle of the south wall.
@@ -41,6 +41,10 @@ pub const dresser = Design {
   depth: 5,
   height_cm: 90,
   clear: Clearance { front: 4 },
+}
+
+pub fn partition(width: Length) -> Design {
+  Design { name: "partition", kind: :obstacle, width, depth: 1, height_cm: 260 }
 }
 
 pub fn placed(design: Design, x: Offset, y: Offset, facing: Direction = :south) -> Piece {

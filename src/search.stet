@@ -1,0 +1,132 @@
+// Finds walks from the door, by a breadth-first search over the spots where a person can stand.
+import ./grid { Grid }
+import ./piece { Piece, Pieces }
+import ./walk { Route, Spot }
+
+// A set of pieces is one bit for each, in the order of their Map.
+pub const max_pieces = 64
+
+// Spots are numbered row by row. `blockers` has the pieces that a person would hit at each.
+type Floor { grid: Grid, columns: Int, rows: Int, blockers: List<u64> }
+
+// How many steps each spot is from the door, if it can be reached.
+type Distances = List<i32?>
+
+const headings = [(0, -1), (1, 0), (0, 1), (-1, 0)]
+
+fn Floor.new(grid: Grid, pieces: Pieces) -> Floor {
+  require pieces.size <= max_pieces
+
+  (columns, rows) = (grid.width - grid.path_width + 1, grid.depth - grid.path_width + 1)
+  var blockers = List.filled(columns * rows, u64(0))
+  for index, piece in pieces.values() {
+    for solid in piece.solids() {
+      if solid.is_empty() or solid.low >= grid.headroom_cm { continue }
+      for y in max(solid.area.north - grid.path_width + 1, 0)..min(solid.area.south, rows) {
+        for x in max(solid.area.west - grid.path_width + 1, 0)..min(solid.area.east, columns) {
+          blockers[y * columns + x] |= u64(1) << index
+        }
+      }
+    }
+  }
+
+  Floor { grid, columns, rows, blockers }
+}
+
+fn Floor.spot(self, number: Int) -> Spot { Spot { x: number % @columns, y: number / @columns } }
+
+fn Floor.spots_where(self, is_wanted: fn(Spot) -> Bool) -> List<Int> {
+  var found = List<Int>()
+  for y in 0..@rows {
+    for x in 0..@columns {
+      if is_wanted(Spot { x, y }) { found.push(y * @columns + x) }
+    }
+  }
+
+  found
+}
+
+fn Floor.neighbor(self, spot: Spot, heading: (Int, Int)) -> Int? {
+  (x, y) = (spot.x + heading.0, spot.y + heading.1)
+  if 0 <= x < @columns and 0 <= y < @rows { y * @columns + x } else { none }
+}
+
+fn Floor.explore(self) -> Distances {
+  var distances = List<i32?>.filled(@blockers.size, none), queue = List<(Int, i32)>()
+  for number in @spots_where(spot => walk.is_in_doorway(@grid, spot)) {
+    if @blockers[number] != 0 { continue }
+    distances[number] = 0
+    queue.push((number, 0))
+  }
+
+  var done = 0
+  while done < queue.size {
+    (number, distance) = queue[done]
+    done += 1
+    for heading in headings {
+      next = @neighbor(@spot(number), heading) else continue
+      if distances[next] is not none or @blockers[next] != 0 { continue }
+      distances[next] = distance + 1
+      queue.push((next, distance + 1))
+    }
+  }
+
+  distances
+}
+
+// The spots from which a person could use the piece, if they got there.
+fn Floor.goals(self, piece: Piece) -> List<Int> {
+  @spots_where(spot => walk.can_use(@grid, spot, piece))
+}
+
+// The nearest of the goals that can be reached, and its distance.
+fn nearest(distances: Distances, goals: [Int]) -> (Int, i32)? {
+  goals.filter_map(goal => (goal, try distances[goal])).min_by(((_, distance)) => distance)
+}
+
+// Every spot on a shortest walk to one of the goals, from there back to the door. It goes straight
+// for as long as it can, so that a route has few turns.
+fn Floor.trail(self, distances: Distances, goals: [Int]) -> List<Int>? {
+  (goal, length) = try nearest(distances, goals)
+  var trail: List<Int> = [goal], here = goal, heading = headings[0]
+  for distance in reverse 0..length {
+    if @distance_beside(distances, here, heading) != distance {
+      heading = headings.first_where(turn => @distance_beside(distances, here, turn) == distance)
+        else panic("a spot that was reached has a neighbor that's nearer the door")
+    }
+
+    here += heading.1 * @columns + heading.0
+    trail.push(here)
+  }
+
+  trail
+}
+
+fn Floor.distance_beside(self, distances: Distances, number: Int, heading: (Int, Int)) -> i32? {
+  distances[try @neighbor(@spot(number), heading)]
+}
+
+fn Floor.route_along(self, trail: [Int]) -> Route {
+  var route = List<Spot>()
+  for i in reverse 0..trail.size {
+    goes_straight = 0 < i < trail.size - 1 and trail[i + 1] - trail[i] == trail[i] - trail[i - 1]
+    if not goes_straight { route.push(@spot(trail[i])) }
+  }
+
+  route
+}
+
+// A shortest route to each piece that can be reached, by its id.
+pub fn routes(grid: Grid, pieces: Pieces) -> Map<Int, Route> {
+  require pieces.size <= max_pieces
+
+  floor = Floor(grid, pieces)
+  distances = floor.explore()
+  var found = Map<Int, Route>()
+  for id, piece in pieces {
+    trail = floor.trail(distances, floor.goals(piece)) else continue
+    found[id] = floor.route_along(trail)
+  }
+
+  found
+}
