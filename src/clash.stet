@@ -1,7 +1,13 @@
 // Why an arrangement can't be the room's shared plan.
 import json { Json }
 
-pub type Problem = outside_room | overlap | no_room_to_use | clear_space_blocked | door_blocked
+pub type Problem =
+  | outside_room
+  | overlap
+  | no_room_to_use
+  | clear_space_blocked
+  | door_blocked
+  | unreachable
 
 pub Problem is Json
 

@@ -1,7 +1,8 @@
 // These tests run the real server on a simulated network, disk and clock.
 import json
 import server/scenarios { Reply, TestClient, anonymous, as_user, day, kill, start, wait }
-import ./samples
+import ./piece { Design, Position }
+import ./samples { bed, dresser, partition }
 
 fn with_server(scenario: fn()) {
   scenarios.run(main, settings: ["STAFF_NAME=housing", "STAFF_PASSWORD=housing password"], scenario)
@@ -16,20 +17,39 @@ fn log_in(name: Str) -> TestClient {
     .with_login(anonymous().post("/login", "name={name}&password={name}+password", :form))
 }
 
+data Supplied is json.Json { design: Design, at: Position }
+
+// Piece 1 is a pillar on the north wall, 2 and 3 are beds along the west and east walls, and 4 is a
+// dresser between them.
 fn room_json(name: Str) -> Text {
-  json.object().put("name", name).put("grid", samples.double).finish()
+  built_in: List<Supplied> = [Supplied { design: partition(2), at: Position { x: 10, y: 0 } }]
+  furniture: List<Supplied> = [
+    Supplied { design: bed, at: Position { x: 0, y: 0 } },
+    Supplied { design: bed, at: Position { x: 31, y: 0 } },
+    Supplied { design: dresser, at: Position { x: 16, y: 0 } },
+  ]
+
+  json.object()
+    .put("name", name)
+    .put("grid", samples.double)
+    .put("built_in", built_in)
+    .put("furniture", furniture)
+    .finish()
 }
 
 test "only staff can supply a room" with scenarios {
   with_server(() => {
     created = log_in("housing").post("/rooms", room_json("Elm 12"))
     expect created.status() == 201 and created.int_at("grid.door.offset") == 16
+    expect created.text_at("pieces.0.owner") == "building"
+    expect created.text_at("pieces.1.owner") == "housing"
+    expect created.json_at("pieces.3.route") == `[{"x":16,"y":24},{"x":16,"y":9}]`
     expect sign_up("ann").post("/rooms", room_json("Elm 13")).status() == 403
     expect anonymous().post("/rooms", room_json("Elm 13")).status() == 401
   })
 }
 
-test "a grid that makes no sense is refused" with scenarios {
+test "a room that makes no sense is refused" with scenarios {
   with_server(() => {
     staff = log_in("housing")
     for (good, bad) in [
@@ -38,9 +58,22 @@ test "a grid that makes no sense is refused" with scenarios {
       (`"ceiling_cm":260`, `"ceiling_cm":199`),
       (`"headroom_cm":190`, `"headroom_cm":201`),
       (`"width":40`, `"width":101`),
+      (`"kind":"bed"`, `"kind":"obstacle"`),
+      (`"raised_cm":0`, `"raised_cm":50`),
+      (`"leg_width":1`, `"leg_width":2`),
+      (`"from_cm":0`, `"from_cm":50`),
     ] {
       expect staff.post("/rooms", room_json("Elm 12").replace(good, bad)).status() == 400
     }
+  })
+}
+
+test "a room has to be usable as it's supplied" with scenarios {
+  with_server(() => {
+    refused = log_in("housing").post("/rooms", room_json("Elm 12").replace(`"x":31`, `"x":1`))
+    expect refused.status() == 422
+    expect refused.json_at("clashes")
+      == `[{"problem":"overlap","piece":{"id":3,"name":"bed"},"obstructed_by":[{"id":2,"name":"bed"}]}]`
   })
 }
 

@@ -45,7 +45,10 @@ pub Design is Json
 pub data Position { x: Offset, y: Offset, facing: Direction = :south }
 pub Position is Json
 
-pub data Piece { design: Design, at: Position }
+// What's part of the building never moves. Housing's furniture moves, but stays in the room.
+pub type Owner = building | housing
+
+pub data Piece { design: Design, at: Position, owner: Owner }
 
 // A room's pieces, by id.
 pub type Pieces = Map<Int, Piece>

@@ -1,7 +1,9 @@
 // A room and some furniture for the tests.
 import ./geometry { Direction }
 import ./grid { Door, Grid, Length, Offset }
-import ./piece { Clearance, Design, Piece, Pieces, Position }
+import ./piece { Clearance, Design, Owner, Piece, Pieces, Position }
+import ./plan
+import ./room { Room }
 
 // 4 m by 3 m, with a door in the middle of the south wall.
 pub const double = Grid {
@@ -48,7 +50,8 @@ pub fn partition(width: Length) -> Design {
 }
 
 pub fn placed(design: Design, x: Offset, y: Offset, facing: Direction = :south) -> Piece {
-  Piece { design, at: Position { x, y, facing } }
+  owner: Owner = if design.kind is :obstacle { :building } else { :housing }
+  Piece { design, at: Position { x, y, facing }, owner }
 }
 
 // Gives the pieces the ids 1, 2, 3 and so on.
@@ -56,4 +59,9 @@ pub fn numbered(list: [Piece]) -> Pieces {
   var pieces = Map<Int, Piece>()
   for index, piece in list { pieces[index + 1] = piece }
   pieces
+}
+
+pub fn room_with(pieces: [Piece]) -> Room {
+  :usable(first_plan) = plan.judge(double, numbered(pieces)) else panic("the sample isn't usable")
+  Room("Elm 12", first_plan)
 }

@@ -5,7 +5,7 @@ import ./samples
 // Returns whether the rules let this user make the edit, starting from a State with one room.
 fn is_allowed(user_id: Str, make_edit: fn(edit State), role: Int = 0) -> Bool {
   var before = State {}
-  before.rooms.insert("r", Private("r", Room("Elm 12", samples.double)))
+  before.rooms.insert("r", Private("r", samples.room_with([])))
   var after = copy before, tx = saved_state.fake_tx(user_id, Moment.epoch(), role: role)
   make_edit(edit after)
   saved_state.run_rules(before, after, edit tx)
@@ -13,7 +13,7 @@ fn is_allowed(user_id: Str, make_edit: fn(edit State), role: Int = 0) -> Bool {
 }
 
 test "only staff add or delete a room" {
-  room = Private("s", Room("Elm 13", samples.double))
+  room = Private("s", samples.room_with([]))
   expect is_allowed("housing", state => state.rooms.insert("s", room), role: 1)
   expect not is_allowed("ann", state => state.rooms.insert("s", room))
   expect not is_allowed("ann", state => state.rooms.remove("r"))

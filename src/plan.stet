@@ -1,0 +1,45 @@
+// An arrangement that's known to be usable. A Plan can only be made here, so every stored room
+// keeps the claims below, whichever route changed it.
+import server/store
+import ./clash { Clash }
+import ./fit
+import ./grid { Grid }
+import ./piece { Pieces }
+import ./search
+import ./walk { Route }
+
+// `routes` is the evidence that each piece can be reached.
+pub type Plan {
+  pub readonly grid: Grid,
+  pub readonly pieces: Pieces,
+  pub readonly routes: Map<Int, Route>,
+}
+  claim fit.all_fit(@grid, @pieces)
+  claim walk.all_reached(@grid, @pieces, @routes)
+
+pub Plan is store.Row
+pub Plan is Equal
+
+pub type Verdict = usable(Plan) | clashing(List<Clash>)
+
+pub fn judge(grid: Grid, pieces: Pieces) -> Verdict {
+  require pieces.size <= search.max_pieces
+
+  claim match result {
+    :usable(plan) => plan.grid == grid and identical(plan.pieces, pieces)
+    :clashing(clashes) => not clashes.is_empty()
+  }
+
+  var clashes = fit.clashes(grid, pieces)
+  routes = search.routes(grid, pieces)
+  for id, piece in pieces {
+    invariant if clashes.is_empty() { fit.all_fit(grid, pieces) }
+
+    if piece.design.kind is :obstacle or routes.has(id) { continue }
+    clashes.push(Clash { problem: :unreachable, piece: id })
+  }
+
+  if not clashes.is_empty() { return :clashing(clashes) }
+  if not walk.all_reached(grid, pieces, routes) { panic("the search found a route that's no good") }
+  :usable(Plan { grid, pieces, routes })
+}

@@ -1,0 +1,50 @@
+// What clients are sent. These are apart from the stored types, so that a field that's added to one
+// of those isn't sent by accident.
+import json { Json }
+import ./clash { Clash, Problem }
+import ./grid { Grid }
+import ./piece { Design, Pieces, Position }
+import ./room { Room }
+import ./walk { Route }
+
+pub type OwnerView = building | housing
+
+pub data PieceView { id: Int, owner: OwnerView, design: Design, at: Position, route: Route? }
+pub data RoomView { id: Text, name: Text, grid: Grid, pieces: List<PieceView> }
+pub RoomView is Json
+
+pub fn room_view(id: Str, room: Room) -> RoomView {
+  RoomView {
+    id,
+    name: room.name,
+    grid: room.plan.grid,
+    pieces: piece_views(room.plan.pieces, room.plan.routes),
+  }
+}
+
+fn piece_views(pieces: Pieces, routes: Map<Int, Route>) -> List<PieceView> {
+  pieces.map((id, piece) => {
+    owner: OwnerView = match piece.owner {
+      :building => :building
+      :housing => :housing
+    }
+
+    PieceView { id, owner, design: piece.design, at: piece.at, route: routes.get(id) }
+  })
+}
+
+pub data PieceLabel { id: Int, name: Text? }
+pub data ClashView { problem: Problem, piece: PieceLabel?, obstructed_by: List<PieceLabel> }
+pub ClashView is Json
+
+pub fn clash_views(clashes: [Clash], pieces: Pieces) -> List<ClashView> {
+  clashes.map(clash => ClashView {
+    problem: clash.problem,
+    piece: clash.piece.map(id => label(pieces, id)),
+    obstructed_by: clash.obstructed_by.map(id => label(pieces, id)),
+  })
+}
+
+fn label(pieces: Pieces, id: Int) -> PieceLabel {
+  PieceLabel { id, name: pieces.get(id)?.design.name }
+}
