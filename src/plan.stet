@@ -30,15 +30,10 @@ pub fn judge(grid: Grid, pieces: Pieces) -> Verdict {
     :clashing(clashes) => not clashes.is_empty()
   }
 
-  var clashes = fit.clashes(grid, pieces)
   routes = search.routes(grid, pieces)
-  for id, piece in pieces {
-    invariant if clashes.is_empty() { fit.all_fit(grid, pieces) }
-
-    if piece.design.kind is :obstacle or routes.has(id) { continue }
-    clashes.push(Clash { problem: :unreachable, piece: id })
-  }
-
+  stranded =
+    pieces.keys().filter(id => pieces[id].design.kind is not :obstacle and not routes.has(id))
+  clashes = fit.clashes(grid, pieces) + search.explain(grid, pieces, stranded)
   if not clashes.is_empty() { return :clashing(clashes) }
   if not walk.all_reached(grid, pieces, routes) { panic("the search found a route that's no good") }
   :usable(Plan { grid, pieces, routes })

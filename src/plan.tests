@@ -12,7 +12,7 @@ test "all of an arrangement's clashes are reported together" {
     numbered([placed(bed, 0, 0, :east), placed(partition(40), 0, 16), placed(bed, 0, 21, :east)])
   expect judge(double, pieces) == :clashing([
     Clash { problem: :door_blocked, piece: none, obstructed_by: [3] },
-    Clash { problem: :unreachable, piece: 1 },
+    Clash { problem: :unreachable, piece: 1, obstructed_by: [2, 3] },
     Clash { problem: :unreachable, piece: 3 },
   ])
 }

@@ -1,13 +1,18 @@
 // Finds walks from the door, by a breadth-first search over the spots where a person can stand.
+import ./clash { Clash }
 import ./grid { Grid }
 import ./piece { Piece, Pieces }
 import ./walk { Route, Spot }
 
-// A set of pieces is one bit for each, in the order of their Map.
 pub const max_pieces = 64
 
+// A set of pieces has one bit for each, in the order of their Map.
+type PieceSet = u64
+
+fn only(index: Int) -> PieceSet { u64(1) << index }
+
 // Spots are numbered row by row. `blockers` has the pieces that a person would hit at each.
-type Floor { grid: Grid, columns: Int, rows: Int, blockers: List<u64> }
+type Floor { grid: Grid, columns: Int, rows: Int, doorway: List<Int>, blockers: List<PieceSet> }
 
 // How many steps each spot is from the door, if it can be reached.
 type Distances = List<i32?>
@@ -24,13 +29,15 @@ fn Floor.new(grid: Grid, pieces: Pieces) -> Floor {
       if solid.is_empty() or solid.low >= grid.headroom_cm { continue }
       for y in max(solid.area.north - grid.path_width + 1, 0)..min(solid.area.south, rows) {
         for x in max(solid.area.west - grid.path_width + 1, 0)..min(solid.area.east, columns) {
-          blockers[y * columns + x] |= u64(1) << index
+          blockers[y * columns + x] |= only(index)
         }
       }
     }
   }
 
-  Floor { grid, columns, rows, blockers }
+  var floor = Floor { grid, columns, rows, doorway: [], blockers }
+  floor.doorway = floor.spots_where(spot => walk.is_in_doorway(grid, spot))
+  floor
 }
 
 fn Floor.spot(self, number: Int) -> Spot { Spot { x: number % @columns, y: number / @columns } }
@@ -51,10 +58,11 @@ fn Floor.neighbor(self, spot: Spot, heading: (Int, Int)) -> Int? {
   if 0 <= x < @columns and 0 <= y < @rows { y * @columns + x } else { none }
 }
 
-fn Floor.explore(self) -> Distances {
+// Walks everywhere that it can, as if the `lifted` pieces weren't there.
+fn Floor.explore(self, lifted: PieceSet = 0) -> Distances {
   var distances = List<i32?>.filled(@blockers.size, none), queue = List<(Int, i32)>()
-  for number in @spots_where(spot => walk.is_in_doorway(@grid, spot)) {
-    if @blockers[number] != 0 { continue }
+  for number in @doorway {
+    if (@blockers[number] & ~lifted) != 0 { continue }
     distances[number] = 0
     queue.push((number, 0))
   }
@@ -63,9 +71,10 @@ fn Floor.explore(self) -> Distances {
   while done < queue.size {
     (number, distance) = queue[done]
     done += 1
+    here = @spot(number)
     for heading in headings {
-      next = @neighbor(@spot(number), heading) else continue
-      if distances[next] is not none or @blockers[next] != 0 { continue }
+      next = @neighbor(here, heading) else continue
+      if distances[next] is not none or (@blockers[next] & ~lifted) != 0 { continue }
       distances[next] = distance + 1
       queue.push((next, distance + 1))
     }
@@ -129,4 +138,56 @@ pub fn routes(grid: Grid, pieces: Pieces) -> Map<Int, Route> {
   }
 
   found
+}
+
+// Says what's in the way of each `stranded` piece. That's every movable piece whose absence alone
+// would open a way, so both sides of a narrow gap are named. If there's no such piece, it's a set
+// that would open one together, and of which none can be spared.
+pub fn explain(grid: Grid, pieces: Pieces, stranded: [Int]) -> List<Clash> {
+  require pieces.size <= max_pieces
+
+  if stranded.is_empty() { return [] }
+  (floor, ids) = (Floor(grid, pieces), pieces.keys())
+  var movable: PieceSet = 0, without_one = List<(PieceSet, Distances)>()
+  for index, piece in pieces.values() {
+    if piece.owner is :building { continue }
+    movable |= only(index)
+    without_one.push((only(index), floor.explore(only(index))))
+  }
+
+  stranded.map(id => {
+    others = ~only(ids.find(id) else panic("a stranded piece is one of the pieces"))
+    goals = floor.goals(pieces[id])
+    var culprits: PieceSet = 0
+    for (one, distances) in without_one {
+      if nearest(distances, goals) is not none { culprits |= one & others }
+    }
+
+    // Built-in pieces are only blamed if moving the others wouldn't help, and nothing is if the
+    // walls are in the way.
+    if culprits == 0 {
+      culprits = floor.barrier(goals, movable & others) else floor.barrier(goals, others) else 0
+    }
+
+    var obstructed_by = List<Int>()
+    for index, other_id in ids {
+      if (culprits & only(index)) != 0 { obstructed_by.push(other_id) }
+    }
+
+    Clash { problem: :unreachable, piece: id, obstructed_by }
+  })
+}
+
+// Some of `liftable` that have to go to reach a goal, or none if lifting them all isn't enough.
+fn Floor.barrier(self, goals: [Int], liftable: PieceSet) -> PieceSet? {
+  var lifted: PieceSet = 0
+  for number in try @trail(@explore(liftable), goals) { lifted |= @blockers[number] }
+
+  // Put back each piece that a person could walk around.
+  for index in 0..max_pieces {
+    fewer = lifted & ~only(index)
+    if fewer != lifted and nearest(@explore(fewer), goals) is not none { lifted = fewer }
+  }
+
+  lifted
 }

@@ -1,3 +1,4 @@
+import ./grid { Length }
 import ./piece { Clearance, Design }
 import ./samples { bed, desk, double, dresser, loft_bed, numbered, partition, placed }
 
@@ -46,4 +47,40 @@ test "a crack at a bed's corner is no way into it" {
 
 test "furniture is reached from its front" {
   expect reached([placed(Design { ..dresser, clear: Clearance {} }, 0, 2, :north)]) == []
+}
+
+fn in_the_way_of_first(list: [Piece]) -> List<Int> {
+  expect not reached(list).has(1)
+  explain(double, numbered(list), [1])[0].obstructed_by
+}
+
+fn screen(width: Length) -> Design { Design { ..partition(width), kind: :furniture } }
+
+test "both sides of a narrow gap are named, and no bystander is" {
+  expect in_the_way_of_first([
+    placed(bed, 0, 0, :east),
+    placed(screen(20), 0, 16),
+    placed(screen(15), 25, 16),
+    placed(dresser, 0, 25, :north),
+  ]) == [2, 3]
+}
+
+test "two barriers in a row are both named, but not a piece that can be walked around" {
+  expect in_the_way_of_first([
+    placed(bed, 0, 0, :east),
+    placed(screen(40), 0, 16),
+    placed(screen(4), 16, 12),
+    placed(screen(40), 0, 19),
+  ]) == [2, 4]
+}
+
+test "a built-in piece is named only if moving the others wouldn't help" {
+  target = placed(bed, 0, 0, :east)
+  expect in_the_way_of_first([target, placed(partition(20), 0, 16), placed(screen(20), 20, 16)])
+    == [3]
+  expect in_the_way_of_first([target, placed(partition(40), 0, 16)]) == [2]
+}
+
+test "nothing is named for a piece that faces a wall" {
+  expect in_the_way_of_first([placed(screen(8), 0, 0, :north), placed(bed, 20, 0)]) == []
 }
