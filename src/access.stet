@@ -1,3 +1,68 @@
-// Who may do what.
+// Who may do what. Handlers look inside rows only through these functions, and don't test the
+// caller themselves.
+import error
+import server/http
+import server/members { Member }
+import server/private_rows { Reader }
+import server/saved_state { Tx }
+import server/store
+import ./room { Room }
+import ./state { State }
 
 pub const staff_role = 1
+
+pub fn is_staff(role: Int) -> Bool { role >= staff_role }
+
+// Staff can move people out, so one who lived in a room could get at a roommate's belongings.
+pub fn may_move_in(member: Member) -> Bool { not is_staff(member.role) }
+
+// Someone who may see one room.
+pub check Viewer { reader: Reader }
+
+pub fn viewer_for(state: State, caller: http.SignedIn<Text>, room_id: Str) -> Viewer {
+  claim if succeeds { may_see(state, caller.id, caller.role, result.reader) }
+
+  admit(state, caller.id, caller.role, private_rows.read_as(room_id))
+}
+
+// The same for whoever a change is made for, which a handler can't set.
+pub fn writer_for(state: State, tx: Tx, room_id: Str) -> Viewer {
+  claim if succeeds {
+    result.reader.owner == room_id and may_see(state, tx.user_id, tx.role, result.reader)
+  }
+
+  admit(state, tx.user_id, tx.role, private_rows.read_as(room_id))
+}
+
+spec fn may_see(state: State, member_id: Str, role: Int, reader: Reader) -> Bool {
+  state.rooms.row(reader.owner) is some(stored)
+    and stored.read(reader) is some(found)
+    and (role >= staff_role or found.roommates.has(member_id))
+}
+
+// Someone else's room gets 404, as if it didn't exist.
+fn admit(state: State, member_id: Str, role: Int, take reader: Reader) -> Viewer {
+  viewer = Viewer { reader }
+  found = room(state, viewer)
+  if not is_staff(role) and not found.roommates.has(member_id) { fail error.not_found() }
+  viewer
+}
+
+pub fn room(state: State, viewer: Viewer) -> Room {
+  stored = error.found(state.rooms.get(viewer.reader.owner))
+  error.found(stored.read(viewer.reader))
+}
+
+// A page of the rooms that the caller may see.
+pub fn room_ids(
+  state: State,
+  caller: http.SignedIn<Text>,
+  cursor: Str,
+  limit: Int,
+) -> store.Page<Text> {
+  if is_staff(caller.role) {
+    return state.rooms.all().page<Text>(cursor, limit, (id, _) => id)
+  }
+
+  state.rooms.all_with_key(it => it.roommate, caller.id).page<Text>(cursor, limit, (id, _) => id)
+}

@@ -37,6 +37,19 @@ fn room_json(name: Str) -> Text {
     .finish()
 }
 
+// Ann and Bo's room, and its path.
+data Dorm { staff: TestClient, ann: TestClient, bo: TestClient, path: Text }
+
+fn set_up_dorm() -> Dorm {
+  (staff, ann, bo) = (log_in("housing"), sign_up("ann"), sign_up("bo"))
+  path = "/rooms/{staff.post("/rooms", room_json("Elm 12")).text_at("id")}"
+  for name in ["ann", "bo"] {
+    expect staff.put("{path}/roommates/{name}", "").status() == 204
+  }
+
+  Dorm { staff, ann, bo, path }
+}
+
 test "only staff can supply a room" with scenarios {
   with_server(() => {
     created = log_in("housing").post("/rooms", room_json("Elm 12"))
@@ -74,6 +87,55 @@ test "a room has to be usable as it's supplied" with scenarios {
     expect refused.status() == 422
     expect refused.json_at("clashes")
       == `[{"problem":"overlap","piece":{"id":3,"name":"bed"},"obstructed_by":[{"id":2,"name":"bed"}]}]`
+  })
+}
+
+test "a room is seen by its roommates and by staff, and survives a crash" with scenarios {
+  with_server(() => {
+    Dorm { staff, ann, path, .. } = set_up_dorm()
+    cy = sign_up("cy")
+    _ = staff.post("/rooms", room_json("Elm 13"))
+    kill()
+    start([])
+
+    expect ann.get(path).json_at("roommates") == `["ann","bo"]`
+    expect ann.get(path).body == staff.get(path).body
+    expect cy.get(path).status() == 404
+    expect [staff, ann, cy].map(client => client.get("/rooms").int_at("rooms.size")) == [2, 1, 0]
+
+    next = staff.get("/rooms?limit=1").text_at("next")
+    expect staff.get("/rooms?from={next}").int_at("rooms.size") == 1
+  })
+}
+
+test "staff assign students who have signed up, while there's space" with scenarios {
+  with_server(() => {
+    Dorm { staff, ann, path, .. } = set_up_dorm()
+    expect staff.put("{path}/roommates/nobody", "").status() == 404
+    expect staff.put("{path}/roommates/housing", "").text_at("error") == "is_staff"
+    expect ann.delete("{path}/roommates/bo").status() == 403
+    for number in 3..=17 {
+      wait(1h)  // Sign-ups have a rate limit.
+      _ = sign_up("student{number}")
+      expected = if number <= 16 { 204 } else { 409 }
+      expect staff.put("{path}/roommates/student{number}", "").status() == expected
+    }
+
+    expect staff.put("{path}/roommates/ann", "").status() == 204
+  })
+}
+
+test "a room can be deleted once everyone has moved out or left" with scenarios {
+  with_server(() => {
+    Dorm { staff, ann, bo, path } = set_up_dorm()
+    expect staff.delete("{path}/roommates/ann").status() == 204
+    expect ann.get(path).status() == 404
+    expect staff.delete(path).text_at("error") == "occupied"
+
+    expect bo.delete("/me").status() == 204
+    wait(10m)
+    expect staff.delete(path).status() == 204
+    expect staff.get(path).status() == 404
   })
 }
 

@@ -1,17 +1,26 @@
-// The routes for rooms.
+// The routes for rooms, and for who lives in them.
+import error
 import json { Json }
-import server/http { Created, Reply, Request, Response, Staff }
+import server/http { Created, Reply, Request, Response, SignedIn, Staff }
 import server/private_rows { Private }
 import server/verbs { Verbs }
+import ./access
 import ./grid { Grid }
 import ./piece { Design, Piece, Pieces, Position }
 import ./plan
 import ./room { Room, RoomName }
 import ./search
 import ./state { database }
-import ./views { ClashView }
+import ./views { ClashView, RoomView }
 
-pub fn add_routes(edit router: http.Router<Text>) { router.write("POST /rooms", create) }
+pub fn add_routes(edit router: http.Router<Text>) {
+  router.write("POST /rooms", create)
+  router.read("GET /rooms", list)
+  router.read("GET /rooms/:room_id", show)
+  router.write("DELETE /rooms/:room_id", delete)
+  router.write("PUT /rooms/:room_id/roommates/:name", move_in)
+  router.write("DELETE /rooms/:room_id/roommates/:name", move_out)
+}
 
 data BuiltIn { design: Design, at: Position }
 
@@ -59,5 +68,65 @@ fn create(staff: Staff<Text>, request: Request, new: NewRoom) -> Response {
     id = tx.new_id()
     state.rooms.insert(id, Private(id, room))
     Created(views.room_view(id, room)).respond()
+  })
+}
+
+type PageSize = Int where 1 <= it <= 200
+data Wanted is http.Query { from: Text = "", limit: PageSize = 50 }
+data RoomSummary { id: Text, name: Text, roommates: List<Text> }
+data RoomList is Json { rooms: List<RoomSummary>, next: Text? }
+
+fn list(caller: SignedIn<Text>, request: Request, wanted: Wanted) -> RoomList {
+  database.read(request, state => {
+    page = access.room_ids(state, caller, wanted.from, wanted.limit)
+    rooms = page.items.map(id => {
+      room = access.room(state, access.viewer_for(state, caller, id))
+      RoomSummary { id, name: room.name, roommates: room.roommates.values() }
+    })
+
+    RoomList { rooms, next: page.next }
+  })
+}
+
+fn show(caller: SignedIn<Text>, request: Request, room_id: Str) -> RoomView {
+  database.read(request, state => {
+    views.room_view(room_id, access.room(state, access.viewer_for(state, caller, room_id)))
+  })
+}
+
+fn delete(staff: Staff<Text>, request: Request, room_id: Str) -> Response {
+  database.write(request, staff, (state, tx) => {
+    room = access.room(state, access.writer_for(state, tx, room_id))
+    if not room.roommates.is_empty() {
+      fail error.conflict("move the roommates out first", code: "occupied")
+    }
+
+    state.rooms.remove(room_id)
+    http.empty(204)
+  })
+}
+
+fn move_in(staff: Staff<Text>, request: Request, room_id: Str, name: Str) -> Response {
+  database.write(request, staff, (state, tx) => {
+    var room = access.room(state, access.writer_for(state, tx, room_id))
+    member = tx.members.by_name(name) else fail error.not_found("nobody has signed up by that name")
+    if not access.may_move_in(member) {
+      fail error.conflict("a staff account can't be a roommate", code: "is_staff")
+    }
+
+    if not room.move_in(member.id, member.name) {
+      fail error.conflict("the room is full", code: "room_full")
+    }
+
+    state.save_room(room_id, room)
+    http.empty(204)
+  })
+}
+
+fn move_out(staff: Staff<Text>, request: Request, room_id: Str, name: Str) -> Response {
+  database.write(request, staff, (state, tx) => {
+    member = tx.members.by_name(name) else fail error.not_found("nobody has signed up by that name")
+    state.move_out(edit tx, room_id, member.id)
+    http.empty(204)
   })
 }

@@ -5,20 +5,70 @@ import server/store
 import ./access
 import ./room { Room }
 
+pub data RoomIndexes { roommate: store.Index<Text> }
+
+pub RoomIndexes is store.Indexes<Text, Private<Room>> {
+  fn add_keys(edit self, _id: Text, stored: Private<Room>) {
+    for member_id in stored.read_for_index(@roommate).roommates.keys() { @roommate.add(member_id) }
+  }
+}
+
 // A row's owner is the id of its room, and only access.stet can look inside it.
-pub type State { pub rooms: store.Table<Text, Private<Room>> = store.Table() }
+pub type State {
+  pub rooms: store.Table<Text, Private<Room>, store.InMemory, RoomIndexes> = store.Table(),
+}
+
 pub State is store.Tables
 
 pub const database = saved_state.Database<State>.new()
+
+pub fn State.save_room(edit self, room_id: Str, take room: Room) {
+  @rooms.put(room_id, Private(room_id, room))
+}
+
+pub fn State.move_out(edit self, edit tx: Tx, room_id: Str, member_id: Str) {
+  var room = access.room(self, access.writer_for(self, tx, room_id))
+  room.move_out(member_id)
+  @save_room(room_id, room)
+
+  // Otherwise they could see the room again by repeating an old request.
+  tx.withhold_stored_responses(member_id)
+}
+
+// Moves a deleted account out of its rooms. The library calls it as that member.
+pub fn State.remove_member(edit self, edit tx: Tx, _member_id: Str) {
+  State { rooms: _ } = self  // A new table won't compile until it's listed here.
+  member_id = copy tx.user_id
+  for room_id in @rooms.all_with_key(it => it.roommate, member_id).keys() {
+    @move_out(edit tx, room_id, member_id)
+  }
+}
 
 pub State is saved_state.Stored {
   keeps_members = true
 
   fn rules(before: State, after: State, edit tx: Tx) {
     State { rooms } = after  // A new table won't compile until it's listed here.
+    (user, is_staff) = (copy tx.user_id, access.is_staff(tx.role))
 
-    by_staff = tx.role >= access.staff_role
+    by_staff = is_staff
       or rooms.all_changes(before.rooms, (_, was, now) => was is not none and now is not none)
     tx.guard_rule("only staff add or delete a room", by_staff)
+
+    was_vacant = rooms.all_changes(before.rooms, (id, was, now) => {
+      now is not none or (was?.read(private_rows.read_as(id))?.roommates.is_empty() else true)
+    })
+
+    tx.guard_rule("only a vacant room is deleted", was_vacant)
+
+    assigned_by_staff = is_staff or rooms.all_changes(before.rooms, (id, was, now) => {
+      reader = private_rows.read_as(id)
+      was_room = was?.read(reader) else return true
+      now_room = now?.read(reader) else return true
+      now_room.roommates.all((member, _) => was_room.roommates.has(member))
+        and was_room.roommates.all((member, _) => member == user or now_room.roommates.has(member))
+    })
+
+    tx.guard_rule("only staff move someone else in or out", assigned_by_staff)
   }
 }

@@ -2,10 +2,17 @@
 // would notice if a rule were weakened or removed.
 import ./samples
 
-// Returns whether the rules let this user make the edit, starting from a State with one room.
+fn room_of(names: [Str]) -> Room {
+  var room = samples.room_with([])
+  for name in names { expect room.move_in(name, name) }
+  room
+}
+
+// Returns whether the rules let this user make the edit, starting from a State with one room, where
+// Ann and Bo live.
 fn is_allowed(user_id: Str, make_edit: fn(edit State), role: Int = 0) -> Bool {
   var before = State {}
-  before.rooms.insert("r", Private("r", samples.room_with([])))
+  before.save_room("r", room_of(["ann", "bo"]))
   var after = copy before, tx = saved_state.fake_tx(user_id, Moment.epoch(), role: role)
   make_edit(edit after)
   saved_state.run_rules(before, after, edit tx)
@@ -16,5 +23,15 @@ test "only staff add or delete a room" {
   room = Private("s", samples.room_with([]))
   expect is_allowed("housing", state => state.rooms.insert("s", room), role: 1)
   expect not is_allowed("ann", state => state.rooms.insert("s", room))
-  expect not is_allowed("ann", state => state.rooms.remove("r"))
+}
+
+test "a room isn't deleted while someone lives in it" {
+  expect not is_allowed("housing", state => state.rooms.remove("r"), role: 1)
+}
+
+test "only staff move someone else in or out" {
+  expect is_allowed("housing", state => state.save_room("r", room_of(["cy"])), role: 1)
+  expect is_allowed("ann", state => state.save_room("r", room_of(["bo"])))
+  expect not is_allowed("ann", state => state.save_room("r", room_of(["ann"])))
+  expect not is_allowed("cy", state => state.save_room("r", room_of(["ann", "bo", "cy"])))
 }

@@ -10,13 +10,22 @@ import ./walk { Route }
 pub type OwnerView = building | housing
 
 pub data PieceView { id: Int, owner: OwnerView, design: Design, at: Position, route: Route? }
-pub data RoomView { id: Text, name: Text, grid: Grid, pieces: List<PieceView> }
+
+pub data RoomView {
+  id: Text,
+  name: Text,
+  roommates: List<Text>,
+  grid: Grid,
+  pieces: List<PieceView>,
+}
+
 pub RoomView is Json
 
 pub fn room_view(id: Str, room: Room) -> RoomView {
   RoomView {
     id,
     name: room.name,
+    roommates: room.roommates.values(),
     grid: room.plan.grid,
     pieces: piece_views(room.plan.pieces, room.plan.routes),
   }
