@@ -45,8 +45,9 @@ pub Design is Json
 pub data Position { x: Offset, y: Offset, facing: Direction = :south }
 pub Position is Json
 
-// What's part of the building never moves. Housing's furniture moves, but stays in the room.
-pub type Owner = building | housing
+// What's part of the building never moves. Housing's furniture moves, but stays in the room. A
+// student is given by their member id.
+pub type Owner = building | housing | student(Text)
 
 pub data Piece { design: Design, at: Position, owner: Owner }
 

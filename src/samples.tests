@@ -54,6 +54,8 @@ pub fn placed(design: Design, x: Offset, y: Offset, facing: Direction = :south) 
   Piece { design, at: Position { x, y, facing }, owner }
 }
 
+pub fn owned_by(student: Str, piece: Piece) -> Piece { Piece { ..piece, owner: :student(student) } }
+
 // Gives the pieces the ids 1, 2, 3 and so on.
 pub fn numbered(list: [Piece]) -> Pieces {
   var pieces = Map<Int, Piece>()

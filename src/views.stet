@@ -7,9 +7,16 @@ import ./piece { Design, Pieces, Position }
 import ./room { Room }
 import ./walk { Route }
 
-pub type OwnerView = building | housing
+pub type OwnerView = building | housing | roommate | left_behind
 
-pub data PieceView { id: Int, owner: OwnerView, design: Design, at: Position, route: Route? }
+pub data PieceView {
+  id: Int,
+  owner: OwnerView,
+  roommate: Text?,
+  design: Design,
+  at: Position,
+  route: Route?,
+}
 
 pub data RoomView {
   id: Text,
@@ -27,18 +34,25 @@ pub fn room_view(id: Str, room: Room) -> RoomView {
     name: room.name,
     roommates: room.roommates.values(),
     grid: room.plan.grid,
-    pieces: piece_views(room.plan.pieces, room.plan.routes),
+    pieces: piece_views(room, room.plan.pieces, room.plan.routes),
   }
 }
 
-fn piece_views(pieces: Pieces, routes: Map<Int, Route>) -> List<PieceView> {
+fn piece_views(room: Room, pieces: Pieces, routes: Map<Int, Route>) -> List<PieceView> {
   pieces.map((id, piece) => {
+    roommate: Text? = if piece.owner is :student(member_id) {
+      room.roommates.get(member_id)
+    } else {
+      none
+    }
+
     owner: OwnerView = match piece.owner {
       :building => :building
       :housing => :housing
+      :student(_) => if roommate is none { :left_behind } else { :roommate }
     }
 
-    PieceView { id, owner, design: piece.design, at: piece.at, route: routes.get(id) }
+    PieceView { id, owner, roommate, design: piece.design, at: piece.at, route: routes.get(id) }
   })
 }
 
