@@ -8,6 +8,8 @@ pub type Problem =
   | clear_space_blocked
   | door_blocked
   | unreachable
+  | moved_meanwhile
+  | missing
 
 pub Problem is Json
 

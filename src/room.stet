@@ -1,6 +1,10 @@
-// One dorm room: who lives in it, and their shared plan.
+// One dorm room: who lives in it, their shared plan, and how a batch of moves is merged into it.
 import server/store
+import ./clash { Clash }
+import ./moves { Move, Mover }
+import ./piece { Pieces, Position }
 import ./plan { Plan }
+import ./search
 
 pub const max_roommates = 16
 
@@ -10,12 +14,18 @@ pub type Room {
   pub readonly name: RoomName,
   pub readonly roommates: Map<Text, Text> = Map(),  // Each one's name, by their member id.
   pub readonly plan: Plan,
+  pub readonly version: Int = 1,    // Each merged batch adds 1.
+  moved_in: Map<Int, Int> = Map(),  // The version in which a roommate last placed each piece.
+  last_piece_id: Int,
 }
 
 pub Room is store.Row
 pub Room is Equal
 
-pub fn Room.new(take name: RoomName, take plan: Plan) -> Room { Room { name, plan } }
+pub fn Room.new(take name: RoomName, take plan: Plan) -> Room {
+  last_piece_id = plan.pieces.keys().max() else 0
+  Room { name, plan, last_piece_id }
+}
 
 // Returns false if the room is full.
 pub fn Room.move_in(edit self, member_id: Str, name: Str) -> Bool {
@@ -25,3 +35,113 @@ pub fn Room.move_in(edit self, member_id: Str, name: Str) -> Bool {
 }
 
 pub fn Room.move_out(edit self, member_id: Str) { @roommates.retain((id, _) => id != member_id) }
+
+// No id is given out twice, so a late move can't land on a different piece.
+pub fn Room.new_piece_id(edit self) -> Int {
+  @last_piece_id += 1
+  @last_piece_id
+}
+
+// `base_version` is the plan that the batch's author was looking at.
+pub data Batch { base_version: Int, moves: List<Move> }
+
+pub type BadBatch = no_such_version | no_such_piece(Int) | too_many_pieces
+
+// `pieces` is the shared plan as it would have been with the batch.
+pub data Clashed { pieces: Pieces, clashes: List<Clash> }
+pub type Outcome = merged | clashed(Clashed)
+
+fn Room.mover(self, author: Str) -> Mover { Mover { id: author, roommates: @roommates.keys() } }
+
+fn Room.has_moved_since(self, id: Int, version: Int) -> Bool {
+  @moved_in.get(id) is some(moved_in) and moved_in > version
+}
+
+// Makes the batch's moves on top of whatever has been merged since its base version.
+pub fn Room.merge(edit self, author: Str, batch: Batch) -> Outcome {
+  claim identical(@roommates, old @roommates) and @plan.grid == old @plan.grid
+  claim moves.respects_others(old @plan.pieces, @plan.pieces, (old self).mover(author))
+
+  // The whole batch goes in, or else nothing does.
+  claim if succeeds and result is :merged {
+    @version == old @version + 1
+      and (moves.draft(old @plan.pieces, (old self).mover(author), batch.moves) catch _ { none })
+        is some(wanted)
+      and wanted.missing.is_empty()
+      and identical(@plan.pieces, wanted.pieces)
+  } else {
+    identical(self, old self)
+  }
+
+  claim if succeeds and result is :clashed(clashed) { not clashed.clashes.is_empty() }
+
+  // A piece that has moved since the author looked stays where it is.
+  claim every id, was in old @plan.pieces {
+    if (old self).has_moved_since(id, batch.base_version) { @plan.pieces.get(id)?.at == was.at }
+  }
+
+  // The room remembers each move, for as long as the piece is there.
+  claim every id, now in @plan.pieces {
+    if (old @plan.pieces).get(id)?.at == now.at {
+      @moved_in.get(id) == (old @moved_in).get(id)
+    } else {
+      @has_moved_since(id, old @version)
+    }
+  }
+
+  @check_references(batch)
+  draft = moves.draft(@plan.pieces, @mover(author), batch.moves)
+  if draft.pieces.size > search.max_pieces { fail BadBatch.too_many_pieces }
+
+  conflicts = draft.missing.map(id => Clash { problem: :missing, piece: id })
+    + @overruled(draft.pieces, batch.base_version)
+      .map(id => Clash { problem: :moved_meanwhile, piece: id })
+
+  match plan.judge(@plan.grid, draft.pieces) {
+    :clashing(clashes) => :clashed(Clashed { pieces: draft.pieces, clashes: conflicts + clashes })
+    :usable(merged) => {
+      if not conflicts.is_empty() {
+        return :clashed(Clashed { pieces: draft.pieces, clashes: conflicts })
+      }
+
+      @version += 1
+      @moved_in = @moved_in_after(merged.pieces)
+      @plan = merged
+      :merged
+    }
+  }
+}
+
+fn Room.check_references(self, batch: Batch) {
+  if not (1 <= batch.base_version <= @version) { fail BadBatch.no_such_version }
+  for id in batch.moves.flat_map(move => move.ids()) {
+    if not (1 <= id <= @last_piece_id) { fail BadBatch.no_such_piece(id) }
+  }
+}
+
+// The pieces that `wanted` moves or removes, though they've been moved since `base_version`.
+fn Room.overruled(self, wanted: Pieces, base_version: Int) -> List<Int> {
+  @plan.pieces.keys().filter(id => {
+    @has_moved_since(id, base_version) and wanted.get(id)?.at != @plan.pieces[id].at
+  })
+}
+
+fn Room.moved_in_after(self, merged: Pieces) -> Map<Int, Int> {
+  claim every id, piece in merged { result.get(id) == @moved_in_for(id, piece.at) }
+
+  var moved_in = Map<Int, Int>()
+  for id, piece in merged {
+    invariant every each_id, each in merged {
+      moved_in.get(each_id)
+        == if _rest.has(each_id) { none } else { @moved_in_for(each_id, each.at) }
+    }
+
+    if @moved_in_for(id, piece.at) is some(version) { moved_in[id] = version }
+  }
+
+  moved_in
+}
+
+fn Room.moved_in_for(self, id: Int, at: Position) -> Int? {
+  if @plan.pieces.get(id)?.at == at { @moved_in.get(id) } else { @version }
+}
