@@ -6,6 +6,7 @@ import server/members { Member }
 import server/private_rows { Reader }
 import server/saved_state { Tx }
 import server/store
+import ./alternative { Alternative }
 import ./room { Room }
 import ./state { State }
 
@@ -50,6 +51,23 @@ fn admit(state: State, member_id: Str, role: Int, take reader: Reader) -> Viewer
 
 pub fn room(state: State, viewer: Viewer) -> Room {
   stored = error.found(state.rooms.get(viewer.reader.owner))
+  error.found(stored.read(viewer.reader))
+}
+
+// Staff can see a room, but only those who live in it arrange it.
+pub fn room_to_arrange(state: State, tx: Tx, room_id: Str) -> Room {
+  claim if succeeds { result.roommates.has(tx.user_id) }
+
+  found = room(state, writer_for(state, tx, room_id))
+  if not found.roommates.has(tx.user_id) {
+    fail error.forbidden("only its roommates arrange a room", code: "not_a_roommate")
+  }
+
+  found
+}
+
+pub fn alternative(state: State, viewer: Viewer, id: Str) -> Alternative {
+  stored = error.found(state.alternatives.get((viewer.reader.owner, id)))
   error.found(stored.read(viewer.reader))
 }
 

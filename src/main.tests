@@ -1,8 +1,10 @@
 // These tests run the real server on a simulated network, disk and clock.
 import json
 import server/scenarios { Reply, TestClient, anonymous, as_user, day, kill, start, wait }
+import ./geometry { Direction }
+import ./grid { Offset }
 import ./piece { Design, Position }
-import ./samples { bed, dresser, partition }
+import ./samples { bed, desk, dresser, loft_bed, partition }
 
 fn with_server(scenario: fn()) {
   scenarios.run(main, settings: ["STAFF_NAME=housing", "STAFF_PASSWORD=housing password"], scenario)
@@ -48,6 +50,38 @@ fn set_up_dorm() -> Dorm {
   }
 
   Dorm { staff, ann, bo, path }
+}
+
+fn batch(base_version: Int, moves: [Text]) -> Text {
+  "\{\"base_version\":{base_version},\"moves\":[{moves.join(",")}]}"
+}
+
+fn add(design: Design, x: Offset, y: Offset, facing: Direction = :south) -> Text {
+  json.object()
+    .put("type", "add")
+    .put("design", design)
+    .put("at", Position { x, y, facing })
+    .finish()
+}
+
+fn place(piece: Int, x: Offset, y: Offset, facing: Direction = :south) -> Text {
+  json.object()
+    .put("type", "place")
+    .put("piece", piece)
+    .put("at", Position { x, y, facing })
+    .finish()
+}
+
+fn swap_of(piece: Int, other: Int) -> Text {
+  json.object().put("type", "swap").put("piece", piece).put("other", other).finish()
+}
+
+fn remove(piece: Int) -> Text {
+  json.object().put("type", "remove").put("piece", piece).finish()
+}
+
+fn Dorm.send(self, client: TestClient, base_version: Int, moves: [Text]) -> Reply {
+  client.post("{@path}/batches", batch(base_version, moves))
 }
 
 test "only staff can supply a room" with scenarios {
@@ -136,6 +170,75 @@ test "a room can be deleted once everyone has moved out or left" with scenarios 
     wait(10m)
     expect staff.delete(path).status() == 204
     expect staff.get(path).status() == 404
+  })
+}
+
+test "each roommate's batch is merged with the other's" with scenarios {
+  with_server(() => {
+    dorm = set_up_dorm()
+    first = dorm.send(dorm.ann, 1, [
+      place(4, 22, 0),
+      place(2, 0, 10),
+      add(loft_bed, 2, 1),
+      add(desk, 9, 1),
+    ])
+    expect first.status() == 200 and first.text_at("outcome") == "merged"
+    expect first.json_at("added") == "[5,6]"
+    expect dorm.send(dorm.bo, 1, [place(3, 31, 10)]).status() == 200
+
+    room = dorm.ann.get(dorm.path)
+    expect room.int_at("version") == 3 and room.int_at("pieces.2.at.y") == 10
+    expect room.text_at("pieces.5.design.name") == "desk"
+      and room.text_at("pieces.5.roommate") == "ann"
+  })
+}
+
+test "a clashing batch becomes an alternative that names what's in the way" with scenarios {
+  with_server(() => {
+    dorm = set_up_dorm()
+    expect dorm.send(dorm.ann, 1, [place(2, 0, 12, :east)]).status() == 200
+    before = dorm.ann.get(dorm.path).body
+    clashed = dorm.send(dorm.bo, 1, [place(3, 20, 12, :east)])
+    expect clashed.status() == 201 and clashed.text_at("outcome") == "alternative"
+    expect dorm.ann.get(dorm.path).body == before
+
+    kept = dorm.ann.get("{dorm.path}/alternatives/{clashed.text_at("alternative.id")}")
+    expect kept.body == clashed.json_at("alternative")
+    expect kept.text_at("author") == "bo" and kept.int_at("version") == 2
+    expect kept.int_at("pieces.1.at.y") == 12 and kept.int_at("pieces.2.at.y") == 12
+    expect kept.json_at("clashes")
+      == `[{"problem":"unreachable","piece":{"id":4,"name":"dresser"},"obstructed_by":[{"id":2,"name":"bed"},{"id":3,"name":"bed"}]}]`
+  })
+}
+
+test "nobody removes a roommate's belongings until they've moved out" with scenarios {
+  with_server(() => {
+    dorm = set_up_dorm()
+    expect dorm.send(dorm.ann, 1, [add(dresser, 0, 22, :east)]).status() == 200
+    before = dorm.ann.get(dorm.path).body
+    refused = dorm.send(dorm.bo, 2, [swap_of(2, 3), remove(5)])
+    expect refused.status() == 403 and refused.text_at("error") == "not_yours"
+    expect dorm.send(dorm.staff, 2, [remove(5)]).text_at("error") == "not_a_roommate"
+    expect dorm.ann.get(dorm.path).body == before
+
+    _ = dorm.staff.delete("{dorm.path}/roommates/ann")
+    expect dorm.bo.get(dorm.path).text_at("pieces.4.owner") == "left_behind"
+    expect dorm.send(dorm.bo, 2, [remove(5)]).int_at("room.pieces.size") == 4
+  })
+}
+
+test "a batch that makes no sense is refused" with scenarios {
+  with_server(() => {
+    dorm = set_up_dorm()
+    expect dorm.send(dorm.ann, 1, []).status() == 400
+    expect dorm.send(dorm.ann, 1, List.filled(257, swap_of(2, 3))).status() == 400
+    expect dorm.send(dorm.ann, 1, [add(partition(2), 12, 0)]).status() == 400
+    expect dorm.send(dorm.ann, 1, [place(1, 12, 0)]).text_at("error") == "built_in"
+    expect dorm.send(dorm.ann, 1, [remove(2)]).text_at("error") == "not_yours"
+    expect dorm.send(dorm.ann, 1, [remove(5)]).text_at("error") == "no_such_piece"
+    expect dorm.send(dorm.ann, 2, [swap_of(2, 3)]).text_at("error") == "no_such_version"
+    expect dorm.send(dorm.ann, 1, List.filled(61, add(desk, 0, 0))).text_at("error")
+      == "too_many_pieces"
   })
 }
 

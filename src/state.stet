@@ -3,6 +3,7 @@ import server/private_rows { Private }
 import server/saved_state { Tx }
 import server/store
 import ./access
+import ./alternative { Alternative }
 import ./room { Room }
 
 pub data RoomIndexes { roommate: store.Index<Text> }
@@ -13,9 +14,23 @@ pub RoomIndexes is store.Indexes<Text, Private<Room>> {
   }
 }
 
-// A row's owner is the id of its room, and only access.stet can look inside it.
+// By room and member.
+pub data AlternativeIndexes { author: store.Index<(Text, Text)> }
+
+pub AlternativeIndexes is store.Indexes<(Text, Text), Private<Alternative>> {
+  fn add_keys(edit self, key: (Text, Text), stored: Private<Alternative>) {
+    @author.add((key.0, stored.read_for_index(@author).author))
+  }
+}
+
+// An alternative's key is its room's id and its own. A row's owner is the id of its room,
+// and only access.stet can look inside it.
 pub type State {
   pub rooms: store.Table<Text, Private<Room>, store.InMemory, RoomIndexes> = store.Table(),
+  pub alternatives: store.Table<(
+    Text,
+    Text,
+  ), Private<Alternative>, store.InMemory, AlternativeIndexes> = store.Table(),
 }
 
 pub State is store.Tables
@@ -30,6 +45,9 @@ pub fn State.move_out(edit self, edit tx: Tx, room_id: Str, member_id: Str) {
   var room = access.room(self, access.writer_for(self, tx, room_id))
   room.move_out(member_id)
   @save_room(room_id, room)
+  for key in @alternatives.all_with_key(it => it.author, (room_id, member_id)).keys() {
+    @alternatives.remove(key)
+  }
 
   // Otherwise they could see the room again by repeating an old request.
   tx.withhold_stored_responses(member_id)
@@ -37,7 +55,7 @@ pub fn State.move_out(edit self, edit tx: Tx, room_id: Str, member_id: Str) {
 
 // Moves a deleted account out of its rooms. The library calls it as that member.
 pub fn State.remove_member(edit self, edit tx: Tx, _member_id: Str) {
-  State { rooms: _ } = self  // A new table won't compile until it's listed here.
+  State { rooms: _, alternatives: _ } = self  // A new table won't compile until it's listed here.
   member_id = copy tx.user_id
   for room_id in @rooms.all_with_key(it => it.roommate, member_id).keys() {
     @move_out(edit tx, room_id, member_id)
@@ -48,7 +66,7 @@ pub State is saved_state.Stored {
   keeps_members = true
 
   fn rules(before: State, after: State, edit tx: Tx) {
-    State { rooms } = after  // A new table won't compile until it's listed here.
+    State { rooms, alternatives: _ } = after  // A new table won't compile until it's listed here.
     (user, is_staff) = (copy tx.user_id, access.is_staff(tx.role))
 
     by_staff = is_staff

@@ -1,6 +1,7 @@
 // What clients are sent. These are apart from the stored types, so that a field that's added to one
 // of those isn't sent by accident.
 import json { Json }
+import ./alternative { Alternative }
 import ./clash { Clash, Problem }
 import ./grid { Grid }
 import ./piece { Design, Pieces, Position }
@@ -22,6 +23,7 @@ pub data RoomView {
   id: Text,
   name: Text,
   roommates: List<Text>,
+  version: Int,
   grid: Grid,
   pieces: List<PieceView>,
 }
@@ -33,8 +35,29 @@ pub fn room_view(id: Str, room: Room) -> RoomView {
     id,
     name: room.name,
     roommates: room.roommates.values(),
+    version: room.version,
     grid: room.plan.grid,
     pieces: piece_views(room, room.plan.pieces, room.plan.routes),
+  }
+}
+
+pub data AlternativeView {
+  id: Text,
+  author: Text,
+  version: Int,
+  clashes: List<ClashView>,
+  pieces: List<PieceView>,
+}
+
+pub AlternativeView is Json
+
+pub fn alternative_view(id: Str, kept: Alternative, room: Room) -> AlternativeView {
+  AlternativeView {
+    id,
+    author: room.roommates.get(kept.author) else panic("an alternative leaves with its author"),
+    version: kept.version,
+    clashes: clash_views(kept.clashes, kept.pieces),
+    pieces: piece_views(room, kept.pieces, Map()),
   }
 }
 
@@ -68,6 +91,7 @@ pub fn clash_views(clashes: [Clash], pieces: Pieces) -> List<ClashView> {
   })
 }
 
+// A piece that isn't in the plan has no name.
 fn label(pieces: Pieces, id: Int) -> PieceLabel {
   PieceLabel { id, name: pieces.get(id)?.design.name }
 }

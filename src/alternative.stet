@@ -1,0 +1,8 @@
+// A batch that clashed, kept as the plan that it would have made.
+import ./clash { Clash }
+import ./piece { Pieces }
+
+pub const max_per_roommate = 50
+
+// It's a record of one moment: `pieces` is version `version` of the shared plan, with the batch.
+pub data Alternative { author: Text, version: Int, pieces: Pieces, clashes: List<Clash> }

@@ -1,0 +1,111 @@
+// The routes for batches of moves, and for the alternative plans that clashing ones become.
+import error
+import json { Json }
+import server/http { Created, Reply, Request, Response, SignedIn }
+import server/private_rows { Private }
+import server/saved_state { Tx }
+import server/verbs { Verbs }
+import ./access
+import ./alternative { Alternative }
+import ./moves { Forbidden, Move }
+import ./piece { Piece, Position }
+import ./room { BadBatch, Batch, Outcome, Room }
+import ./rooms { Movable }
+import ./state { database, State }
+import ./views { AlternativeView, RoomView }
+
+pub fn add_routes(edit router: http.Router<Text>) {
+  router.write("POST /rooms/:room_id/batches", submit)
+  router.read("GET /rooms/:room_id/alternatives/:id", show)
+}
+
+data Placing { piece: Int, at: Position }
+data Swapping { piece: Int, other: Int }
+data Removing { piece: Int }
+type SentMove = add(Movable) | place(Placing) | swap(Swapping) | remove(Removing)
+SentMove is Json { tag = :member("type") }
+
+data SentBatch is Json { base_version: Int, moves: List<SentMove> }
+  where moves.size <= 256, "a batch has at most 256 moves"
+
+// Gives each new piece its id and its owner.
+fn SentMove.to_move(self, edit room: Room, author: Str) -> Move {
+  match self {
+    :add(new) =>
+      :add(room.new_piece_id(), Piece { design: new.design, at: new.at, owner: :student(author) })
+    :place(placing) => :place(placing.piece, placing.at)
+    :swap(swapping) => :swap(swapping.piece, swapping.other)
+    :remove(removing) => :remove(removing.piece)
+  }
+}
+
+// `added` has the ids of the new pieces, in the order of their moves.
+data Merged { added: List<Int>, room: RoomView }
+data SetAside { added: List<Int>, alternative: AlternativeView }
+type BatchReply = merged(Merged) | alternative(SetAside)
+BatchReply is Json { tag = :member("outcome") }
+
+fn submit(caller: SignedIn<Text>, request: Request, room_id: Str, sent: SentBatch) -> Response {
+  error.check(not sent.moves.is_empty(), "a batch needs a move")
+  database.write(request, caller, (state, tx) => send_batch(edit state, edit tx, room_id, sent))
+}
+
+fn send_batch(edit state: State, edit tx: Tx, room_id: Str, sent: SentBatch) -> Response {
+  var room = access.room_to_arrange(state, tx, room_id)
+  var batch = Batch { base_version: sent.base_version, moves: [] }
+  for move in sent.moves { batch.moves.push(move.to_move(edit room, tx.user_id)) }
+  added = batch.moves.filter_map(move => if move is :add(id, _) { some(id) } else { none })
+
+  // Even a batch that clashes changes the room, which reserves the ids of its new pieces.
+  outcome = merge_or_refuse(edit room, tx.user_id, batch)
+  state.save_room(room_id, room)
+  :clashed(clashed) = outcome else return http.json_of(200, BatchReply.merged(Merged {
+    added,
+    room: views.room_view(room_id, room),
+  }))
+
+  if state.alternatives.count_by(it => it.author, (room_id, tx.user_id))
+      >= alternative.max_per_roommate {
+    fail error.conflict(
+      "this batch clashes, and you have too many alternatives to keep another",
+      code: "too_many_alternatives",
+    )
+  }
+
+  id = tx.new_id()
+  kept = Alternative {
+    author: tx.user_id,
+    version: room.version,
+    pieces: clashed.pieces,
+    clashes: clashed.clashes,
+  }
+
+  state.alternatives.insert((room_id, id), Private(room_id, kept))
+  Created(BatchReply.alternative(SetAside {
+    added,
+    alternative: views.alternative_view(id, kept, room),
+  })).respond()
+}
+
+fn merge_or_refuse(edit room: Room, author: Str, batch: Batch) -> Outcome {
+  room.merge(author, batch) catch refusal {
+    fail match refusal {
+      Forbidden(:not_yours(id)) =>
+        error.forbidden("piece {id} isn't yours to add or remove", code: "not_yours")
+      Forbidden(:built_in(id)) => error.forbidden("piece {id} is built in", code: "built_in")
+      BadBatch(:no_such_version) =>
+        error.new(422, "the plan has never had that version", code: "no_such_version")
+      BadBatch(:no_such_piece(id)) =>
+        error.new(422, "there has never been a piece {id}", code: "no_such_piece")
+      BadBatch(:too_many_pieces) =>
+        error.conflict("a room holds at most 64 pieces", code: "too_many_pieces")
+    }
+  }
+}
+
+fn show(caller: SignedIn<Text>, request: Request, room_id: Str, id: Str) -> AlternativeView {
+  database.read(request, state => {
+    viewer = access.viewer_for(state, caller, room_id)
+    views.alternative_view(id, access.alternative(state, viewer, id), access.room(state, viewer))
+  })
+}
