@@ -71,6 +71,13 @@ pub fn alternative(state: State, viewer: Viewer, id: Str) -> Alternative {
   error.found(stored.read(viewer.reader))
 }
 
+pub fn alternatives(state: State, viewer: Viewer) -> List<(Text, Alternative)> {
+  keys = state.alternatives.all().under(viewer.reader.owner).keys()
+  keys.map(((_, id)) => (id, alternative(state, viewer, id)))
+}
+
+pub fn is_author(tx: Tx, kept: Alternative) -> Bool { kept.author == tx.user_id }
+
 // A page of the rooms that the caller may see.
 pub fn room_ids(
   state: State,

@@ -1,7 +1,7 @@
 // The routes for batches of moves, and for the alternative plans that clashing ones become.
 import error
 import json { Json }
-import server/http { Created, Reply, Request, Response, SignedIn }
+import server/http { Request, Response, SignedIn }
 import server/private_rows { Private }
 import server/saved_state { Tx }
 import server/verbs { Verbs }
@@ -9,14 +9,17 @@ import ./access
 import ./alternative { Alternative }
 import ./moves { Forbidden, Move }
 import ./piece { Piece, Position }
-import ./room { BadBatch, Batch, Outcome, Room }
+import ./room { BadBatch, Batch, Clashed, Outcome, Room }
 import ./rooms { Movable }
 import ./state { database, State }
 import ./views { AlternativeView, RoomView }
 
 pub fn add_routes(edit router: http.Router<Text>) {
   router.write("POST /rooms/:room_id/batches", submit)
+  router.read("GET /rooms/:room_id/alternatives", list)
   router.read("GET /rooms/:room_id/alternatives/:id", show)
+  router.write("POST /rooms/:room_id/alternatives/:id/adopt", adopt)
+  router.write("DELETE /rooms/:room_id/alternatives/:id", withdraw)
 }
 
 data Placing { piece: Int, at: Position }
@@ -25,7 +28,7 @@ data Removing { piece: Int }
 type SentMove = add(Movable) | place(Placing) | swap(Swapping) | remove(Removing)
 SentMove is Json { tag = :member("type") }
 
-data SentBatch is Json { base_version: Int, moves: List<SentMove> }
+data SentBatch is Json { base_version: Int, moves: List<SentMove> = [] }
   where moves.size <= 256, "a batch has at most 256 moves"
 
 // Gives each new piece its id and its owner.
@@ -45,27 +48,70 @@ data SetAside { added: List<Int>, alternative: AlternativeView }
 type BatchReply = merged(Merged) | alternative(SetAside)
 BatchReply is Json { tag = :member("outcome") }
 
-fn submit(caller: SignedIn<Text>, request: Request, room_id: Str, sent: SentBatch) -> Response {
-  error.check(not sent.moves.is_empty(), "a batch needs a move")
-  database.write(request, caller, (state, tx) => send_batch(edit state, edit tx, room_id, sent))
+fn BatchReply.respond(self) -> Response {
+  http.json_of(if self is :merged(_) { 200 } else { 201 }, self)
 }
 
-fn send_batch(edit state: State, edit tx: Tx, room_id: Str, sent: SentBatch) -> Response {
+fn submit(caller: SignedIn<Text>, request: Request, room_id: Str, sent: SentBatch) -> Response {
+  error.check(not sent.moves.is_empty(), "a batch needs a move")
+  database.write(request, caller, (state, tx) => {
+    send_batch(edit state, edit tx, room_id, [], sent).respond()
+  })
+}
+
+// Sends an alternative's moves again, followed by any that the caller adds to mend it. They count
+// as the caller's own batch, so adopting allows nothing that submitting doesn't.
+fn adopt(
+  caller: SignedIn<Text>,
+  request: Request,
+  room_id: Str,
+  id: Str,
+  sent: SentBatch,
+) -> Response {
+  database.write(request, caller, (state, tx) => {
+    kept = access.alternative(state, access.writer_for(state, tx, room_id), id)
+
+    // If it clashes again, its author gets a new one in its place, and anyone else gets a copy.
+    if access.is_author(tx, kept) { state.alternatives.remove((room_id, id)) }
+    reply = send_batch(edit state, edit tx, room_id, kept.moves, sent)
+    if reply is :merged(_) { state.alternatives.remove((room_id, id)) }
+    reply.respond()
+  })
+}
+
+fn send_batch(
+  edit state: State,
+  edit tx: Tx,
+  room_id: Str,
+  adopted: [Move],
+  sent: SentBatch,
+) -> BatchReply {
   var room = access.room_to_arrange(state, tx, room_id)
-  var batch = Batch { base_version: sent.base_version, moves: [] }
+  var batch = Batch { base_version: sent.base_version, moves: copy adopted }
   for move in sent.moves { batch.moves.push(move.to_move(edit room, tx.user_id)) }
   added = batch.moves.filter_map(move => if move is :add(id, _) { some(id) } else { none })
 
   // Even a batch that clashes changes the room, which reserves the ids of its new pieces.
   outcome = merge_or_refuse(edit room, tx.user_id, batch)
   state.save_room(room_id, room)
-  :clashed(clashed) = outcome else return http.json_of(200, BatchReply.merged(Merged {
-    added,
-    room: views.room_view(room_id, room),
-  }))
+  match outcome {
+    :merged => :merged(Merged { added, room: views.room_view(room_id, room) })
+    :clashed(clashed) => {
+      kept = set_aside(edit state, edit tx, room_id, room, clashed)
+      :alternative(SetAside { added, alternative: kept })
+    }
+  }
+}
 
-  if state.alternatives.count_by(it => it.author, (room_id, tx.user_id))
-      >= alternative.max_per_roommate {
+fn set_aside(
+  edit state: State,
+  edit tx: Tx,
+  room_id: Str,
+  room: Room,
+  clashed: Clashed,
+) -> AlternativeView {
+  count = state.alternatives.count_by(it => it.author, (room_id, tx.user_id))
+  if count >= alternative.max_per_roommate {
     fail error.conflict(
       "this batch clashes, and you have too many alternatives to keep another",
       code: "too_many_alternatives",
@@ -77,14 +123,12 @@ fn send_batch(edit state: State, edit tx: Tx, room_id: Str, sent: SentBatch) -> 
     author: tx.user_id,
     version: room.version,
     pieces: clashed.pieces,
+    moves: moves.between(room.plan.pieces, clashed.pieces),
     clashes: clashed.clashes,
   }
 
   state.alternatives.insert((room_id, id), Private(room_id, kept))
-  Created(BatchReply.alternative(SetAside {
-    added,
-    alternative: views.alternative_view(id, kept, room),
-  })).respond()
+  views.alternative_view(id, kept, room)
 }
 
 fn merge_or_refuse(edit room: Room, author: Str, batch: Batch) -> Outcome {
@@ -103,9 +147,36 @@ fn merge_or_refuse(edit room: Room, author: Str, batch: Batch) -> Outcome {
   }
 }
 
+data AlternativeSummary { id: Text, author: Text, version: Int }
+data AlternativeList is Json { alternatives: List<AlternativeSummary> }
+
+fn list(caller: SignedIn<Text>, request: Request, room_id: Str) -> AlternativeList {
+  database.read(request, state => {
+    viewer = access.viewer_for(state, caller, room_id)
+    room = access.room(state, viewer)
+    alternatives = access.alternatives(state, viewer).map(((id, kept)) => {
+      AlternativeSummary { id, author: views.author_name(kept, room), version: kept.version }
+    })
+
+    AlternativeList { alternatives }
+  })
+}
+
 fn show(caller: SignedIn<Text>, request: Request, room_id: Str, id: Str) -> AlternativeView {
   database.read(request, state => {
     viewer = access.viewer_for(state, caller, room_id)
     views.alternative_view(id, access.alternative(state, viewer, id), access.room(state, viewer))
+  })
+}
+
+fn withdraw(caller: SignedIn<Text>, request: Request, room_id: Str, id: Str) -> Response {
+  database.write(request, caller, (state, tx) => {
+    kept = access.alternative(state, access.writer_for(state, tx, room_id), id)
+    if not access.is_author(tx, kept) {
+      fail error.forbidden("only its author withdraws an alternative", code: "not_yours")
+    }
+
+    state.alternatives.remove((room_id, id))
+    http.empty(204)
   })
 }

@@ -84,6 +84,16 @@ fn Dorm.send(self, client: TestClient, base_version: Int, moves: [Text]) -> Repl
   client.post("{@path}/batches", batch(base_version, moves))
 }
 
+// Sends a batch that has to clash, and returns its alternative's path.
+fn Dorm.clash(self, client: TestClient, base_version: Int, moves: [Text]) -> Text {
+  "{@path}/alternatives/{@send(client, base_version, moves).text_at("alternative.id")}"
+}
+
+fn Dorm.authors(self) -> List<Text> {
+  listed = @staff.get("{@path}/alternatives")
+  List.filled_by(listed.int_at("alternatives.size"), i => listed.text_at("alternatives.{i}.author"))
+}
+
 test "only staff can supply a room" with scenarios {
   with_server(() => {
     created = log_in("housing").post("/rooms", room_json("Elm 12"))
@@ -239,6 +249,80 @@ test "a batch that makes no sense is refused" with scenarios {
     expect dorm.send(dorm.ann, 2, [swap_of(2, 3)]).text_at("error") == "no_such_version"
     expect dorm.send(dorm.ann, 1, List.filled(61, add(desk, 0, 0))).text_at("error")
       == "too_many_pieces"
+  })
+}
+
+test "a roommate adopts an alternative, with a move that makes room for it" with scenarios {
+  with_server(() => {
+    dorm = set_up_dorm()
+    _ = dorm.send(dorm.ann, 1, [place(2, 0, 12, :east)])
+    alternative = dorm.clash(dorm.bo, 1, [place(3, 20, 12, :east)])
+    adopted = dorm.ann.post("{alternative}/adopt", batch(2, [place(2, 0, 0)]))
+    expect adopted.status() == 200 and adopted.text_at("room.pieces.2.at.facing") == "east"
+    expect dorm.authors() == []
+  })
+}
+
+test "adopting an alternative that still clashes replaces it only for its author" with scenarios {
+  with_server(() => {
+    dorm = set_up_dorm()
+    alternative = dorm.clash(dorm.bo, 1, [place(3, 0, 0)])
+    expect dorm.ann.post("{alternative}/adopt", batch(1, [])).status() == 201
+    expect dorm.authors() == ["bo", "ann"]
+    expect dorm.bo.post("{alternative}/adopt", batch(1, [])).status() == 201
+    expect dorm.authors() == ["ann", "bo"] and dorm.bo.get(alternative).status() == 404
+  })
+}
+
+test "adopting overrules only the moves that the adopter has seen" with scenarios {
+  with_server(() => {
+    dorm = set_up_dorm()
+    _ = dorm.send(dorm.ann, 1, [place(4, 18, 0)])
+    first = dorm.clash(dorm.bo, 1, [place(4, 14, 0)])
+    _ = dorm.send(dorm.ann, 2, [place(4, 20, 0)])
+    again = dorm.bo.post("{first}/adopt", batch(2, []))
+    expect again.text_at("alternative.clashes.0.problem") == "moved_meanwhile"
+
+    second = "{dorm.path}/alternatives/{again.text_at("alternative.id")}"
+    expect dorm.bo.post("{second}/adopt", batch(3, [])).int_at("room.pieces.3.at.x") == 14
+  })
+}
+
+test "only its author adopts an alternative that adds or removes their belongings" with scenarios {
+  with_server(() => {
+    dorm = set_up_dorm()
+    adding = dorm.clash(dorm.ann, 1, [add(dresser, 0, 0, :east)])
+    mend = batch(1, [place(5, 0, 22, :east)])
+    expect dorm.bo.post("{adding}/adopt", mend).text_at("error") == "not_yours"
+    expect dorm.ann.post("{adding}/adopt", mend).text_at("room.pieces.4.roommate") == "ann"
+
+    removing = dorm.clash(dorm.ann, 2, [remove(5), place(2, 31, 0)])
+    expect dorm.bo.post("{removing}/adopt", batch(2, [place(2, 0, 0)])).status() == 403
+    expect dorm.bo.get(dorm.path).int_at("pieces.size") == 5 and dorm.authors() == ["ann"]
+  })
+}
+
+test "an alternative is withdrawn by its author, or when they move out" with scenarios {
+  with_server(() => {
+    dorm = set_up_dorm()
+    alternative = dorm.clash(dorm.ann, 1, [place(3, 0, 0)])
+    for client in [dorm.ann, dorm.bo] { _ = dorm.clash(client, 1, [place(3, 1, 0)]) }
+    expect dorm.bo.delete(alternative).status() == 403
+    expect dorm.staff.delete(alternative).status() == 403
+    expect dorm.ann.delete(alternative).status() == 204
+    _ = dorm.staff.delete("{dorm.path}/roommates/bo")
+    expect dorm.authors() == ["ann"]
+  })
+}
+
+test "each roommate may keep 50 alternatives" with scenarios {
+  with_server(() => {
+    dorm = set_up_dorm()
+    kept = List.filled_by(50, _ => dorm.clash(dorm.ann, 1, [place(3, 0, 0)]))
+    expect dorm.send(dorm.ann, 1, [place(3, 0, 0)]).text_at("error") == "too_many_alternatives"
+    expect dorm.ann.post("{kept[0]}/adopt", batch(1, [])).status() == 201
+    expect dorm.send(dorm.bo, 1, [place(3, 0, 0)]).status() == 201
+    expect dorm.send(dorm.ann, 1, [swap_of(2, 3)]).status() == 200
   })
 }
 

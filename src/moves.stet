@@ -115,3 +115,21 @@ fn Draft.find_movable(edit self, id: Int) -> Piece? {
   if piece.owner is :building { fail Forbidden.built_in(id) }
   piece
 }
+
+// Moves that make `after` from `before`. They name exact positions and have no swaps, so when
+// they're made on a later plan, they still put each piece where `after` shows it.
+pub fn between(before: Pieces, after: Pieces) -> List<Move> {
+  var moves = List<Move>()
+  for id, _ in before {
+    if not after.has(id) { moves.push(:remove(id)) }
+  }
+
+  for id, now in after {
+    match before.get(id) {
+      none => moves.push(:add(id, now))
+      some(was) => if was.at != now.at { moves.push(:place(id, now.at)) }
+    }
+  }
+
+  moves
+}

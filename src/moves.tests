@@ -48,3 +48,11 @@ test "a missing piece is noted if it was to be moved" {
     draft(furnished(), ann(), [:swap(2, 7), :place(7, corner), :place(8, corner), :remove(9)])
   expect changed == Draft { pieces: furnished(), missing: [7, 8] }
 }
+
+test "the moves between two drafts lead from one to the other" {
+  lamp = owned_by("ann", placed(dresser, 5, 5))
+  after = draft(furnished(), ann(), [:add(6, lamp), :swap(2, 6), :remove(3)]).pieces
+  net = between(furnished(), after)
+  expect net == [:remove(3), :place(2, lamp.at), :add(6, after[6])]
+  expect draft(furnished(), ann(), net).pieces == after
+}

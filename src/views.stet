@@ -54,11 +54,15 @@ pub AlternativeView is Json
 pub fn alternative_view(id: Str, kept: Alternative, room: Room) -> AlternativeView {
   AlternativeView {
     id,
-    author: room.roommates.get(kept.author) else panic("an alternative leaves with its author"),
+    author: author_name(kept, room),
     version: kept.version,
     clashes: clash_views(kept.clashes, kept.pieces),
     pieces: piece_views(room, kept.pieces, Map()),
   }
+}
+
+pub fn author_name(kept: Alternative, room: Room) -> Text {
+  room.roommates.get(kept.author) else panic("an alternative leaves with its author")
 }
 
 fn piece_views(room: Room, pieces: Pieces, routes: Map<Int, Route>) -> List<PieceView> {
