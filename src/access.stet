@@ -57,6 +57,11 @@ pub fn room(state: State, viewer: Viewer) -> Room {
 // Staff can see a room, but only those who live in it arrange it.
 pub fn room_to_arrange(state: State, tx: Tx, room_id: Str) -> Room {
   claim if succeeds { result.roommates.has(tx.user_id) }
+  claim if succeeds {
+    state.rooms.row(room_id) is some(stored)
+      and stored.read(private_rows.read_as(room_id)) is some(found)
+      and identical(found, result)
+  }
 
   found = room(state, writer_for(state, tx, room_id))
   if not found.roommates.has(tx.user_id) {

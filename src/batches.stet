@@ -9,7 +9,7 @@ import ./access
 import ./alternative { Alternative }
 import ./moves { Forbidden, Move }
 import ./piece { Piece, Position }
-import ./room { BadBatch, Batch, Clashed, Outcome, Room }
+import ./room { BadBatch, Batch, Clashed, Outcome, Room, keeps_belongings }
 import ./rooms { Movable }
 import ./state { database, State }
 import ./views { AlternativeView, RoomView }
@@ -86,13 +86,29 @@ fn send_batch(
   adopted: [Move],
   sent: SentBatch,
 ) -> BatchReply {
+  claim state.rooms.differs_only_at((old state).rooms, room_id)
+  claim if succeeds {
+    reader = private_rows.read_as(room_id)
+    (old state).rooms.row(room_id)?.read(reader) is some(was)
+      and state.rooms.row(room_id)?.read(reader) is some(now)
+      and was.roommates.has(tx.user_id)
+      and keeps_belongings(was, now, tx.user_id)
+  }
+
   var room = access.room_to_arrange(state, tx, room_id)
   var batch = Batch { base_version: sent.base_version, moves: copy adopted }
-  for move in sent.moves { batch.moves.push(move.to_move(edit room, tx.user_id)) }
+  spec found = room
+  for move in sent.moves {
+    invariant identical(room.plan, found.plan) and identical(room.roommates, found.roommates)
+
+    batch.moves.push(move.to_move(edit room, tx.user_id))
+  }
+
   added = batch.moves.filter_map(move => if move is :add(id, _) { some(id) } else { none })
 
   // Even a batch that clashes changes the room, which reserves the ids of its new pieces.
   outcome = merge_or_refuse(edit room, tx.user_id, batch)
+  prove keeps_belongings(found, room, tx.user_id)
   state.save_room(room_id, room)
   match outcome {
     :merged => :merged(Merged { added, room: views.room_view(room_id, room) })

@@ -51,6 +51,17 @@ pub type BadBatch = no_such_version | no_such_piece(Int) | too_many_pieces
 pub data Clashed { pieces: Pieces, clashes: List<Clash> }
 pub type Outcome = merged | clashed(Clashed)
 
+// Whether everything that belongs to a roommate other than `user` is still there, and still theirs.
+pub fn keeps_belongings(was: Room, now: Room, user: Str) -> Bool {
+  every id, piece in was.plan.pieces {
+    is_anothers = piece.owner is :student(owner) and owner != user and was.roommates.has(owner)
+    not is_anothers
+      or (now.plan.pieces.get(id) is some(kept)
+        and kept.owner == piece.owner
+        and kept.design == piece.design)
+  }
+}
+
 fn Room.mover(self, author: Str) -> Mover { Mover { id: author, roommates: @roommates.keys() } }
 
 fn Room.has_moved_since(self, id: Int, version: Int) -> Bool {
@@ -61,6 +72,7 @@ fn Room.has_moved_since(self, id: Int, version: Int) -> Bool {
 pub fn Room.merge(edit self, author: Str, batch: Batch) -> Outcome {
   claim identical(@roommates, old @roommates) and @plan.grid == old @plan.grid
   claim moves.respects_others(old @plan.pieces, @plan.pieces, (old self).mover(author))
+  claim keeps_belongings(old self, self, author)
 
   // The whole batch goes in, or else nothing does.
   claim if succeeds and result is :merged {

@@ -42,6 +42,8 @@ pub fn State.save_room(edit self, room_id: Str, take room: Room) {
 }
 
 pub fn State.move_out(edit self, edit tx: Tx, room_id: Str, member_id: Str) {
+  claim has_same_plans(old self, self)
+
   var room = access.room(self, access.writer_for(self, tx, room_id))
   room.move_out(member_id)
   @save_room(room_id, room)
@@ -53,11 +55,21 @@ pub fn State.move_out(edit self, edit tx: Tx, room_id: Str, member_id: Str) {
   tx.withhold_stored_responses(member_id)
 }
 
+spec fn has_same_plans(before: State, after: State) -> Bool {
+  every id: Text {
+    reader = private_rows.read_as(id)
+    identical(before.rooms.row(id)?.read(reader)?.plan, after.rooms.row(id)?.read(reader)?.plan)
+      and (before.rooms.row(id) is none) == (after.rooms.row(id) is none)
+  }
+}
+
 // Moves a deleted account out of its rooms. The library calls it as that member.
 pub fn State.remove_member(edit self, edit tx: Tx, _member_id: Str) {
   State { rooms: _, alternatives: _ } = self  // A new table won't compile until it's listed here.
   member_id = copy tx.user_id
   for room_id in @rooms.all_with_key(it => it.roommate, member_id).keys() {
+    invariant has_same_plans(old self, self)
+
     @move_out(edit tx, room_id, member_id)
   }
 }
@@ -66,18 +78,12 @@ pub State is saved_state.Stored {
   keeps_members = true
 
   fn rules(before: State, after: State, edit tx: Tx) {
-    State { rooms, alternatives: _ } = after  // A new table won't compile until it's listed here.
+    State { rooms, alternatives } = after  // A new table won't compile until it's listed here.
     (user, is_staff) = (copy tx.user_id, access.is_staff(tx.role))
 
     by_staff = is_staff
       or rooms.all_changes(before.rooms, (_, was, now) => was is not none and now is not none)
     tx.guard_rule("only staff add or delete a room", by_staff)
-
-    was_vacant = rooms.all_changes(before.rooms, (id, was, now) => {
-      now is not none or (was?.read(private_rows.read_as(id))?.roommates.is_empty() else true)
-    })
-
-    tx.guard_rule("only a vacant room is deleted", was_vacant)
 
     assigned_by_staff = is_staff or rooms.all_changes(before.rooms, (id, was, now) => {
       reader = private_rows.read_as(id)
@@ -88,5 +94,33 @@ pub State is saved_state.Stored {
     })
 
     tx.guard_rule("only staff move someone else in or out", assigned_by_staff)
+
+    arranged_by_roommates = rooms.all_changes(before.rooms, (id, was, now) => {
+      reader = private_rows.read_as(id)
+      was_room = was?.read(reader) else return true
+      now_room = now?.read(reader) else return true
+      was_room.roommates.has(user) or now_room.plan.pieces == was_room.plan.pieces
+    })
+
+    kept_arranged = tx.keeps_rule("only its roommates arrange a room", arranged_by_roommates)
+    proved require kept_arranged
+
+    // A room can't be deleted while anyone lives in it, since their belongings would go with it.
+    belongings_stay = rooms.all_changes(before.rooms, (id, was, now) => {
+      reader = private_rows.read_as(id)
+      was_room = was?.read(reader) else return true
+      now_room = now?.read(reader) else return was_room.roommates.is_empty()
+      room.keeps_belongings(was_room, now_room, user)
+    })
+
+    kept_belongings = tx.keeps_rule("nobody removes another roommate's belongings", belongings_stay)
+    proved require kept_belongings
+
+    has_author = alternatives.all_changes(before.alternatives, (_, _, now) => {
+      stored = now else return true
+      stored.read(private_rows.read_as(stored.owner))?.author == user
+    })
+
+    tx.guard_rule("an alternative is by the roommate who sent it", has_author)
   }
 }
