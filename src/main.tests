@@ -1,6 +1,10 @@
 // These tests run the real server on a simulated network, disk and clock.
 import json
+import tasks
+import server/access_test { Customer }
+import server/request_search
 import server/scenarios { Reply, TestClient, anonymous, as_user, day, kill, start, wait }
+import server/two_worlds
 import ./geometry { Direction }
 import ./grid { Offset }
 import ./piece { Design, Position }
@@ -332,5 +336,115 @@ test "an old session needs the password to delete the account" with scenarios {
     wait(day)
     expect ann.delete("/me").status() == 403
     expect ann.call("DELETE", "/me", `{"password":"ann password"}`).status() == 204
+  })
+}
+
+// `simulate` runs each of the next three tests many times, with the server's tasks in other orders.
+test "when both roommates claim the same corner at once, one gets an alternative" with scenarios {
+  with_server(() => {
+    dorm = set_up_dorm()
+    clients = [dorm.ann, dorm.bo]
+    statuses = simulate(only: [], () => {
+      tasks.map_index(2, i => dorm.send(clients[i], 1, [add(dresser, 0, 22, :east)]).status())
+    })
+
+    expect statuses.sorted() == [200, 201]
+    expect dorm.ann.get(dorm.path).int_at("pieces.size") == 5 and dorm.authors().size == 1
+  })
+}
+
+test "when both roommates adopt the same alternative at once, it's merged once" with scenarios {
+  with_server(() => {
+    dorm = set_up_dorm()
+    clients = [dorm.ann, dorm.bo]
+    alternative = dorm.clash(dorm.ann, 1, [place(2, 31, 0)])
+    statuses = simulate(only: [], () => {
+      tasks.map_index(
+        2,
+        i => clients[i].post("{alternative}/adopt", batch(1, [place(3, 0, 0)])).status(),
+      )
+    })
+
+    expect statuses.sorted() == [200, 404] and dorm.ann.get(dorm.path).int_at("version") == 2
+  })
+}
+
+// Ann swaps the beds, while Bo moves the dresser and then sends a batch that clashes.
+fn Dorm.send_with_key(self, i: Int) -> Reply {
+  (client, move) = [(@ann, swap_of(2, 3)), (@bo, place(4, 18, 0)), (@bo, add(desk, 0, 0))][i]
+  @send(client.with_header("idempotency-key", "key-{i}"), 1, [move])
+}
+
+test "whatever fails, a swap is whole, an acknowledged batch is kept, and a retry isn't doubled"
+    with scenarios {
+  set_time_limit(5m)
+  with_server(() => {
+    dorm = set_up_dorm()
+    replies = simulate(() => tasks.map_index(3, i => dorm.send_with_key(i)))
+
+    room = dorm.ann.get(dorm.path)
+    beds = (room.int_at("pieces.1.at.x"), room.int_at("pieces.2.at.x"))
+    expect beds == (31, 0) or (beds == (0, 31) and replies[0].end is not :status(200))
+    if replies[1].end is :status(200) { expect room.int_at("pieces.3.at.x") == 18 }
+    if replies[2].end is :status(201) { expect dorm.authors() == ["bo"] }
+
+    expect tasks.map_index(3, i => dorm.send_with_key(i).status()) == [200, 200, 201]
+    settled = dorm.ann.get(dorm.path)
+    expect settled.int_at("version") == 3 and settled.int_at("pieces.1.at.x") == 31
+    expect dorm.authors() == ["bo"]
+  })
+}
+
+test "someone who has moved out can't see the room by repeating a request" with scenarios {
+  with_server(() => {
+    dorm = set_up_dorm()
+    expect dorm.send_with_key(0).contains("Elm 12")
+    _ = dorm.staff.delete("{dorm.path}/roommates/ann")
+    expect not dorm.send_with_key(0).contains("Elm 12")
+  })
+}
+
+// A customer is one room. The next tests find each route by themselves.
+fn set_up_customer(name: Str) -> Customer {
+  staff = log_in("housing")
+  (ann, bo, spare) = (sign_up(name), sign_up("{name}2"), sign_up("{name}3"))
+  path = "/rooms/{staff.post("/rooms", room_json("{name}'s room")).text_at("id")}"
+  for suffix in ["", "2", "3"] { _ = staff.put("{path}/roommates/{name}{suffix}", "") }
+
+  dorm = Dorm { staff, ann, bo, path }
+  _ = dorm.send(ann, 1, [add(Design { ..dresser, name: "{name}'s dresser" }, 0, 22, :east)])
+  _ = dorm.send(bo, 2, [swap_of(2, 3), place(5, 35, 22, :west)])
+  _ = ann.post("{dorm.clash(ann, 3, [remove(5), place(3, 31, 0)])}/adopt", batch(3, []))
+  _ = dorm.clash(bo, 1, [swap_of(2, 3)])
+  _ = dorm.send(bo, 3, [add(dresser, 0, 22, :east)])
+  _ = dorm.send(bo, 4, [remove(6)])
+  Customer {
+    people: [ann, bo],
+    staff: [staff],
+    staff_only: ["POST /rooms", "DELETE /rooms/:room_id", "/rooms/:room_id/roommates/*"],
+    leavers: [(spare, staff.new_request("DELETE", "{path}/roommates/{name}3", ""))],
+  }
+}
+
+test "each route keeps rooms apart" with scenarios {
+  set_time_limit(5m)
+  access_test.run(with_server, set_up_customer)
+}
+
+test "no sequence of requests breaks a rule" (seed: request_search.Seed) with scenarios {
+  set_time_limit(5m)
+  request_search.run(with_server, seed, set_up_customer)
+}
+
+test "nobody outside the room can tell what Ann has brought" with scenarios {
+  set_time_limit(5m)
+  two_worlds.run(with_server, worlds => {
+    dorm = set_up_dorm()
+    outsider = set_up_customer("cy").people[0]
+    _ = worlds.secretly(
+      owner: dorm.ann,
+      outsiders: [outsider, anonymous()],
+      () => dorm.send(dorm.ann, 1, [add(dresser, 0, 22, :east)]),
+    )
   })
 }
