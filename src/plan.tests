@@ -1,3 +1,5 @@
+import random
+import ./model
 import ./samples { bed, double, numbered, partition, placed }
 
 test "an empty room is usable" { expect judge(double, Map()) is :usable(_) }
@@ -15,4 +17,38 @@ test "all of an arrangement's clashes are reported together" {
     Clash { problem: :unreachable, piece: 1, obstructed_by: [2, 3] },
     Clash { problem: :unreachable, piece: 3 },
   ])
+}
+
+test "a plan's clashes are the ones that a plain model finds" (seed: u32) {
+  var rng = random.new(seed)
+  grid = model.random_grid(edit rng)
+  pieces = numbered(List.filled_by(1 + rng.below(7), i => {
+    model.random_piece(edit rng, if i == 1 { :building } else { :housing })
+  }))
+
+  clashes: List<Clash> = if judge(grid, pieces) is :clashing(found) { found } else { [] }
+  expect clashes.filter(clash => clash.problem is not :unreachable) == model.misfits(grid, pieces)
+  for id, piece in pieces {
+    reported = clashes.first_where(clash => clash.problem is :unreachable and clash.piece == id)
+    expect (reported is none)
+      == (piece.design.kind is :obstacle or model.can_reach(grid, pieces, id))
+    if reported is some(clash) { check_blame(grid, pieces, id, clash.obstructed_by) }
+  }
+}
+
+fn check_blame(grid: Grid, pieces: Pieces, id: Int, blamed: [Int]) {
+  others = pieces.keys().filter(other => other != id)
+  movable = others.filter(other => pieces[other].owner is not :building)
+  enough_alone = movable.filter(other => model.can_reach(grid, pieces, id, [other]))
+  if enough_alone != [] {
+    expect blamed == enough_alone
+  } else if not model.can_reach(grid, pieces, id, others) {
+    expect blamed == []
+  } else {
+    expect model.can_reach(grid, pieces, id, blamed) and not blamed.has(id)
+    expect blamed.all(
+      spared => not model.can_reach(grid, pieces, id, blamed.filter(other => other != spared))
+    )
+    expect blamed.all(other => movable.has(other)) == model.can_reach(grid, pieces, id, movable)
+  }
 }

@@ -1,0 +1,217 @@
+// A slow, plain version of what makes a plan usable, and small random rooms to try it on. It works
+// point by point from README.md's words, and calls none of the real geometry.
+import random
+import ./clash { Clash }
+import ./geometry { Direction }
+import ./grid { Door, Grid }
+import ./piece { Clearance, Design, Kind, Owner, Piece, Pieces, Position }
+
+type Cell = (Int, Int)
+type Point = (Int, Int, Int)
+
+// The cell that's `right` from the piece's left edge and `forward` from its back.
+fn cell_of(piece: Piece, right: Int, forward: Int) -> Cell {
+  (left, backward) = (piece.design.width - 1 - right, piece.design.depth - 1 - forward)
+  match piece.at.facing {
+    :south => (piece.at.x + right, piece.at.y + forward)
+    :north => (piece.at.x + left, piece.at.y + backward)
+    :east => (piece.at.x + forward, piece.at.y + left)
+    :west => (piece.at.x + backward, piece.at.y + right)
+  }
+}
+
+fn filled(piece: Piece) -> Set<Point> {
+  Design { width, depth, height_cm, raised_cm, leg_width, .. } = piece.design
+  var points = Set<Point>()
+  for right in 0..width {
+    for forward in 0..depth {
+      (x, y) = cell_of(piece, right, forward)
+      is_leg =
+        min(right, width - 1 - right) < leg_width and min(forward, depth - 1 - forward) < leg_width
+      for z in (if is_leg { 0 } else { raised_cm })..height_cm { points.add((x, y, z)) }
+    }
+  }
+
+  points
+}
+
+fn needed(piece: Piece) -> Set<Point> {
+  Design { width, depth, height_cm, clear, .. } = piece.design
+  var points = Set<Point>()
+  for right in -clear.left..width + clear.right {
+    for forward in -clear.back..depth + clear.front {
+      (x, y) = cell_of(piece, right, forward)
+      if 0 <= right < width and 0 <= forward < depth {
+        for z in height_cm..height_cm + clear.above_cm { points.add((x, y, z)) }
+      } else if 0 <= right < width or 0 <= forward < depth {
+        for z in clear.from_cm..(clear.to_cm else height_cm) { points.add((x, y, z)) }
+      }
+    }
+  }
+
+  points
+}
+
+fn is_in_room(grid: Grid, points: Set<Point>) -> Bool {
+  points.all(((x, y, z)) => 0 <= x < grid.width and 0 <= y < grid.depth and z < grid.ceiling_cm)
+}
+
+fn is_near_door(grid: Grid, x: Int, y: Int, within: Int) -> Bool {
+  (along, inward) = match grid.door.wall {
+    :north => (x, y)
+    :south => (x, grid.depth - 1 - y)
+    :west => (y, x)
+    :east => (y, grid.width - 1 - x)
+  }
+
+  0 <= along - grid.door.offset < grid.door.width and 0 <= inward < within
+}
+
+// Every clash but those about walking.
+pub fn misfits(grid: Grid, pieces: Pieces) -> List<Clash> {
+  var found = List<Clash>()
+  for id, piece in pieces {
+    (solid, clear) = (filled(piece), needed(piece))
+    if not is_in_room(grid, solid) { found.push(Clash { problem: :outside_room, piece: id }) }
+    if not is_in_room(grid, clear) { found.push(Clash { problem: :no_room_to_use, piece: id }) }
+    overlapping = pieces.keys().filter(other => other < id and filled(pieces[other]).has_any(solid))
+    if overlapping != [] {
+      found.push(Clash { problem: :overlap, piece: id, obstructed_by: overlapping })
+    }
+
+    crowding = pieces.keys().filter(other => filled(pieces[other]).has_any(clear))
+    if crowding != [] {
+      found.push(Clash { problem: :clear_space_blocked, piece: id, obstructed_by: crowding })
+    }
+  }
+
+  swing = if grid.door.opens is :inward { Int(grid.door.width) } else { 1 }
+  at_door = pieces.keys().filter(id => {
+    filled(pieces[id])
+      .any(((x, y, z)) => is_near_door(grid, x, y, swing) and z < grid.door.height_cm)
+  })
+
+  if at_door != [] {
+    found.push(Clash { problem: :door_blocked, piece: none, obstructed_by: at_door })
+  }
+
+  found
+}
+
+fn square(grid: Grid, corner: Cell) -> List<Cell> {
+  side = grid.path_width
+  List.filled_by(side * side, i => (corner.0 + i % side, corner.1 + i / side))
+}
+
+// For each side that the piece is used from, the lines of cells that lead straight out from it.
+fn approaches(piece: Piece) -> List<List<List<Cell>>> {
+  Design { kind, width, depth, clear, .. } = piece.design
+  reach = if kind is :bed { 1 } else { clear.front + 1 }
+  front =
+    List.filled_by(width, right => List.filled_by(reach, n => cell_of(piece, right, depth + n)))
+  if kind is not :bed { return [front] }
+  [
+    front,
+    List.filled_by<List<Cell>>(width, right => [cell_of(piece, right, -1)]),
+    List.filled_by<List<Cell>>(depth, forward => [cell_of(piece, -1, forward)]),
+    List.filled_by<List<Cell>>(depth, forward => [cell_of(piece, width, forward)]),
+  ]
+}
+
+// Whether a person can walk to the piece, once those in `lifted` are out of the way.
+pub fn can_reach(grid: Grid, pieces: Pieces, id: Int, lifted: [Int] = []) -> Bool {
+  var blocked = Set<Cell>()
+  for other, piece in pieces {
+    for (x, y, z) in filled(piece) {
+      if z < grid.headroom_cm and not lifted.has(other) { blocked.add((x, y)) }
+    }
+  }
+
+  var seen = Set<Cell>(), to_try = List<Cell>()
+  for i in 0..grid.width * grid.depth {
+    corner = (i % grid.width, i / grid.width)
+    if square(grid, corner).all(((x, y)) => is_near_door(grid, x, y, grid.path_width)) {
+      to_try.push(corner)
+    }
+  }
+
+  sides = approaches(pieces[id])
+  while to_try.pop() is some((x, y)) {
+    person = square(grid, (x, y))
+    can_stand = person.all(
+      cell => 0 <= cell.0 < grid.width and 0 <= cell.1 < grid.depth and not blocked.has(cell)
+    )
+    if seen.has((x, y)) or not can_stand { continue }
+    seen.add((x, y))
+    for lines in sides {
+      faced = lines.count(line => line.any(cell => person.has(cell)))
+      if faced == min(lines.size, grid.path_width) { return true }
+    }
+
+    to_try.append([(x - 1, y), (x + 1, y), (x, y - 1), (x, y + 1)])
+  }
+
+  false
+}
+
+pub fn is_usable(grid: Grid, pieces: Pieces) -> Bool {
+  misfits(grid, pieces) == []
+    and pieces.all((id, piece) => piece.design.kind is :obstacle or can_reach(grid, pieces, id))
+}
+
+// The rooms are only 6 cm high, so that points are few and heights often tie.
+pub fn random_grid(edit rng: random.Rng) -> Grid {
+  path_width = 1 + rng.below(3)
+  door = Door {
+    wall: Direction.all[rng.below(4)],
+    offset: rng.below(4),
+    width: path_width + rng.below(2),
+    height_cm: 5,
+    opens: if rng.below(2) == 0 { :inward } else { :outward },
+  }
+
+  Grid {
+    cell_cm: 30,
+    width: 7 + rng.below(4),
+    depth: 7 + rng.below(4),
+    ceiling_cm: 6,
+    path_width,
+    headroom_cm: 4,
+    door,
+  }
+}
+
+pub fn random_position(edit rng: random.Rng) -> Position {
+  Position { x: rng.below(8), y: rng.below(8), facing: Direction.all[rng.below(4)] }
+}
+
+fn seldom(edit rng: random.Rng) -> Int {
+  if rng.below(5) == 0 { 1 + rng.below(2) } else { 0 }
+}
+
+pub fn random_piece(edit rng: random.Rng, owner: Owner) -> Piece {
+  (width, depth, height_cm) = (1 + rng.below(5), 1 + rng.below(3), 1 + rng.below(7))
+  from_cm = rng.below(height_cm)
+  clear = Clearance {
+    front: rng.below(3),
+    back: seldom(edit rng),
+    left: seldom(edit rng),
+    right: seldom(edit rng),
+    from_cm,
+    to_cm: if rng.below(2) == 0 { none } else { from_cm + 1 + rng.below(3) },
+    above_cm: seldom(edit rng),
+  }
+
+  design = Design {
+    name: "piece",
+    kind: Kind.all[rng.below(if owner is :building { 3 } else { 2 })],
+    width,
+    depth,
+    height_cm,
+    raised_cm: rng.below(height_cm),
+    leg_width: rng.below(min(width, depth) + 1),
+    clear,
+  }
+
+  Piece { design, at: random_position(edit rng), owner }
+}
