@@ -1,0 +1,13 @@
+import ./samples { double }
+
+test "the door's space lies against whichever wall it's on" {
+  (wall, area) = each(
+    (Direction.north, Area { west: 16, north: 0, east: 24, south: 8 }),
+    (Direction.east, Area { west: 32, north: 16, east: 40, south: 24 }),
+    (Direction.south, Area { west: 16, north: 22, east: 24, south: 30 }),
+    (Direction.west, Area { west: 0, north: 16, east: 8, south: 24 }),
+  )
+
+  expect Grid { ..double, door: Door { ..double.door, wall } }.door_space()
+    == Space { area, low: 0, high: 200 }
+}
