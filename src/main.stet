@@ -26,8 +26,13 @@ claim never uses private_rows.read_as except [
 
 fn add_routes(edit router: http.Router<Text>) {
   accounts.add_routes(edit router)
-  rooms.add_routes(edit router)
-  batches.add_routes(edit router)
+
+  // Explaining the clashes in a large, crowded room can come close to the usual CPU limit.
+  router.with(http.Options { cpu: 1s }, group => {
+    rooms.add_routes(edit group)
+    batches.add_routes(edit group)
+  })
+
   router.health("/healthz", () => true)
 }
 

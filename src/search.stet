@@ -11,13 +11,18 @@ type PieceSet = u64
 
 fn only(index: Int) -> PieceSet { u64(1) << index }
 
-// Spots are numbered row by row. `blockers` has the pieces that a person would hit at each.
-type Floor { grid: Grid, columns: Int, rows: Int, doorway: List<Int>, blockers: List<PieceSet> }
+// Spots are numbered row by row. For each, `blockers` has the pieces that a person would hit there,
+// and `neighbors` has the spots to its north, east, south and west, or itself where there's a wall.
+type Floor {
+  columns: Int,
+  grid: Grid,
+  blockers: List<PieceSet>,
+  neighbors: List<[Int; 4]>,
+  doorway: List<Int> = [],
+}
 
 // How many steps each spot is from the door, if it can be reached.
 type Distances = List<i32?>
-
-const headings = [(0, -1), (1, 0), (0, 1), (-1, 0)]
 
 fn Floor.new(grid: Grid, pieces: Pieces) -> Floor {
   require pieces.size <= max_pieces
@@ -35,7 +40,17 @@ fn Floor.new(grid: Grid, pieces: Pieces) -> Floor {
     }
   }
 
-  var floor = Floor { grid, columns, rows, doorway: [], blockers }
+  neighbors = List.filled_by(columns * rows, number => {
+    (x, y) = (number % columns, number / columns)
+    [
+      if y > 0 { number - columns } else { number },
+      if x < columns - 1 { number + 1 } else { number },
+      if y < rows - 1 { number + columns } else { number },
+      if x > 0 { number - 1 } else { number },
+    ]
+  })
+
+  var floor = Floor { columns, grid, blockers, neighbors }
   floor.doorway = floor.spots_where(spot => walk.is_in_doorway(grid, spot))
   floor
 }
@@ -44,7 +59,7 @@ fn Floor.spot(self, number: Int) -> Spot { Spot { x: number % @columns, y: numbe
 
 fn Floor.spots_where(self, is_wanted: fn(Spot) -> Bool) -> List<Int> {
   var found = List<Int>()
-  for y in 0..@rows {
+  for y in 0..@blockers.size / @columns {
     for x in 0..@columns {
       if is_wanted(Spot { x, y }) { found.push(y * @columns + x) }
     }
@@ -53,14 +68,10 @@ fn Floor.spots_where(self, is_wanted: fn(Spot) -> Bool) -> List<Int> {
   found
 }
 
-fn Floor.neighbor(self, spot: Spot, heading: (Int, Int)) -> Int? {
-  (x, y) = (spot.x + heading.0, spot.y + heading.1)
-  if 0 <= x < @columns and 0 <= y < @rows { y * @columns + x } else { none }
-}
-
 // Walks everywhere that it can, as if the `lifted` pieces weren't there.
 fn Floor.explore(self, lifted: PieceSet = 0) -> Distances {
   var distances = List<i32?>.filled(@blockers.size, none), queue = List<(Int, i32)>()
+  queue.reserve(@blockers.size)
   for number in @doorway {
     if (@blockers[number] & ~lifted) != 0 { continue }
     distances[number] = 0
@@ -71,9 +82,7 @@ fn Floor.explore(self, lifted: PieceSet = 0) -> Distances {
   while done < queue.size {
     (number, distance) = queue[done]
     done += 1
-    here = @spot(number)
-    for heading in headings {
-      next = @neighbor(here, heading) else continue
+    for next in @neighbors[number] {
       if distances[next] is not none or (@blockers[next] & ~lifted) != 0 { continue }
       distances[next] = distance + 1
       queue.push((next, distance + 1))
@@ -97,22 +106,18 @@ fn nearest(distances: Distances, goals: [Int]) -> (Int, i32)? {
 // for as long as it can, so that a route has few turns.
 fn Floor.trail(self, distances: Distances, goals: [Int]) -> List<Int>? {
   (goal, length) = try nearest(distances, goals)
-  var trail: List<Int> = [goal], here = goal, heading = headings[0]
+  var trail: List<Int> = [goal], here = goal, heading = 0
   for distance in reverse 0..length {
-    if @distance_beside(distances, here, heading) != distance {
-      heading = headings.first_where(turn => @distance_beside(distances, here, turn) == distance)
+    if distances[@neighbors[here][heading]] != distance {
+      heading = @neighbors[here].find_where(next => distances[next] == distance)
         else panic("a spot that was reached has a neighbor that's nearer the door")
     }
 
-    here += heading.1 * @columns + heading.0
+    here = @neighbors[here][heading]
     trail.push(here)
   }
 
   trail
-}
-
-fn Floor.distance_beside(self, distances: Distances, number: Int, heading: (Int, Int)) -> i32? {
-  distances[try @neighbor(@spot(number), heading)]
 }
 
 fn Floor.route_along(self, trail: [Int]) -> Route {

@@ -1,0 +1,136 @@
+// Sends the built server the largest room and the costliest batch that its limits allow, and then
+// kills it to see that they were saved.
+import exec
+import json { Json }
+import settings
+import unix
+import web
+
+data Login is Json { name: Text, password: Text }
+data Joined is Json { token: Text }
+
+const password = "a long password"
+
+// Starts the server, and waits until it says that it's ready.
+fn start() -> exec.Child {
+  program = settings.program("PROGRAM") else panic("PROGRAM isn't set")
+  options = exec.Start {
+    output: :pipe,
+    error: :inherit,
+    overrides: exec.any_environment(),
+    env: [
+      exec.Variable { name: "STAFF_NAME", value: "housing" },
+      exec.Variable { name: "STAFF_PASSWORD", value: password },
+    ],
+  }
+
+  :started(server) = exec.start(program, options) else panic("the server didn't start")
+  if Exec.stream(server, :output)?.next() is none { panic("the server didn't start") }
+  server
+}
+
+fn signed_in(path: Url, name: Str) -> web.Client {
+  url = settings.url("URL") else panic("URL isn't set")
+  var api = web.Client { site: web.site(url) }
+  token = api.post_json<Joined>(path, json.encode(Login { name, password })).token
+  api.auth = web.bearer_from_secret(token, url)
+  api
+}
+
+data Door { wall: Text = "south", offset: Int = 0, width: Int = 1 }
+
+data Grid {
+  cell_cm: Int = 10,
+  width: Int = 100,
+  depth: Int = 100,
+  ceiling_cm: Int = 300,
+  path_width: Int = 1,
+  door: Door = Door {},
+}
+
+data Design {
+  name: Text = "é".repeat(60),
+  kind: Text,
+  width: Int,
+  depth: Int = 1,
+  height_cm: Int = 50,
+}
+
+data Position { x: Int, y: Int, facing: Text }
+data Piece { design: Design, at: Position }
+data NewRoom is Json { name: Text, grid: Grid, built_in: List<Piece>, furniture: List<Piece> }
+data Place { type: Text = "place", piece: Int, at: Position }
+data Batch is Json { base_version: Int, moves: List<Place> }
+
+data Known is Json { id: Text }
+data Label { id: Int }
+data Clash { obstructed_by: List<Label> }
+data Alternative is Json { id: Text, clashes: List<Clash> }
+data SetAside is Json { alternative: Alternative }
+data Room is Json { version: Int }
+data Merged is Json { room: Room }
+
+// A built-in wall makes a corridor, one cell wide, along the north wall.
+fn largest_room() -> NewRoom {
+  wall = Piece {
+    design: Design { kind: "obstacle", width: 70 },
+    at: Position { x: 0, y: 1, facing: "south" },
+  }
+
+  boxes = List.filled_by(63, i => Piece {
+    design: Design { kind: "furniture", width: 1 },
+    at: Position { x: 10 + i, y: 50, facing: "south" },
+  })
+
+  NewRoom { name: "Hall", grid: Grid {}, built_in: [wall], furniture: boxes }
+}
+
+// The boxes fill the corridor, so that each is cut off by all of those in front of it. Showing that
+// none of those can be spared takes some 2,000 searches of the whole floor.
+fn costliest_batch() -> Batch {
+  Batch {
+    base_version: 1,
+    moves: List.filled_by(256, i => Place {
+      piece: 2 + i % 63,
+      at: Position { x: i % 63, y: 0, facing: "east" },
+    }),
+  }
+}
+
+fn main() {
+  var server = start()
+  (staff, ann) = (signed_in("/login", "housing"), signed_in("/join", "ann"))
+  room = staff.post_json<Known>("/rooms", json.encode(largest_room())).id
+  _ = staff.request("/rooms/{room}/roommates/ann", web.Request { method: "PUT" })
+
+  began = Clock.monotonic()
+  kept =
+    ann.post_json<SetAside>("/rooms/{room}/batches", json.encode(costliest_batch())).alternative
+  Console.print("the costliest batch took {Clock.monotonic() - began}")
+  if kept.clashes.map(clash => clash.obstructed_by.size) != List.filled_by(62, i => 62 - i) {
+    panic("the wrong boxes are blamed")
+  }
+
+  _ = exec.stop(server, :kill, 0s)
+  server = start()
+  if ann.get_json<Alternative>("/rooms/{room}/alternatives/{kept.id}") != kept {
+    panic("the alternative is lost")
+  }
+
+  mend = Batch {
+    base_version: 1,
+    moves: List.filled_by(62, i => Place {
+      piece: 2 + i,
+      at: Position { x: i, y: 20, facing: "north" },
+    }),
+  }
+
+  merged = ann.post_json<Merged>("/rooms/{room}/alternatives/{kept.id}/adopt", json.encode(mend))
+  if merged.room.version != 2 { panic("the mended alternative wasn't merged") }
+
+  // On Windows, :term is a kill.
+  stopped = exec.stop(server, :term, 10s)
+  if stopped is not :exited(0) and Process.system() is not :windows {
+    panic("the server didn't stop cleanly")
+  }
+}
