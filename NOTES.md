@@ -24,3 +24,30 @@ SPEC.md is a short brief, so these were decided without the owner.
 5. Nobody else can remove my belongings.
 6. A move of mine is never undone by a roommate who hadn't seen it.
 7. Only my roommates and housing staff can see our room, and only roommates can rearrange it.
+
+## Other rules that a user would notice
+- Only the end of a batch has to be usable. Its moves are made in order, on the latest plan.
+- A swap trades the two pieces' north-west cells and facings.
+- Putting a piece where a roommate has just put it is no clash, and nor is removing one that's gone.
+  Removing one that has been moved since the base version is a clash, even for its owner.
+- A move that isn't allowed, or that names a piece or a version that never existed, refuses the
+  whole batch, and leaves no alternative.
+- Housing's furniture can be moved but not removed, and what's built in can't be moved. A room's
+  grid and a piece's design never change.
+- Every piece is somewhere in the room. Nothing can be put aside, which would be a way to remove it.
+- Clear spaces may overlap each other, the door's space and the paths.
+- A door that opens inward keeps a whole square clear, and one that opens outward a strip one cell
+  deep. A closet's or a bathroom's door is a built-in piece of furniture with a clear space.
+- A person can't step over anything, so rugs are left out of a plan.
+- To reach a piece, a person faces as much of its side as they're wide, or all of a shorter side.
+- Built-in pieces are blamed for cutting off a walk only if moving the others wouldn't help. Nothing
+  is blamed if the piece faces a wall.
+- An alternative shows the plan and the clashes as they were when it was made. Adopting it puts its
+  changed pieces where it shows them, on the latest plan, which is checked afresh.
+- Only its author can adopt an alternative that adds or removes their belongings.
+- An adopted alternative disappears once it's merged. If it clashes again, its author gets a new one
+  in its place, and anyone else gets one of their own.
+- Moving out, or deleting an account, withdraws that person's alternatives. Someone who moves back
+  in owns again whatever of theirs is still there.
+- A staff account can't be a roommate. A student may be assigned to more than one room.
+- Someone else's room is 404, as if it didn't exist.
