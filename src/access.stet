@@ -76,9 +76,8 @@ pub fn alternative(state: State, viewer: Viewer, id: Str) -> Alternative {
   error.found(stored.read(viewer.reader))
 }
 
-pub fn alternatives(state: State, viewer: Viewer) -> List<(Text, Alternative)> {
-  keys = state.alternatives.all().under(viewer.reader.owner).keys()
-  keys.map(((_, id)) => (id, alternative(state, viewer, id)))
+pub fn alternative_ids(state: State, viewer: Viewer) -> List<Text> {
+  state.alternatives.all().under(viewer.reader.owner).keys().map(((_, id)) => id)
 }
 
 pub fn is_author(tx: Tx, kept: Alternative) -> Bool { kept.author == tx.user_id }

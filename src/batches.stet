@@ -170,7 +170,8 @@ fn list(caller: SignedIn<Text>, request: Request, room_id: Str) -> AlternativeLi
   database.read(request, state => {
     viewer = access.viewer_for(state, caller, room_id)
     room = access.room(state, viewer)
-    alternatives = access.alternatives(state, viewer).map(((id, kept)) => {
+    alternatives = access.alternative_ids(state, viewer).map(id => {
+      kept = access.alternative(state, viewer, id)
       AlternativeSummary { id, author: views.author_name(kept, room), version: kept.version }
     })
 
