@@ -89,7 +89,9 @@ pub fn Room.merge(edit self, author: Str, batch: Batch) -> Outcome {
 
   // A piece that has moved since the author looked stays where it is.
   claim every id, was in old @plan.pieces {
-    if (old self).has_moved_since(id, batch.base_version) { @plan.pieces.get(id)?.at == was.at }
+    if (old @moved_in).get(id) is some(version) and version > batch.base_version {
+      @plan.pieces.get(id)?.at == was.at
+    }
   }
 
   // The room remembers each move, for as long as the piece is there.
@@ -97,7 +99,7 @@ pub fn Room.merge(edit self, author: Str, batch: Batch) -> Outcome {
     if (old @plan.pieces).get(id)?.at == now.at {
       @moved_in.get(id) == (old @moved_in).get(id)
     } else {
-      @has_moved_since(id, old @version)
+      @moved_in.get(id) == @version
     }
   }
 
