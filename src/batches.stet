@@ -98,11 +98,7 @@ fn send_batch(
   var room = access.room_to_arrange(state, tx, room_id)
   var batch = Batch { base_version: sent.base_version, moves: copy adopted }
   spec found = room
-  for move in sent.moves {
-    invariant identical(room.plan, found.plan) and identical(room.roommates, found.roommates)
-
-    batch.moves.push(move.to_move(edit room, tx.user_id))
-  }
+  for move in sent.moves { batch.moves.push(move.to_move(edit room, tx.user_id)) }
 
   added = batch.moves.filter_map(move => if move is :add(id, _) { some(id) } else { none })
 

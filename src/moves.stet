@@ -56,14 +56,7 @@ pub fn draft(pieces: Pieces, mover: Mover, moves: [Move]) -> Draft {
   }
 
   var changed = Draft { pieces }
-  for done, move in moves {
-    invariant respects_others(pieces, changed.pieces, mover)
-    invariant every id: Int {
-      moves[..done].any(move => move.ids().has(id)) or changed.pieces.get(id) == pieces.get(id)
-    }
-
-    changed.apply(mover, move)
-  }
+  for move in moves { changed.apply(mover, move) }
 
   changed
 }

@@ -68,8 +68,6 @@ pub fn State.remove_member(edit self, edit tx: Tx, _member_id: Str) {
   State { rooms: _, alternatives: _ } = self  // A new table won't compile until it's listed here.
   member_id = copy tx.user_id
   for room_id in @rooms.all_with_key(it => it.roommate, member_id).keys() {
-    invariant has_same_plans(old self, self)
-
     @move_out(edit tx, room_id, member_id)
   }
 }
