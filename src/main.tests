@@ -433,7 +433,7 @@ test "each route keeps rooms apart" with scenarios {
 
 test "no sequence of requests breaks a rule" (seed: request_search.Seed) with scenarios {
   set_time_limit(5m)
-  request_search.run(with_server, seed, set_up_customer)
+  request_search.run(with_server, seed, set_up_customer, requests: 250)
 }
 
 test "nobody outside the room can tell what Ann has brought" with scenarios {
