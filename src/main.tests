@@ -6,7 +6,7 @@ import server/request_search
 import server/scenarios { Reply, TestClient, anonymous, as_user, day, kill, start, wait }
 import server/two_worlds
 import ./geometry { Direction }
-import ./grid { Offset }
+import ./grid { Door, Grid, Offset }
 import ./piece { Design, Position }
 import ./samples { bed, desk, dresser, loft_bed, partition }
 
@@ -41,6 +41,11 @@ fn room_json(name: Str) -> Text {
     .put("built_in", built_in)
     .put("furniture", furniture)
     .finish()
+}
+
+fn empty_room_json(name: Str, wall: Direction) -> Text {
+  grid = Grid { ..samples.double, door: Door { ..samples.double.door, wall } }
+  json.object().put("name", name).put("grid", grid).finish()
 }
 
 // Ann and Bo's room, and its path.
@@ -410,6 +415,11 @@ fn set_up_customer(name: Str) -> Customer {
   (ann, bo, spare) = (sign_up(name), sign_up("{name}2"), sign_up("{name}3"))
   path = "/rooms/{staff.post("/rooms", room_json("{name}'s room")).text_at("id")}"
   for suffix in ["", "2", "3"] { _ = staff.put("{path}/roommates/{name}{suffix}", "") }
+
+  // In the furnished room, a bed would block a door on either of these walls.
+  for wall in [Direction.east, :west] {
+    expect staff.post("/rooms", empty_room_json("{name}'s spare room", wall)).status() == 201
+  }
 
   dorm = Dorm { staff, ann, bo, path }
   _ = dorm.send(ann, 1, [add(Design { ..dresser, name: "{name}'s dresser" }, 0, 22, :east)])
