@@ -422,12 +422,14 @@ fn set_up_customer(name: Str) -> Customer {
   }
 
   dorm = Dorm { staff, ann, bo, path }
-  _ = dorm.send(ann, 1, [add(Design { ..dresser, name: "{name}'s dresser" }, 0, 22, :east)])
-  _ = dorm.send(bo, 2, [swap_of(2, 3), place(5, 35, 22, :west)])
-  _ = ann.post("{dorm.clash(ann, 3, [remove(5), place(3, 31, 0)])}/adopt", batch(3, []))
+  anns_dresser = Design { ..dresser, name: "{name}'s dresser" }
+  expect dorm.send(ann, 1, [add(anns_dresser, 0, 22, :east)]).status() == 200
+  expect dorm.send(bo, 2, [swap_of(2, 3), place(5, 35, 22, :west)]).status() == 200
+  alternative = dorm.clash(ann, 3, [remove(5), place(3, 31, 0)])
+  expect ann.post("{alternative}/adopt", batch(3, [])).status() == 201
   _ = dorm.clash(bo, 1, [swap_of(2, 3)])
-  _ = dorm.send(bo, 3, [add(dresser, 0, 22, :east)])
-  _ = dorm.send(bo, 4, [remove(6)])
+  expect dorm.send(bo, 3, [add(dresser, 0, 22, :east)]).status() == 200
+  expect dorm.send(bo, 4, [remove(6)]).status() == 200
   Customer {
     people: [ann, bo],
     staff: [staff],
