@@ -19,11 +19,21 @@ fn fits_among(grid: Grid, pieces: Pieces, id: Int, piece: Piece) -> Bool {
 }
 
 fn is_inside(grid: Grid, piece: Piece) -> Bool {
+  claim result == every x: Int, y: Int, z: Int {
+    if piece.fills(x, y, z) { grid.has(x, y, z) }
+  }
+
+  spec area = piece.footprint()
+  prove piece.fills(area.east - 1, area.south - 1, piece.design.height_cm - 1)
   grid.floor().contains(piece.footprint()) and piece.design.height_cm <= grid.ceiling_cm
 }
 
 // Whether the walls and the ceiling leave the piece's clear spaces alone.
 fn has_room_to_use(grid: Grid, piece: Piece) -> Bool {
+  claim result == every x: Int, y: Int, z: Int {
+    if piece.needs_clear(x, y, z) { grid.has(x, y, z) }
+  }
+
   piece.clear_spaces().all(space => grid.interior().contains(space))
 }
 
@@ -73,39 +83,62 @@ fn ids_where(pieces: Pieces, is_wanted: fn(Int, Piece) -> Bool) -> List<Int> {
   pieces.keys().filter(id => is_wanted(id, pieces[id]))
 }
 
-// What fitting means for each point of the room, in terms that don't depend on the tests above.
-pub proof fn fitting_pieces_keep_apart(
-  grid: Grid,
-  pieces: Pieces,
-  a: Int,
-  b: Int,
-  x: Int,
-  y: Int,
-  z: Int,
-) {
-  require all_fit(grid, pieces), pieces.has(a), pieces.has(b)
-
-  claim if a != b { not (pieces[a].fills(x, y, z) and pieces[b].fills(x, y, z)) }
-  claim if pieces[a].fills(x, y, z) {
-    0 <= x < grid.width and 0 <= y < grid.depth and 0 <= z < grid.ceiling_cm
+// Rules 1 and 2, point by point, in terms that don't depend on the tests above.
+spec fn keeps_to_room(grid: Grid, piece: Piece) -> Bool {
+  opaque
+  every x: Int, y: Int, z: Int {
+    if piece.fills(x, y, z) {
+      grid.has(x, y, z) and not grid.door_needs_clear(x, y, z)
+    } else {
+      grid.has(x, y, z) or not piece.needs_clear(x, y, z)
+    }
   }
 }
 
-pub proof fn fitting_pieces_leave_room(
-  grid: Grid,
-  pieces: Pieces,
-  a: Int,
-  b: Int,
-  x: Int,
-  y: Int,
-  z: Int,
-) {
-  require all_fit(grid, pieces), pieces.has(a), pieces.has(b)
+spec fn keeps_out_of(piece: Piece, other: Piece) -> Bool {
+  opaque
+  every x: Int, y: Int, z: Int {
+    if piece.fills(x, y, z) { not other.fills(x, y, z) and not other.needs_clear(x, y, z) }
+  }
+}
 
-  claim not (pieces[a].fills(x, y, z) and grid.door_space().has(x, y, z))
-  claim every space in pieces[a].clear_spaces() {
-    if space.has(x, y, z) {
-      grid.interior().has(x, y, z) and not pieces[b].fills(x, y, z)
+pub spec fn keep_apart(grid: Grid, pieces: Pieces) -> Bool {
+  every id, piece in pieces {
+    keeps_to_room(grid, piece)
+      and every other_id, other in pieces { other_id == id or keeps_out_of(piece, other) }
+  }
+}
+
+// It goes both ways, so nothing bad gets in, and nothing good is refused.
+pub proof fn fitting_is_keeping_apart(grid: Grid, pieces: Pieces) {
+  claim all_fit(grid, pieces) == keep_apart(grid, pieces)
+
+  prove every _, piece in pieces {
+    keeps_to_room(grid, piece)
+      == (is_inside(grid, piece)
+        and has_room_to_use(grid, piece)
+        and not piece.intrudes_on(grid.door_space()))
+  }
+
+  prove every id, piece in pieces {
+    every other_id, other in pieces {
+      if all_fit(grid, pieces) and other_id != id { keeps_out_of(piece, other) }
     }
+  } by {
+    prove fits_among(grid, pieces, id, piece)
+    prove fits_among(grid, pieces, other_id, other)
+    prove not piece.crowds(other)
+    prove other_id <= id or not piece.collides_with(other)
+    prove other_id >= id or not other.collides_with(piece)
+  }
+
+  prove every id, piece in pieces {
+    every other_id, other in pieces {
+      if keep_apart(grid, pieces) and other_id != id {
+        not other.collides_with(piece) and not other.crowds(piece)
+      }
+    }
+  } by {
+    prove keeps_out_of(other, piece)
   }
 }

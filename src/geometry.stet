@@ -62,5 +62,11 @@ pub fn Space.overlaps(self, other: Space) -> Bool {
 }
 
 pub fn Space.contains(self, other: Space) -> Bool {
+  claim result == every x: Int, y: Int, z: Int {
+    if other.has(x, y, z) { @has(x, y, z) }
+  }
+
+  prove other.is_empty() or other.has(other.area.west, other.area.north, other.low)
+  prove other.is_empty() or other.has(other.area.east - 1, other.area.south - 1, other.high - 1)
   other.is_empty() or (@area.contains(other.area) and @low <= other.low and other.high <= @high)
 }

@@ -40,6 +40,28 @@ pub data Grid {
 
 pub Grid is Json
 
+// The claims describe the room point by point, and call none of the code below.
+pub spec fn Grid.has(self, x: Int, y: Int, z: Int) -> Bool {
+  0 <= x < @width and 0 <= y < @depth and 0 <= z < @ceiling_cm
+}
+
+// Whether a cell is straight in from the door's opening, and among the first `depth` that are.
+pub spec fn Grid.is_inside_door(self, x: Int, y: Int, depth: Int) -> Bool {
+  (along, inward) = match @door.wall {
+    :north => (x, y)
+    :south => (x, @depth - 1 - y)
+    :west => (y, x)
+    :east => (y, @width - 1 - x)
+  }
+
+  0 <= along - @door.offset < @door.width and 0 <= inward < depth
+}
+
+pub spec fn Grid.door_needs_clear(self, x: Int, y: Int, z: Int) -> Bool {
+  @is_inside_door(x, y, if @door.opens is :inward { @door.width } else { 1 })
+    and 0 <= z < @door.height_cm
+}
+
 pub fn Grid.floor(self) -> Area { Area { west: 0, north: 0, east: @width, south: @depth } }
 
 pub fn Grid.interior(self) -> Space { Space { area: @floor(), low: 0, high: @ceiling_cm } }
@@ -57,6 +79,8 @@ pub fn Grid.doorway(self, depth: Length) -> Area {
 
 // What has to stay clear: the square that the door swings through, or else its threshold.
 pub fn Grid.door_space(self) -> Space {
+  claim every x: Int, y: Int, z: Int { result.has(x, y, z) == @door_needs_clear(x, y, z) }
+
   depth: Length = match @door.opens {
     :inward => @door.width
     :outward => 1

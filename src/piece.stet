@@ -54,8 +54,56 @@ pub data Piece { design: Design, at: Position, owner: Owner }
 // A room's pieces, by id.
 pub type Pieces = Map<Int, Piece>
 
+// The claims describe a piece point by point, as someone sees it who looks at its front. They call
+// none of the code below, so that a slip in turning a piece can't be in both.
+//
+// How far a cell is to the right of the piece's left edge.
+pub spec fn Piece.rightward(self, x: Int, y: Int) -> Int {
+  match @at.facing {
+    :south => x - @at.x
+    :north => @at.x + @design.width - 1 - x
+    :west => y - @at.y
+    :east => @at.y + @design.width - 1 - y
+  }
+}
+
+// How far a cell is forward of the piece's back.
+pub spec fn Piece.forward(self, x: Int, y: Int) -> Int {
+  match @at.facing {
+    :south => y - @at.y
+    :north => @at.y + @design.depth - 1 - y
+    :east => x - @at.x
+    :west => @at.x + @design.depth - 1 - x
+  }
+}
+
+pub spec fn Piece.covers(self, x: Int, y: Int) -> Bool {
+  0 <= @rightward(x, y) < @design.width and 0 <= @forward(x, y) < @design.depth
+}
+
+// Whether there's wood at this point. It's what the claims mean by occupying space.
+pub spec fn Piece.fills(self, x: Int, y: Int, z: Int) -> Bool {
+  (right, forward, leg) = (@rightward(x, y), @forward(x, y), @design.leg_width)
+  is_in_corner = (right < leg or right >= @design.width - leg)
+    and (forward < leg or forward >= @design.depth - leg)
+  @covers(x, y) and 0 <= z < @design.height_cm and (z >= @design.raised_cm or is_in_corner)
+}
+
+// Whether a drawer, a chair or a sleeper needs this point.
+pub spec fn Piece.needs_clear(self, x: Int, y: Int, z: Int) -> Bool {
+  (right, forward) = (@rightward(x, y), @forward(x, y))
+  Design { width, depth, height_cm, clear, .. } = @design
+  if @covers(x, y) { return height_cm <= z < height_cm + clear.above_cm }
+
+  is_ahead_or_behind = 0 <= right < width and -clear.back <= forward < depth + clear.front
+  is_alongside = 0 <= forward < depth and -clear.left <= right < width + clear.right
+  (is_ahead_or_behind or is_alongside) and clear.from_cm <= z < (clear.to_cm else height_cm)
+}
+
 // The floor beneath the piece.
 pub fn Piece.footprint(self) -> Area {
+  claim every x: Int, y: Int { result.has(x, y) == @covers(x, y) }
+
   is_turned = not @at.facing.is_north_or_south()
   Area {
     west: @at.x,
@@ -63,15 +111,6 @@ pub fn Piece.footprint(self) -> Area {
     east: @at.x + if is_turned { @design.depth } else { @design.width },
     south: @at.y + if is_turned { @design.width } else { @design.depth },
   }
-}
-
-// Whether there's wood at this point. It's what the claims mean by occupying space.
-pub spec fn Piece.fills(self, x: Int, y: Int, z: Int) -> Bool {
-  area = @footprint()
-  leg = @design.leg_width
-  is_in_corner = (x < area.west + leg or x >= area.east - leg)
-    and (y < area.north + leg or y >= area.south - leg)
-  area.has(x, y) and 0 <= z < @design.height_cm and (z >= @design.raised_cm or is_in_corner)
 }
 
 // The body and the four legs. The legs of a piece that isn't raised are empty.
@@ -97,6 +136,10 @@ fn Piece.leg_at(self, west: Int, north: Int) -> Space {
 
 // The four sides and the top. Those that need no room are empty.
 pub fn Piece.clear_spaces(self) -> [Space; 5] {
+  claim every x: Int, y: Int, z: Int {
+    @needs_clear(x, y, z) == any space in result { space.has(x, y, z) }
+  }
+
   (clear, height, front) = (@design.clear, @design.height_cm, @at.facing)
   [
     @clear_space(front, clear.front),
@@ -129,5 +172,7 @@ pub fn Piece.collides_with(self, other: Piece) -> Bool {
 
 // Whether this piece stands in a space that the other needs kept clear.
 pub fn Piece.crowds(self, other: Piece) -> Bool {
+  claim result == any x: Int, y: Int, z: Int { @fills(x, y, z) and other.needs_clear(x, y, z) }
+
   other.clear_spaces().any(space => @intrudes_on(space))
 }
