@@ -38,3 +38,17 @@ pub fn judge(grid: Grid, pieces: Pieces) -> Verdict {
   if not walk.all_reached(grid, pieces, routes) { panic("the search found a route that's no good") }
   :usable(Plan { grid, pieces, routes })
 }
+
+// Rules 1 to 3, in their own terms.
+pub spec fn is_usable(grid: Grid, pieces: Pieces, routes: Map<Int, Route>) -> Bool {
+  fit.keep_apart(grid, pieces) and every id, piece in pieces {
+    piece.design.kind is :obstacle
+      or (routes.get(id) is some(route) and walk.is_walk(grid, pieces, route, piece))
+  }
+}
+
+pub proof fn every_plan_is_usable(plan: Plan) {
+  claim is_usable(plan.grid, plan.pieces, plan.routes)
+
+  fit.fitting_is_keeping_apart(plan.grid, plan.pieces)
+}
