@@ -45,7 +45,65 @@ pub spec fn respects_others(before: Pieces, after: Pieces, mover: Mover) -> Bool
   }
 }
 
+// What the first `count` moves make of one piece. It's what the claims mean by doing as asked.
+pub spec fn piece_after(pieces: Pieces, moves: [Move], count: Int, id: Int) -> Piece? {
+  decreases count
+
+  if not (0 < count <= moves.size) { return pieces.get(id) }
+  was = piece_after(pieces, moves, count - 1, id)
+  match moves[count - 1] {
+    :add(new, piece) if new == id => piece
+    :remove(gone) if gone == id => none
+    :place(moved, to) if moved == id => Piece { ..try was, at: to }
+    :swap(a, b) if a == id or b == id => {
+      other = piece_after(pieces, moves, count - 1, if a == id { b } else { a }) else return was
+      Piece { ..try was, at: other.at }
+    }
+    else => was
+  }
+}
+
+// Whether the move at this index is the mover's to make, once those before it have been made.
+pub spec fn is_allowed(pieces: Pieces, mover: Mover, moves: [Move], index: Int) -> Bool {
+  move = moves.get(index) else return true
+  match move {
+    :add(_, piece) => piece.owner == :student(mover.id)
+    :place(id, _) => piece_after(pieces, moves, index, id)?.owner != :building
+    :swap(a, b) => piece_after(pieces, moves, index, a)?.owner != :building
+      and piece_after(pieces, moves, index, b)?.owner != :building
+    :remove(id) => {
+      piece = piece_after(pieces, moves, index, id) else return true
+      piece.owner is :student(owner) and (owner == mover.id or not mover.roommates.has(owner))
+    }
+  }
+}
+
+// Whether the move at this index places or swaps this piece, though it isn't there by then.
+pub spec fn misses(pieces: Pieces, moves: [Move], index: Int, id: Int) -> Bool {
+  move = moves.get(index) else return false
+  is_named = match move {
+    :place(moved, _) => moved == id
+    :swap(a, b) => a == id or b == id
+    :add(_, _) | :remove(_) => false
+  }
+
+  is_named and piece_after(pieces, moves, index, id) is none
+}
+
 pub fn draft(pieces: Pieces, mover: Mover, moves: [Move]) -> Draft {
+  claim succeeds == every i in 0..moves.size { is_allowed(pieces, mover, moves, i) }
+  claim if succeeds {
+    every id: Int {
+      result.pieces.get(id) == piece_after(pieces, moves, moves.size, id)
+    }
+  }
+
+  claim if succeeds {
+    every id: Int {
+      result.missing.has(id) == any i in 0..moves.size { misses(pieces, moves, i, id) }
+    }
+  }
+
   claim if succeeds { respects_others(pieces, result.pieces, mover) }
 
   // A piece that no move names is left alone.
@@ -56,7 +114,18 @@ pub fn draft(pieces: Pieces, mover: Mover, moves: [Move]) -> Draft {
   }
 
   var changed = Draft { pieces }
-  for move in moves { changed.apply(mover, move) }
+  for done, move in moves {
+    invariant every id: Int {
+      changed.pieces.get(id) == piece_after(pieces, moves, done, id)
+    }
+
+    invariant every i in 0..done { is_allowed(pieces, mover, moves, i) }
+    invariant every id: Int {
+      changed.missing.has(id) == any i in 0..done { misses(pieces, moves, i, id) }
+    }
+
+    changed.apply(mover, move)
+  }
 
   changed
 }
@@ -125,4 +194,33 @@ pub fn between(before: Pieces, after: Pieces) -> List<Move> {
   }
 
   moves
+}
+
+// At the end of a batch, a swap's pieces are each where the other was, unless a later move names
+// one.
+pub proof fn swap_stands(pieces: Pieces, moves: [Move], index: Int, a: Int, b: Int) {
+  require moves.get(index) == :swap(a, b)
+  require not misses(pieces, moves, index, a), not misses(pieces, moves, index, b)
+  require every i in index + 1..moves.size {
+    not moves[i].ids().has(a) and not moves[i].ids().has(b)
+  }
+
+  claim piece_after(pieces, moves, index, a) is some(first)
+    and piece_after(pieces, moves, index, b) is some(second)
+    and piece_after(pieces, moves, moves.size, a) == Piece { ..first, at: second.at }
+    and piece_after(pieces, moves, moves.size, b) == Piece { ..second, at: first.at }
+
+  stays_put(pieces, moves, index + 1, moves.size, a)
+  stays_put(pieces, moves, index + 1, moves.size, b)
+}
+
+// So every move stands until a later one names its piece.
+pub proof fn stays_put(pieces: Pieces, moves: [Move], from: Int, to: Int, id: Int) {
+  require 0 <= from <= to <= moves.size
+  require every i in from..to { not moves[i].ids().has(id) }
+  decreases to
+
+  claim piece_after(pieces, moves, to, id) == piece_after(pieces, moves, from, id)
+
+  if from < to { stays_put(pieces, moves, from, to - 1, id) }
 }
