@@ -25,11 +25,13 @@ pub type Verdict = usable(Plan) | clashing(List<Clash>)
 pub fn judge(grid: Grid, pieces: Pieces) -> Verdict {
   require pieces.size <= search.max_pieces
 
+  claim (result is :usable(_)) == is_usable(grid, pieces)
   claim match result {
     :usable(plan) => plan.grid == grid and identical(plan.pieces, pieces)
     :clashing(clashes) => not clashes.is_empty()
   }
 
+  proof fit.fitting_is_keeping_apart(grid, pieces)
   routes = search.routes(grid, pieces)
   stranded =
     pieces.keys().filter(id => pieces[id].design.kind is not :obstacle and not routes.has(id))
@@ -40,15 +42,19 @@ pub fn judge(grid: Grid, pieces: Pieces) -> Verdict {
 }
 
 // Rules 1 to 3, in their own terms.
-pub spec fn is_usable(grid: Grid, pieces: Pieces, routes: Map<Int, Route>) -> Bool {
-  fit.keep_apart(grid, pieces) and every id, piece in pieces {
-    piece.design.kind is :obstacle
-      or (routes.get(id) is some(route) and walk.is_walk(grid, pieces, route, piece))
+pub spec fn is_usable(grid: Grid, pieces: Pieces) -> Bool {
+  fit.keep_apart(grid, pieces) and every _, piece in pieces {
+    piece.design.kind is :obstacle or walk.is_reachable(grid, pieces, piece)
   }
 }
 
+// A plan keeps those rules, and the routes that it shows are real walks.
 pub proof fn every_plan_is_usable(plan: Plan) {
-  claim is_usable(plan.grid, plan.pieces, plan.routes)
+  claim is_usable(plan.grid, plan.pieces)
+  claim every id, piece in plan.pieces {
+    piece.design.kind is :obstacle
+      or (plan.routes.get(id) is some(route) and walk.is_walk(plan.grid, plan.pieces, route, piece))
+  }
 
   fit.fitting_is_keeping_apart(plan.grid, plan.pieces)
 }

@@ -1,5 +1,8 @@
 // Finds walks from the door, by a breadth-first search over the spots where a person can stand.
+part search_proof
+
 import ./clash { Clash }
+import ./geometry { Space }
 import ./grid { Grid }
 import ./piece { Piece, Pieces }
 import ./walk { Route, Spot }
@@ -27,13 +30,25 @@ type Distances = List<i32?>
 fn Floor.new(grid: Grid, pieces: Pieces) -> Floor {
   require pieces.size <= max_pieces
 
+  claim result.is_map_of(grid, pieces)
+
   (columns, rows) = (grid.width - grid.path_width + 1, grid.depth - grid.path_width + 1)
   var blockers = List.filled(columns * rows, u64(0))
   for index, piece in pieces.values() {
+    invariant blocks_no_free_spot(blockers, columns, grid, pieces)
+
     for solid in piece.solids() {
+      invariant blocks_no_free_spot(blockers, columns, grid, pieces)
+
       if solid.is_empty() or solid.low >= grid.headroom_cm { continue }
       for y in max(solid.area.north - grid.path_width + 1, 0)..min(solid.area.south, rows) {
+        invariant blocks_no_free_spot(blockers, columns, grid, pieces)
+
         for x in max(solid.area.west - grid.path_width + 1, 0)..min(solid.area.east, columns) {
+          invariant blocks_no_free_spot(blockers, columns, grid, pieces)
+
+          proof numbering(columns, rows, x, y)
+          proof solid_blocks(grid, pieces, piece, solid, x, y)
           blockers[y * columns + x] |= only(index)
         }
       }
@@ -58,6 +73,10 @@ fn Floor.new(grid: Grid, pieces: Pieces) -> Floor {
 fn Floor.spot(self, number: Int) -> Spot { Spot { x: number % @columns, y: number / @columns } }
 
 fn Floor.spots_where(self, is_wanted: fn(Spot) -> Bool) -> List<Int> {
+  claim every y in 0..@blockers.size / @columns, x in 0..@columns {
+    if is_wanted(Spot { x, y }) { result.has(y * @columns + x) }
+  }
+
   var found = List<Int>()
   for y in 0..@blockers.size / @columns {
     for x in 0..@columns {
@@ -70,9 +89,14 @@ fn Floor.spots_where(self, is_wanted: fn(Spot) -> Bool) -> List<Int> {
 
 // Walks everywhere that it can, as if the `lifted` pieces weren't there.
 fn Floor.explore(self, lifted: PieceSet = 0) -> Distances {
+  claim @is_explored(result)
+
   var distances = List<i32?>.filled(@blockers.size, none), queue = List<(Int, i32)>()
   queue.reserve(@blockers.size)
-  for number in @doorway {
+  for tried, number in @doorway {
+    invariant distances.size == @blockers.size and is_queued(distances, queue)
+    invariant @has_entered(distances, @doorway[..tried])
+
     if (@blockers[number] & ~lifted) != 0 { continue }
     distances[number] = 0
     queue.push((number, 0))
@@ -80,9 +104,19 @@ fn Floor.explore(self, lifted: PieceSet = 0) -> Distances {
 
   var done = 0
   while done < queue.size {
+    invariant distances.size == @blockers.size and is_queued(distances, queue)
+    invariant 0 <= done <= queue.size and @has_entered(distances, @doorway)
+    invariant every i in 0..done { @has_left(distances, queue[i].0) }
+
     (number, distance) = queue[done]
     done += 1
-    for next in @neighbors[number] {
+    for tried, next in @neighbors[number] {
+      invariant distances.size == @blockers.size and is_queued(distances, queue)
+      invariant 0 < done <= queue.size and queue[done - 1].0 == number
+      invariant @has_entered(distances, @doorway)
+      invariant every i in 0..done - 1 { @has_left(distances, queue[i].0) }
+      invariant @has_entered(distances, @neighbors[number][..tried])
+
       if distances[next] is not none or (@blockers[next] & ~lifted) != 0 { continue }
       distances[next] = distance + 1
       queue.push((next, distance + 1))
@@ -94,6 +128,10 @@ fn Floor.explore(self, lifted: PieceSet = 0) -> Distances {
 
 // The spots from which a person could use the piece, if they got there.
 fn Floor.goals(self, piece: Piece) -> List<Int> {
+  claim every y in 0..@blockers.size / @columns, x in 0..@columns {
+    if walk.is_at_piece(@grid, x, y, piece) { result.has(y * @columns + x) }
+  }
+
   @spots_where(spot => walk.can_use(@grid, spot, piece))
 }
 
@@ -105,6 +143,8 @@ fn nearest(distances: Distances, goals: [Int]) -> (Int, i32)? {
 // Every spot on a shortest walk to one of the goals, from there back to the door. It goes straight
 // for as long as it can, so that a route has few turns.
 fn Floor.trail(self, distances: Distances, goals: [Int]) -> List<Int>? {
+  claim if goals.any(goal => is_reached(distances, goal)) { result is not none }
+
   (goal, length) = try nearest(distances, goals)
   var trail: List<Int> = [goal], here = goal, heading = 0
   for distance in reverse 0..length {
@@ -134,11 +174,29 @@ fn Floor.route_along(self, trail: [Int]) -> Route {
 pub fn routes(grid: Grid, pieces: Pieces) -> Map<Int, Route> {
   require pieces.size <= max_pieces
 
+  claim every id, piece in pieces {
+    if walk.is_reachable(grid, pieces, piece) { result.has(id) }
+  }
+
   floor = Floor(grid, pieces)
   distances = floor.explore()
   var found = Map<Int, Route>()
   for id, piece in pieces {
-    trail = floor.trail(distances, floor.goals(piece)) else continue
+    invariant every done_id, done in pieces {
+      _rest.has(done_id) or found.has(done_id) or not walk.is_reachable(grid, pieces, done)
+    }
+
+    goals = floor.goals(piece)
+    prove every route: Route {
+      if walk.is_walk(grid, pieces, route, piece) { goals.any(goal => is_reached(distances, goal)) }
+    } by {
+      walk_is_explored(floor, pieces, distances, route, piece, route.size - 1)
+      spec end = route[route.size - 1]
+      prove walk.can_use(grid, end, piece)
+      prove goals.has(end.y * floor.columns + end.x)
+    }
+
+    trail = floor.trail(distances, goals) else continue
     found[id] = floor.route_along(trail)
   }
 
@@ -150,6 +208,8 @@ pub fn routes(grid: Grid, pieces: Pieces) -> Map<Int, Route> {
 // that would open one together, and of which none can be spared.
 pub fn explain(grid: Grid, pieces: Pieces, stranded: [Int]) -> List<Clash> {
   require pieces.size <= max_pieces
+
+  claim result.size == stranded.size
 
   if stranded.is_empty() { return [] }
   (floor, ids) = (Floor(grid, pieces), pieces.keys())

@@ -106,6 +106,10 @@ pub spec fn is_walk(grid: Grid, pieces: Pieces, route: [Spot], piece: Piece) -> 
     and every i in 0..route.size { is_clear_line(grid, pieces, route[max(i - 1, 0)], route[i]) }
 }
 
+pub spec fn is_reachable(grid: Grid, pieces: Pieces, piece: Piece) -> Bool {
+  any route: Route { is_walk(grid, pieces, route, piece) }
+}
+
 spec fn stands_on(grid: Grid, west: Int, north: Int, x: Int, y: Int) -> Bool {
   west <= x < west + grid.path_width and north <= y < north + grid.path_width
 }
