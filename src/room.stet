@@ -68,6 +68,21 @@ fn Room.has_moved_since(self, id: Int, version: Int) -> Bool {
   @moved_in.get(id) is some(moved_in) and moved_in > version
 }
 
+spec fn Room.knows_of(self, batch: Batch) -> Bool {
+  1 <= batch.base_version <= @version and every move in batch.moves {
+    match move {
+      :add(id, _) | :place(id, _) | :remove(id) => 1 <= id <= @last_piece_id
+      :swap(a, b) => 1 <= a <= @last_piece_id and 1 <= b <= @last_piece_id
+    }
+  }
+}
+
+spec fn Room.undoes_unseen_move(self, wanted: Pieces, base_version: Int) -> Bool {
+  any id, piece in @plan.pieces {
+    @moved_in.get(id) is some(version) and version > base_version and wanted.get(id)?.at != piece.at
+  }
+}
+
 // Makes the batch's moves on top of whatever has been merged since its base version.
 pub fn Room.merge(edit self, author: Str, batch: Batch) -> Outcome {
   claim identical(@roommates, old @roommates) and @plan.grid == old @plan.grid
@@ -86,6 +101,26 @@ pub fn Room.merge(edit self, author: Str, batch: Batch) -> Outcome {
   }
 
   claim if succeeds and result is :clashed(clashed) { not clashed.clashes.is_empty() }
+
+  // The shared plan, or else the alternative, is just what the moves asked for.
+  claim if succeeds {
+    made = if result is :clashed(clashed) { clashed.pieces } else { @plan.pieces }
+    every id: Int {
+      made.get(id) == moves.piece_after(old @plan.pieces, batch.moves, batch.moves.size, id)
+    }
+  }
+
+  // A batch is only refused or set aside for cause.
+  spec sender = Mover { id: author, roommates: (old @roommates).keys() }
+  claim if moves.draft(old @plan.pieces, sender, batch.moves) returns wanted {
+    succeeds == ((old self).knows_of(batch) and wanted.pieces.size <= 64)
+      and if succeeds {
+        (result is :merged)
+          == (wanted.missing.is_empty()
+            and not (old self).undoes_unseen_move(wanted.pieces, batch.base_version)
+            and plan.is_usable(@plan.grid, wanted.pieces))
+      }
+  }
 
   // A piece that has moved since the author looked stays where it is.
   claim every id, was in old @plan.pieces {
@@ -127,6 +162,8 @@ pub fn Room.merge(edit self, author: Str, batch: Batch) -> Outcome {
 }
 
 fn Room.check_references(self, batch: Batch) {
+  claim succeeds == @knows_of(batch)
+
   if not (1 <= batch.base_version <= @version) { fail BadBatch.no_such_version }
   for id in batch.moves.flat_map(move => move.ids()) {
     if not (1 <= id <= @last_piece_id) { fail BadBatch.no_such_piece(id) }
@@ -135,6 +172,8 @@ fn Room.check_references(self, batch: Batch) {
 
 // The pieces that `wanted` moves or removes, though they've been moved since `base_version`.
 fn Room.overruled(self, wanted: Pieces, base_version: Int) -> List<Int> {
+  claim result.is_empty() == not @undoes_unseen_move(wanted, base_version)
+
   @plan.pieces.keys().filter(id => {
     @has_moved_since(id, base_version) and wanted.get(id)?.at != @plan.pieces[id].at
   })
