@@ -122,6 +122,15 @@ fn set_aside(
   room: Room,
   clashed: Clashed,
 ) -> AlternativeView {
+  // What's stored is the plan that clashed, with the moves that lead to it from the shared one.
+  claim if succeeds {
+    state.alternatives.row((room_id, result.id))?.read(private_rows.read_as(room_id))
+        is some(stored)
+      and identical(stored.pieces, clashed.pieces)
+      and stored.clashes == clashed.clashes
+      and moves.is_difference(room.plan.pieces, clashed.pieces, stored.moves)
+  }
+
   count = state.alternatives.count_by(it => it.author, (room_id, tx.user_id))
   if count >= alternative.max_per_roommate {
     fail error.conflict(

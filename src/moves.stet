@@ -181,12 +181,25 @@ fn Draft.find_movable(edit self, id: Int) -> Piece? {
 // Moves that make `after` from `before`. They name exact positions and have no swaps, so when
 // they're made on a later plan, they still put each piece where `after` shows it.
 pub fn between(before: Pieces, after: Pieces) -> List<Move> {
+  claim is_difference(before, after, result)
+
   var moves = List<Move>()
   for id, _ in before {
+    invariant every move in moves { is_change(before, after, move) }
+    invariant every gone, _ in before {
+      _rest.has(gone) or after.has(gone) or moves.has(:remove(gone))
+    }
+
     if not after.has(id) { moves.push(:remove(id)) }
   }
 
   for id, now in after {
+    invariant every move in moves { is_change(before, after, move) }
+    invariant every gone, _ in before { after.has(gone) or moves.has(:remove(gone)) }
+    invariant every done_id, done in after {
+      _rest.has(done_id) or brings(before, moves, done_id, done)
+    }
+
     match before.get(id) {
       none => moves.push(:add(id, now))
       some(was) => if was.at != now.at { moves.push(:place(id, now.at)) }
@@ -194,6 +207,77 @@ pub fn between(before: Pieces, after: Pieces) -> List<Move> {
   }
 
   moves
+}
+
+// The moves are just those for the pieces that differ.
+pub spec fn is_difference(before: Pieces, after: Pieces, moves: [Move]) -> Bool {
+  (every move in moves { is_change(before, after, move) })
+    and (every id, _ in before { after.has(id) or moves.has(:remove(id)) })
+    and every id, now in after { brings(before, moves, id, now) }
+}
+
+spec fn brings(before: Pieces, moves: [Move], id: Int, now: Piece) -> Bool {
+  match before.get(id) {
+    none => moves.has(:add(id, now))
+    some(was) => was.at == now.at or moves.has(:place(id, now.at))
+  }
+}
+
+spec fn is_change(before: Pieces, after: Pieces, move: Move) -> Bool {
+  match move {
+    :add(id, piece) => not before.has(id) and after.get(id) == piece
+    :place(id, to) => before.get(id) is some(was) and was.at != to and after.get(id)?.at == to
+    :remove(id) => before.has(id) and not after.has(id)
+    :swap(_, _) => false
+  }
+}
+
+// What adopting `after`, an alternative to `before`, should make of one piece of the `latest` plan.
+pub spec fn adopted(before: Pieces, after: Pieces, latest: Pieces, id: Int) -> Piece? {
+  match (before.get(id), after.get(id)) {
+    (none, some(added)) => added
+    (some(_), none) => none
+    (some(was), some(now)) if was.at != now.at => Piece { ..try latest.get(id), at: now.at }
+    else => latest.get(id)
+  }
+}
+
+// However the plan has changed since, an alternative's moves put each piece that it changed where
+// it shows it, and undo nothing else.
+pub proof fn adopting_is_as_shown(
+  before: Pieces,
+  after: Pieces,
+  latest: Pieces,
+  moves: [Move],
+  id: Int,
+) {
+  require is_difference(before, after, moves)
+
+  claim piece_after(latest, moves, moves.size, id) == adopted(before, after, latest, id)
+
+  adopts_so_far(before, after, latest, moves, moves.size, id)
+}
+
+proof fn adopts_so_far(
+  before: Pieces,
+  after: Pieces,
+  latest: Pieces,
+  moves: [Move],
+  count: Int,
+  id: Int,
+) {
+  require every move in moves { is_change(before, after, move) }
+  require 0 <= count <= moves.size
+  decreases count
+
+  claim piece_after(latest, moves, count, id)
+    == if any i in 0..count { moves[i].ids().has(id) } {
+      adopted(before, after, latest, id)
+    } else {
+      latest.get(id)
+    }
+
+  if count > 0 { adopts_so_far(before, after, latest, moves, count - 1, id) }
 }
 
 // At the end of a batch, a swap's pieces are each where the other was, unless a later move names
