@@ -9,7 +9,7 @@ import ./access
 import ./alternative { Alternative }
 import ./moves { Forbidden, Move }
 import ./piece { Piece, Position }
-import ./room { BadBatch, Batch, Clashed, Outcome, Room, keeps_belongings }
+import ./room { BadBatch, Batch, Clashed, Outcome, Room, is_fair_change }
 import ./rooms { Movable }
 import ./state { database, State }
 import ./views { AlternativeView, RoomView }
@@ -92,7 +92,7 @@ fn send_batch(
     (old state).rooms.row(room_id)?.read(reader) is some(was)
       and state.rooms.row(room_id)?.read(reader) is some(now)
       and was.roommates.has(tx.user_id)
-      and keeps_belongings(was, now, tx.user_id)
+      and is_fair_change(was, now, tx.user_id)
   }
 
   var room = access.room_to_arrange(state, tx, room_id)
@@ -104,7 +104,7 @@ fn send_batch(
 
   // Even a batch that clashes changes the room, which reserves the ids of its new pieces.
   outcome = merge_or_refuse(edit room, tx.user_id, batch)
-  prove keeps_belongings(found, room, tx.user_id)
+  prove is_fair_change(found, room, tx.user_id)
   state.save_room(room_id, room)
   match outcome {
     :merged => :merged(Merged { added, room: views.room_view(room_id, room) })

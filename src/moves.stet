@@ -45,6 +45,13 @@ pub spec fn respects_others(before: Pieces, after: Pieces, mover: Mover) -> Bool
   }
 }
 
+// Each piece is the same thing that it was, with the same owner, or else it's new and the mover's.
+pub spec fn is_made_from(before: Pieces, after: Pieces, mover: Mover) -> Bool {
+  every id, now in after {
+    if before.has(id) { is_kept(before, id, now) } else { now.owner == :student(mover.id) }
+  }
+}
+
 // What the first `count` moves make of one piece. It's what the claims mean by doing as asked.
 pub spec fn piece_after(pieces: Pieces, moves: [Move], count: Int, id: Int) -> Piece? {
   decreases count
@@ -105,6 +112,7 @@ pub fn draft(pieces: Pieces, mover: Mover, moves: [Move]) -> Draft {
   }
 
   claim if succeeds { respects_others(pieces, result.pieces, mover) }
+  claim if succeeds { is_made_from(pieces, result.pieces, mover) }
 
   // A piece that no move names is left alone.
   claim if succeeds {
@@ -124,6 +132,10 @@ pub fn draft(pieces: Pieces, mover: Mover, moves: [Move]) -> Draft {
       changed.missing.has(id) == any i in 0..done { misses(pieces, moves, i, id) }
     }
 
+    invariant is_made_from(pieces, changed.pieces, mover)
+
+    // Not even a piece that this batch has removed gives up its id.
+    if move is :add(id, _) and pieces.has(id) { panic("a new piece's id has been used") }
     changed.apply(mover, move)
   }
 

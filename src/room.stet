@@ -62,6 +62,52 @@ pub fn keeps_belongings(was: Room, now: Room, user: Str) -> Bool {
   }
 }
 
+// Whether the grid is the same, housing's furniture is all there, and what's built in hasn't moved.
+pub fn keeps_fixtures(was: Room, now: Room) -> Bool {
+  now.plan.grid == was.plan.grid and every id, piece in was.plan.pieces {
+    match piece.owner {
+      :building => now.plan.pieces.get(id) == piece
+      :housing => now.plan.pieces.has(id)
+      :student(_) => true
+    }
+  }
+}
+
+// Whether each piece has the design and the owner that it had, or else is new and belongs to
+// `user`.
+pub fn keeps_designs(was: Room, now: Room, user: Str) -> Bool {
+  every id, piece in now.plan.pieces {
+    match was.plan.pieces.get(id) {
+      some(before) => piece.design == before.design and piece.owner == before.owner
+      none => piece.owner is :student(owner) and owner == user
+    }
+  }
+}
+
+// Whether a changed plan has a later version, and the room knows when each piece last moved. That's
+// how a merge tells that someone hasn't seen a move.
+pub fn remembers_moves(was: Room, now: Room) -> Bool {
+  (now.version > was.version or (now.version == was.version and now.plan.pieces == was.plan.pieces))
+    and every id, piece in now.plan.pieces {
+      has_moved = was.plan.pieces.get(id)?.at != piece.at
+      now.moved_in.get(id) == if has_moved { some(now.version) } else { was.moved_in.get(id) }
+    }
+}
+
+// Whether the rooms have the same plan, with the same history.
+pub spec fn has_same_plan(was: Room, now: Room) -> Bool {
+  identical(now.plan, was.plan)
+    and now.version == was.version
+    and identical(now.moved_in, was.moved_in)
+}
+
+pub spec fn is_fair_change(was: Room, now: Room, user: Str) -> Bool {
+  keeps_belongings(was, now, user)
+    and keeps_fixtures(was, now)
+    and keeps_designs(was, now, user)
+    and remembers_moves(was, now)
+}
+
 fn Room.mover(self, author: Str) -> Mover { Mover { id: author, roommates: @roommates.keys() } }
 
 fn Room.has_moved_since(self, id: Int, version: Int) -> Bool {
@@ -87,15 +133,11 @@ spec fn Room.undoes_unseen_move(self, wanted: Pieces, base_version: Int) -> Bool
 pub fn Room.merge(edit self, author: Str, batch: Batch) -> Outcome {
   claim identical(@roommates, old @roommates) and @plan.grid == old @plan.grid
   claim moves.respects_others(old @plan.pieces, @plan.pieces, (old self).mover(author))
-  claim keeps_belongings(old self, self, author)
+  claim is_fair_change(old self, self, author)
 
-  // The whole batch goes in, or else nothing does.
+  // A batch that isn't merged changes nothing.
   claim if succeeds and result is :merged {
     @version == old @version + 1
-      and (moves.draft(old @plan.pieces, (old self).mover(author), batch.moves) catch _ { none })
-        is some(wanted)
-      and wanted.missing.is_empty()
-      and identical(@plan.pieces, wanted.pieces)
   } else {
     identical(self, old self)
   }
@@ -110,8 +152,12 @@ pub fn Room.merge(edit self, author: Str, batch: Batch) -> Outcome {
     }
   }
 
-  // A batch is only refused or set aside for cause.
+  // A batch is refused, or set aside, just when there's cause.
   spec sender = Mover { id: author, roommates: (old @roommates).keys() }
+  claim if succeeds {
+    every i in 0..batch.moves.size { moves.is_allowed(old @plan.pieces, sender, batch.moves, i) }
+  }
+
   claim if moves.draft(old @plan.pieces, sender, batch.moves) returns wanted {
     succeeds == ((old self).knows_of(batch) and wanted.pieces.size <= 64)
       and if succeeds {

@@ -58,8 +58,11 @@ pub fn State.move_out(edit self, edit tx: Tx, room_id: Str, member_id: Str) {
 spec fn has_same_plans(before: State, after: State) -> Bool {
   every id: Text {
     reader = private_rows.read_as(id)
-    identical(before.rooms.row(id)?.read(reader)?.plan, after.rooms.row(id)?.read(reader)?.plan)
-      and (before.rooms.row(id) is none) == (after.rooms.row(id) is none)
+    match (before.rooms.row(id)?.read(reader), after.rooms.row(id)?.read(reader)) {
+      (some(was), some(now)) => room.has_same_plan(was, now)
+      (none, none) => (before.rooms.row(id) is none) == (after.rooms.row(id) is none)
+      else => false
+    }
   }
 }
 
@@ -70,6 +73,16 @@ pub fn State.remove_member(edit self, edit tx: Tx, _member_id: Str) {
   for room_id in @rooms.all_with_key(it => it.roommate, member_id).keys() {
     @move_out(edit tx, room_id, member_id)
   }
+}
+
+// Tests each room that a change edits, but not one that it adds or deletes.
+fn all_room_edits(before: State, after: State, is_fine: fn(Room, Room) -> Bool) -> Bool {
+  after.rooms.all_changes(before.rooms, (id, was, now) => {
+    reader = private_rows.read_as(id)
+    was_room = was?.read(reader) else return true
+    now_room = now?.read(reader) else return true
+    is_fine(was_room, now_room)
+  })
 }
 
 pub State is saved_state.Stored {
@@ -83,20 +96,19 @@ pub State is saved_state.Stored {
       or rooms.all_changes(before.rooms, (_, was, now) => was is not none and now is not none)
     tx.guard_rule("only staff add or delete a room", by_staff)
 
-    assigned_by_staff = is_staff or rooms.all_changes(before.rooms, (id, was, now) => {
-      reader = private_rows.read_as(id)
-      was_room = was?.read(reader) else return true
-      now_room = now?.read(reader) else return true
+    // The rules below couldn't look inside a room that was stored under another owner.
+    can_be_read = rooms.all_changes(before.rooms, (id, _, now) => now is none or now?.owner == id)
+    kept_readable = tx.keeps_rule("a room is stored under its own id", can_be_read)
+    proved require kept_readable
+
+    assigned_by_staff = is_staff or all_room_edits(before, after, (was_room, now_room) => {
       now_room.roommates.all((member, _) => was_room.roommates.has(member))
         and was_room.roommates.all((member, _) => member == user or now_room.roommates.has(member))
     })
 
     tx.guard_rule("only staff move someone else in or out", assigned_by_staff)
 
-    arranged_by_roommates = rooms.all_changes(before.rooms, (id, was, now) => {
-      reader = private_rows.read_as(id)
-      was_room = was?.read(reader) else return true
-      now_room = now?.read(reader) else return true
+    arranged_by_roommates = all_room_edits(before, after, (was_room, now_room) => {
       was_room.roommates.has(user) or now_room.plan.pieces == was_room.plan.pieces
     })
 
@@ -113,6 +125,19 @@ pub State is saved_state.Stored {
 
     kept_belongings = tx.keeps_rule("nobody removes another roommate's belongings", belongings_stay)
     proved require kept_belongings
+
+    fixtures_stay = all_room_edits(before, after, (was, now) => room.keeps_fixtures(was, now))
+    kept_fixtures = tx.keeps_rule("a room keeps what housing supplied", fixtures_stay)
+    proved require kept_fixtures
+
+    designs_stay = all_room_edits(before, after, (was, now) => room.keeps_designs(was, now, user))
+    kept_designs =
+      tx.keeps_rule("a piece keeps its design, and belongs to who added it", designs_stay)
+    proved require kept_designs
+
+    moves_are_known = all_room_edits(before, after, (was, now) => room.remembers_moves(was, now))
+    kept_moves = tx.keeps_rule("a room remembers when each piece moved", moves_are_known)
+    proved require kept_moves
 
     has_author = alternatives.all_changes(before.alternatives, (_, _, now) => {
       stored = now else return true

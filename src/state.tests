@@ -1,65 +1,147 @@
 // These tests break each rule in `State.rules` on purpose. The routes never do, so nothing else
 // would notice if a rule were weakened or removed.
-import ./piece { Design, Piece }
-import ./samples { dresser, owned_by, placed }
+import ./grid { Grid }
+import ./moves { Move }
+import ./piece { Design, Piece, Position }
+import ./plan
+import ./room { Batch }
+import ./samples { bed, dresser, owned_by, partition, placed }
 
-fn anns_dresser() -> Piece { owned_by("ann", placed(dresser, 0, 0)) }
+// Piece 1 is built in, 2 is housing's, and 3 is Ann's.
+fn first_pieces() -> List<Piece> {
+  [placed(partition(2), 10, 0), placed(bed, 31, 0), owned_by("ann", placed(dresser, 0, 0))]
+}
 
-fn room_of(names: [Str]) -> Room { furnished(names, [anns_dresser()]) }
-
-fn furnished(names: [Str], pieces: [Piece]) -> Room {
-  var room = samples.room_with(pieces)
+fn room_of(names: [Str], pieces: [Piece] = first_pieces(), grid: Grid = samples.double) -> Room {
+  :usable(first_plan) = plan.judge(grid, samples.numbered(pieces)) else panic("it isn't usable")
+  var room = Room("Elm 12", first_plan)
   for name in names { expect room.move_in(name, name) }
   room
 }
 
-// Returns whether the rules let this user make the edit, starting from a State with one room, where
-// Ann and Bo live, and Ann has a dresser.
-fn is_allowed(user_id: Str, make_edit: fn(edit State), role: Int = 0) -> Bool {
+fn first_room() -> Room { room_of(["ann", "bo"]) }
+
+// Returns the first rule that's broken if this user makes the edit, starting from a State with one
+// room, where Ann and Bo live.
+fn broken_by(user_id: Str, make_edit: fn(edit State), start: Room? = none) -> Text? {
   var before = State {}
-  before.save_room("r", room_of(["ann", "bo"]))
+  before.save_room("r", start else first_room())
+  role = if user_id == "housing" { 1 } else { 0 }
   var after = copy before, tx = saved_state.fake_tx(user_id, Moment.epoch(), role: role)
   make_edit(edit after)
   saved_state.run_rules(before, after, edit tx)
-  tx.broken_rule is none
+  tx.broken_rule.map(rule => "{rule.text()}")
+}
+
+fn broken_by_saving(user_id: Str, room: Room, start: Room? = none) -> Text? {
+  broken_by(user_id, state => state.save_room("r", room), start)
+}
+
+// The first room, after a batch of Ann's.
+fn after_batch(take moves: List<Move>) -> Room {
+  var room = first_room()
+  _ = room.new_piece_id()
+  expect room.merge("ann", Batch { base_version: 1, moves }) is :merged
+  room
+}
+
+// The first room, built afresh with one of its pieces replaced.
+fn with_piece(id: Int, piece: Piece) -> Room {
+  var pieces = first_pieces()
+  pieces[id - 1] = piece
+  room_of(["ann", "bo"], pieces)
 }
 
 test "only staff add or delete a room" {
-  room = Private("s", samples.room_with([]))
-  expect is_allowed("housing", state => state.rooms.insert("s", room), role: 1)
-  expect not is_allowed("ann", state => state.rooms.insert("s", room))
+  room = Private("s", room_of([]))
+  expect broken_by("housing", state => state.rooms.insert("s", room)) is none
+  expect broken_by("ann", state => state.rooms.insert("s", room))
+    == "only staff add or delete a room"
+}
+
+test "a room is stored under its own id" {
+  expect broken_by("housing", state => state.rooms.put(each("r", "s"), Private("t", room_of([]))))
+    == "a room is stored under its own id"
 }
 
 test "a room isn't deleted while someone lives in it" {
-  expect not is_allowed("housing", state => state.rooms.remove("r"), role: 1)
+  expect broken_by("housing", state => state.rooms.remove("r"), room_of([])) is none
+  expect broken_by("housing", state => state.rooms.remove("r"))
+    == "nobody removes another roommate's belongings"
 }
 
 test "only staff move someone else in or out" {
-  expect is_allowed("housing", state => state.save_room("r", room_of(["cy"])), role: 1)
-  expect is_allowed("ann", state => state.save_room("r", room_of(["bo"])))
-  expect not is_allowed("ann", state => state.save_room("r", room_of(["ann"])))
-  expect not is_allowed("cy", state => state.save_room("r", room_of(["ann", "bo", "cy"])))
-}
-
-fn may_arrange(user_id: Str, pieces: [Piece], role: Int = 0) -> Bool {
-  is_allowed(user_id, state => state.save_room("r", furnished(["ann", "bo"], pieces)), role: role)
+  rule = "only staff move someone else in or out"
+  expect broken_by_saving("housing", room_of(["cy"])) is none
+  expect broken_by_saving("ann", room_of(["bo"])) is none
+  expect broken_by_saving("ann", room_of(["ann"])) == rule
+  expect broken_by_saving("cy", room_of(["ann", "bo", "cy"])) == rule
 }
 
 test "only its roommates arrange a room" {
-  moved = [owned_by("ann", placed(dresser, 1, 0))]
-  expect may_arrange("bo", moved)
-  expect not may_arrange("cy", moved) and not may_arrange("housing", moved, role: 1)
+  moved = after_batch([:place(3, Position { x: 1, y: 0 })])
+  expect broken_by_saving("bo", moved) is none
+  expect broken_by_saving(each("cy", "housing"), moved) == "only its roommates arrange a room"
 }
 
 test "nobody removes, takes over or shrinks another roommate's belongings" {
-  expect may_arrange("ann", []) and not may_arrange("bo", [])
-  expect not may_arrange("bo", [owned_by("bo", anns_dresser())])
-  expect not may_arrange("bo", [Piece { ..anns_dresser(), design: Design { ..dresser, width: 1 } }])
+  expect broken_by_saving("ann", after_batch([:remove(3)])) is none
+  changed = each(
+    after_batch([:remove(3)]),
+    with_piece(3, owned_by("bo", placed(dresser, 0, 0))),
+    with_piece(3, owned_by("ann", placed(Design { ..dresser, width: 1 }, 0, 0))),
+  )
+
+  expect broken_by_saving("bo", changed) == "nobody removes another roommate's belongings"
+}
+
+test "the grid never changes, what's built in doesn't move, and housing's furniture stays" {
+  expect broken_by_saving("ann", after_batch([:place(2, Position { x: 31, y: 1 })])) is none
+  changed = each(
+    room_of(["ann", "bo"], grid: Grid { ..samples.double, path_width: 5 }),
+    with_piece(1, placed(partition(2), 11, 0)),
+    room_of(["ann", "bo"], []),
+    room_of(["ann", "bo"], first_pieces()[..1]),
+  )
+
+  expect broken_by_saving("ann", changed) == "a room keeps what housing supplied"
+}
+
+test "a piece keeps its design and its owner, and a new one belongs to whoever added it" {
+  rule = "a piece keeps its design, and belongs to who added it"
+  added = after_batch([:add(4, owned_by("ann", placed(dresser, 16, 0)))])
+  expect broken_by_saving("ann", added) is none and broken_by_saving("bo", added) == rule
+  changed = each(
+    with_piece(2, owned_by("ann", placed(bed, 31, 0))),
+    with_piece(2, placed(Design { ..bed, width: 8 }, 31, 0)),
+    with_piece(3, owned_by("bo", placed(dresser, 0, 0))),
+    with_piece(3, owned_by("ann", placed(Design { ..dresser, width: 1 }, 0, 0))),
+    room_of(["ann", "bo"], first_pieces() + [placed(dresser, 16, 0)]),
+  )
+
+  expect broken_by_saving("ann", changed) == rule
+}
+
+test "a room isn't rolled back, or changed without noting when each piece moved" {
+  rule = "a room remembers when each piece moved"
+  moved = after_batch([:place(2, Position { x: 31, y: 1 })])
+  expect broken_by_saving("bo", first_room(), moved) == rule
+  expect broken_by_saving("bo", with_piece(2, placed(bed, 31, 1))) == rule
+  expect broken_by_saving("ann", room_of(["ann", "bo"], first_pieces()[..2])) == rule
+
+  // This has a later version, but forgets that the bed has moved.
+  var forgetful = with_piece(2, placed(bed, 31, 1))
+  for _ in 0..2 {
+    _ = forgetful.merge("bo", Batch { base_version: 1, moves: [] })
+  }
+
+  expect broken_by_saving("bo", forgetful, each(first_room(), moved)) == rule
 }
 
 test "an alternative is by the roommate who sent it" {
   kept =
     Private("r", Alternative { author: "ann", version: 1, pieces: Map(), moves: [], clashes: [] })
-  expect is_allowed("ann", state => state.alternatives.insert(("r", "a"), kept))
-  expect not is_allowed("bo", state => state.alternatives.insert(("r", "a"), kept))
+  expect broken_by("ann", state => state.alternatives.insert(("r", "a"), kept)) is none
+  expect broken_by("bo", state => state.alternatives.insert(("r", "a"), kept))
+    == "an alternative is by the roommate who sent it"
 }
