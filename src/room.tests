@@ -1,7 +1,7 @@
 import random
 import ./geometry { Direction }
 import ./grid { Offset }
-import ./model
+import ./dorm_model { Ending, Sending }
 import ./piece { Clearance, Design, Position }
 import ./samples { bed, dresser, owned_by, placed }
 
@@ -106,76 +106,47 @@ test "a room holds 64 pieces" {
   expect room.send("ann", 1, additions[1..]) == []
 }
 
-// The pieces after these moves, with whether all of them were there to move, or none if a move
-// isn't the author's to make.
-fn modeled(take pieces: Pieces, author: Str, sent: [Move]) -> (Pieces, Bool)? {
-  var now = pieces, found_all = true
-  for move in sent {
-    match move {
-      :add(id, piece) => now[id] = piece
-      :remove(id) => if now.swap_remove(id) is some(piece) and piece.owner != :student(author) {
-        return none
-      }
-      :place(id, at) => if now.has(id) { now[id].at = at } else { found_all = false }
-      :swap(a, b) => if now.has(a) and now.has(b) {
-        (at_a, at_b) = (now[a].at, now[b].at)
-        now[a].at = at_b
-        now[b].at = at_a
-      } else {
-        found_all = false
-      }
-    }
+// Sends it as the routes do, which keep nothing of a batch that's refused.
+fn Room.send_modeled(edit self, sending: Sending) -> Ending {
+  var room = copy self, batch = Batch { base_version: sending.base_version, moves: [] }
+  if sending.adopting is some(kept) { batch.moves = moves.between(kept.before, kept.after) }
+  for move in sending.moves {
+    if move is :add(id, _) { expect room.new_piece_id() == id }
+    batch.moves.push(move)
   }
 
-  (now, found_all)
-}
-
-fn Room.random_move(edit self, edit rng: random.Rng, author: Str) -> Move {
-  ids = if rng.below(8) == 0 {
-    List.filled_by(@last_piece_id, i => i + 1)
-  } else {
-    @plan.pieces.keys()
+  outcome = room.merge(sending.author, batch) catch moves.Forbidden(forbidden) {
+    return :refused(if forbidden is :built_in(_) { "built_in" } else { "not_yours" })
   }
 
-  match (rng.below(6), rng.choice(ids), rng.choice(ids)) {
-    (0 | 1, some(id), _) => :place(id, model.random_position(edit rng))
-    (2, some(a), some(b)) => :swap(a, b)
-    (3, some(id), _) => :remove(id)
-    else => :add(@new_piece_id(), model.random_piece(edit rng, :student(author)))
+  self = room
+  match outcome {
+    :merged => :merged
+    :clashed(clashed) => :set_aside(clashed.pieces, dorm_model.summary(clashed.clashes))
   }
 }
 
-test "batches are merged as by a plain model that keeps every version" (seed: u32) {
+test "batches are merged and adopted as by a plain model that keeps every version" (seed: u32) {
   set_time_limit(120s)
   var rng = random.new(seed)
-  grid = model.random_grid(edit rng)
-  :usable(empty) = plan.judge(grid, Map()) else panic("an empty room is usable")
-  var room = Room("Elm 12", empty), history: List<Pieces> = [Map()]
-  for name in ["ann", "bo"] { expect room.move_in(name, name) }
+  var model = dorm_model.random_model(edit rng)
+  :usable(first_plan) = plan.judge(model.grid, model.latest()) else panic("it starts out usable")
+  var room = Room("Elm 12", first_plan)
+  for name in model.roommates { expect room.move_in(name, name) }
 
   for _ in 0..40 {
-    author = if rng.below(2) == 0 { "ann" } else { "bo" }
-    base = max(1, history.size - rng.below(3))
-    sent = List.filled_by(1 + rng.below(3) / 2, _ => room.random_move(edit rng, author))
-    shared = copy history[history.size - 1]
-    if modeled(shared, author, sent) is some((wanted, found_all)) {
-      undoes_a_move = shared.any((id, piece) => {
-        wanted.get(id)?.at != piece.at
-          and history[base - 1..].any(seen => seen.get(id)?.at != piece.at)
-      })
-
-      should_merge = found_all and not undoes_a_move and model.is_usable(grid, wanted)
-      match room.merge(author, Batch { base_version: base, moves: sent }) {
-        :merged => expect should_merge
-        :clashed(clashed) => expect not should_merge and clashed.pieces == wanted
+    match model.random_step(edit rng) {
+      :send(sending) => expect room.send_modeled(sending) == model.send(sending)
+      :move_in(name) => {
+        expect room.move_in(name, name)
+        model.move_in(name)
       }
-
-      expect modeled(shared, author, moves.between(shared, wanted)) == (wanted, true)
-      if should_merge { history.push(wanted) }
-    } else {
-      expect room.send(author, base, sent) fails moves.Forbidden.not_yours(_)
+      :move_out(name) => {
+        room.move_out(name)
+        model.move_out(name)
+      }
     }
 
-    expect room.plan.pieces == history[history.size - 1] and room.version == history.size
+    expect room.plan.pieces == model.latest() and room.version == model.history.size
   }
 }

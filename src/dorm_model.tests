@@ -1,0 +1,202 @@
+// A slow, plain version of life in one room, from NOTES.md's words, and random things to do there.
+// It keeps every version of the plan, and an alternative is just the plans before and after.
+import random
+import ./clash { Clash }
+import ./grid { Grid }
+import ./model
+import ./moves { Move }
+import ./piece { Owner, Pieces }
+import ./plan
+
+pub const students: [Str] = ["ann", "bo", "cy"]
+
+pub data Kept { number: Int, author: Text, before: Pieces, after: Pieces }
+
+pub data Model {
+  grid: Grid,
+  history: List<Pieces>,
+  last_piece_id: Int,
+  roommates: List<Text> = ["ann", "bo", "cy"],
+  alternatives: List<Kept> = [],
+  clashed_batches: Int = 0,
+}
+
+pub data Sending { author: Text, base_version: Int, adopting: Kept?, moves: List<Move> }
+pub type Step = send(Sending) | move_out(Text) | move_in(Text)
+
+// A refusal has its error's code, and the clashes are as `summary` gives them.
+pub type Ending = merged | set_aside(Pieces, List<Text>) | refused(Text)
+
+type Refused { code: Text }
+
+pub fn Model.latest(self) -> Pieces { @history[@history.size - 1] }
+
+pub fn Model.move_in(edit self, name: Str) { @roommates.push_unique(name) }
+
+pub fn Model.move_out(edit self, name: Str) {
+  @roommates.retain(each => each != name)
+  @alternatives.retain(kept => kept.author != name)
+}
+
+pub fn Model.send(edit self, sending: Sending) -> Ending {
+  (wanted, missing) = @drafted(sending) catch refused { return :refused(refused.code) }
+  @last_piece_id += sending.moves.count(move => move is :add(_, _))
+
+  clashes = missing.keys().map(id => Clash { problem: :missing, piece: id })
+    + @clashes_of(wanted, sending.base_version)
+  if sending.adopting is some(adopted) and (clashes == [] or adopted.author == sending.author) {
+    @alternatives.retain(kept => kept.number != adopted.number)
+  }
+
+  if clashes == [] {
+    @history.push(wanted)
+    return :merged
+  }
+
+  @clashed_batches += 1
+  @alternatives.push(Kept {
+    number: @clashed_batches,
+    author: sending.author,
+    before: @latest(),
+    after: wanted,
+  })
+
+  :set_aside(wanted, summary(clashes))
+}
+
+// The pieces after the batch, and those that weren't there to move.
+fn Model.drafted(self, sending: Sending) -> (Pieces, Set<Int>) {
+  var now = @latest(), missing = Set<Int>()
+  if sending.adopting is some(kept) {
+    for id in 1..=@last_piece_id {
+      move: Move = match (kept.before.get(id), kept.after.get(id)) {
+        (none, some(added)) => :add(id, added)
+        (some(_), none) => :remove(id)
+        (some(was), some(shown)) if was != shown => :place(id, shown.at)
+        else => continue
+      }
+
+      @make(move, sending.author, edit now, edit missing)
+    }
+  }
+
+  for move in sending.moves { @make(move, sending.author, edit now, edit missing) }
+  (now, missing)
+}
+
+fn Model.make(self, move: Move, author: Str, edit now: Pieces, edit missing: Set<Int>) {
+  match move {
+    :add(id, piece) => {
+      if piece.owner != :student(author) { fail Refused { code: "not_yours" } }
+      now[id] = piece
+    }
+    :remove(id) => if now.swap_remove(id) is some(piece) {
+      :student(owner) = piece.owner else fail Refused { code: "not_yours" }
+      if owner != author and @roommates.has(owner) { fail Refused { code: "not_yours" } }
+    }
+    :place(id, at) => if can_move([id], now, edit missing) { now[id].at = at }
+    :swap(a, b) => if can_move([a, b], now, edit missing) {
+      (at_a, at_b) = (now[a].at, now[b].at)
+      now[a].at = at_b
+      now[b].at = at_a
+    }
+  }
+}
+
+fn can_move(ids: [Int], now: Pieces, edit missing: Set<Int>) -> Bool {
+  if ids.any(id => now.get(id)?.owner == :building) { fail Refused { code: "built_in" } }
+  missing.extend(ids.filter(id => not now.has(id)))
+  ids.all(id => now.has(id))
+}
+
+fn Model.clashes_of(self, wanted: Pieces, base_version: Int) -> List<Clash> {
+  var clashes = model.misfits(@grid, wanted)
+  for id, piece in wanted {
+    if piece.design.kind is not :obstacle and not model.can_reach(@grid, wanted, id) {
+      clashes.push(Clash { problem: :unreachable, piece: id })
+    }
+  }
+
+  for id, piece in @latest() {
+    has_moved = @history[base_version - 1..].any(seen => seen.get(id)?.at != piece.at)
+    if has_moved and wanted.get(id)?.at != piece.at {
+      clashes.push(Clash { problem: :moved_meanwhile, piece: id })
+    }
+  }
+
+  clashes
+}
+
+// Leaves out their order, and who's blamed for cutting off a walk, which plan.tests looks at.
+pub fn summary(clashes: [Clash]) -> List<Text> {
+  clashes
+    .map(clash => {
+      blamed: List<Int> = if clash.problem is :unreachable {
+        []
+      } else {
+        clash.obstructed_by.sorted()
+      }
+
+      "{clash.problem.name} {clash.piece else 0} {blamed}"
+    })
+    .sorted()
+}
+
+// Most random arrangements clash, so the real judge helps to choose some that don't. It has no say
+// in what's expected.
+fn is_promising(grid: Grid, pieces: Pieces) -> Bool { plan.judge(grid, pieces) is :usable(_) }
+
+// A room with a built-in piece and two of housing's, if there's space for them.
+pub fn random_model(edit rng: random.Rng) -> Model {
+  grid = model.random_grid(edit rng)
+  var pieces: Pieces = Map()
+  for owner in [Owner.building, :housing, :housing] {
+    for _ in 0..50 {
+      var more = copy pieces
+      more[pieces.size + 1] = model.random_piece(edit rng, owner)
+      if is_promising(grid, more) {
+        pieces = more
+        break
+      }
+    }
+  }
+
+  Model { grid, history: [pieces], last_piece_id: pieces.size }
+}
+
+pub fn Model.random_step(self, edit rng: random.Rng) -> Step {
+  name = students[rng.below(students.size)]
+  if not @roommates.has(name) and rng.below(4) == 0 { return :move_in(name) }
+  author = rng.choice(@roommates) else return :move_in(name)
+  if rng.below(10) == 0 { return :move_out(author) }
+
+  adopting: Kept? = if rng.below(3) == 0 { rng.choice(@alternatives) } else { none }
+  base_version = max(1, @history.size - rng.below(2) * rng.below(4))
+  var sending = Sending { author, base_version, adopting, moves: [] }
+  move_count = rng.below(2) + if adopting is none { 1 } else { 0 }
+  for _ in 0..(if rng.below(2) == 0 { 1 } else { 20 }) {
+    sending.moves = @random_moves(edit rng, author, move_count)
+    (wanted, _) = @drafted(sending) catch _ { continue }
+    if is_promising(@grid, wanted) { break }
+  }
+
+  :send(sending)
+}
+
+fn Model.random_moves(self, edit rng: random.Rng, author: Str, count: Int) -> List<Move> {
+  var chosen = List<Move>(), last_id = @last_piece_id
+  for _ in 0..count {
+    ids = if rng.below(4) == 0 { List.filled_by(last_id, i => i + 1) } else { @latest().keys() }
+    chosen.push(match (rng.below(7), rng.choice(ids), rng.choice(ids)) {
+      (0..=2, some(id), _) => :place(id, model.random_position(edit rng))
+      (3, some(a), some(b)) => :swap(a, b)
+      (4, some(a), some(b)) => :remove(max(a, b))  // Students' pieces have the higher ids.
+      else => {
+        last_id += 1
+        :add(last_id, model.random_piece(edit rng, :student(author)))
+      }
+    })
+  }
+
+  chosen
+}
