@@ -1,14 +1,19 @@
 // These tests run the real server on a simulated network, disk and clock.
 import json
+import random
 import tasks
 import server/access_test { Customer }
 import server/request_search
 import server/scenarios { Reply, TestClient, anonymous, as_user, day, kill, start, wait }
 import server/two_worlds
+import ./clash { Clash }
+import ./dorm_model { Model, Sending }
 import ./geometry { Direction }
 import ./grid { Door, Grid, Offset }
-import ./piece { Design, Position }
+import ./moves { Move }
+import ./piece { Design, Owner, Pieces, Position }
 import ./samples { bed, desk, dresser, loft_bed, partition }
+import ./views { AlternativeView, OwnerView, PieceView, RoomView }
 
 fn with_server(scenario: fn()) {
   scenarios.run(main, settings: ["STAFF_NAME=housing", "STAFF_PASSWORD=housing password"], scenario)
@@ -406,6 +411,121 @@ test "someone who has moved out can't see the room by repeating a request" with 
     expect dorm.send_with_key(0).contains("Elm 12")
     _ = dorm.staff.delete("{dorm.path}/roommates/ann")
     expect not dorm.send_with_key(0).contains("Elm 12")
+  })
+}
+
+fn Model.room_json(self) -> Text {
+  json.object()
+    .put("name", "Elm 12")
+    .put("grid", @grid)
+    .put("built_in", supplied_by(:building, @latest()))
+    .put("furniture", supplied_by(:housing, @latest()))
+    .finish()
+}
+
+fn supplied_by(owner: Owner, pieces: Pieces) -> List<Supplied> {
+  pieces.values()
+    .filter(piece => piece.owner == owner)
+    .map(piece => Supplied { design: piece.design, at: piece.at })
+}
+
+fn move_json(move: Move) -> Text {
+  match move {
+    :add(_, piece) => add(piece.design, piece.at.x, piece.at.y, piece.at.facing)
+    :place(id, at) => place(id, at.x, at.y, at.facing)
+    :swap(a, b) => swap_of(a, b)
+    :remove(id) => remove(id)
+  }
+}
+
+fn Model.expect_shown(self, shown: [PieceView], pieces: Pieces) {
+  expect shown.map(view => view.id).sorted() == pieces.keys().sorted()
+  for view in shown {
+    piece = pieces[view.id]
+    owner: (OwnerView, Text?) = match piece.owner {
+      :building => (:building, none)
+      :housing => (:housing, none)
+      :student(name) => if @roommates.has(name) { (:roommate, name) } else { (:left_behind, none) }
+    }
+
+    expect view.design == piece.design and view.at == piece.at
+    expect (view.owner, view.roommate) == owner
+  }
+}
+
+// Sends the batch to both. `ids` has the server's id for each alternative that there has been.
+fn Model.send_to_both(
+  edit self,
+  client: TestClient,
+  path: Str,
+  sending: Sending,
+  edit ids: List<Text>,
+) {
+  target = match sending.adopting {
+    none => "{path}/batches"
+    some(kept) => "{path}/alternatives/{ids[kept.number - 1]}/adopt"
+  }
+
+  reply = client.post(target, batch(sending.base_version, sending.moves.map(move_json)))
+  match @send(sending) {
+    :refused(code) => expect reply.status() == 403 and reply.text_at("error") == code
+    :merged => expect reply.status() == 200 and reply.json_at("room") == client.get(path).body
+    :set_aside(pieces, clashes) => {
+      expect reply.status() == 201
+      shown = json.decode<AlternativeView>(reply.json_at("alternative"))
+      ids.push(shown.id)
+      @expect_shown(shown.pieces, pieces)
+      expect shown.version == @history.size
+      expect clashes == dorm_model.summary(shown.clashes.map(view => Clash {
+        problem: view.problem,
+        piece: view.piece?.id,
+        obstructed_by: view.obstructed_by.map(label => label.id),
+      }))
+    }
+  }
+}
+
+data Listed { id: Text, author: Text }
+data Listing is json.Json { alternatives: List<Listed> }
+
+test "the server agrees with a plain model of a room, across crashes" (seed: u32) with scenarios {
+  set_time_limit(5m)
+  with_server(() => {
+    var rng = random.new(seed), ids = List<Text>()
+    var model = dorm_model.random_model(edit rng)
+    staff = log_in("housing")
+    path = "/rooms/{staff.post("/rooms", model.room_json()).text_at("id")}"
+    clients = Map.of(model.roommates, name => (name, sign_up(name)))
+    for name in model.roommates {
+      expect staff.put("{path}/roommates/{name}", "").status() == 204
+    }
+
+    for _ in 0..40 {
+      match model.random_step(edit rng) {
+        :send(sending) => model.send_to_both(clients[sending.author], path, sending, edit ids)
+        :move_in(name) => {
+          expect staff.put("{path}/roommates/{name}", "").status() == 204
+          model.move_in(name)
+        }
+        :move_out(name) => {
+          expect staff.delete("{path}/roommates/{name}").status() == 204
+          model.move_out(name)
+          expect clients[name].get(path).status() == 404
+        }
+      }
+
+      if rng.below(20) == 0 {
+        kill()
+        start([])
+      }
+
+      room = json.decode<RoomView>(staff.get(path).body)
+      expect room.version == model.history.size and room.grid == model.grid
+      expect room.roommates == model.roommates
+      model.expect_shown(room.pieces, model.latest())
+      expect json.decode<Listing>(staff.get("{path}/alternatives").body).alternatives
+        == model.alternatives.map(kept => Listed { id: ids[kept.number - 1], author: kept.author })
+    }
   })
 }
 
