@@ -530,9 +530,10 @@ test "the server agrees with a plain model of a room, across crashes" (seed: u32
 }
 
 // A customer is one room. The next tests find each route by themselves.
-fn set_up_customer(name: Str) -> Customer {
-  staff = log_in("housing")
-  (ann, bo, spare) = (sign_up(name), sign_up("{name}2"), sign_up("{name}3"))
+fn set_up_customer(name: Str) -> Customer { set_up_around(name, sign_up(name)) }
+
+fn set_up_around(name: Str, ann: TestClient) -> Customer {
+  (staff, bo, spare) = (log_in("housing"), sign_up("{name}2"), sign_up("{name}3"))
   path = "/rooms/{staff.post("/rooms", room_json("{name}'s room")).text_at("id")}"
   for suffix in ["", "2", "3"] { _ = staff.put("{path}/roommates/{name}{suffix}", "") }
 
@@ -558,9 +559,40 @@ fn set_up_customer(name: Str) -> Customer {
   }
 }
 
+// When the access test makes up a move, it starts with 73 for each piece and varies one at a time.
+// So for its swaps and removals to work, each customer gets a room where a piece 73 was left
+// behind. That's done before the set-up, since the test runs out of memory in varying so long a
+// batch.
+fn with_used_rooms(scenario: fn()) {
+  with_server(() => {
+    (staff, graduate) = (log_in("housing"), sign_up("graduate"))
+    passing = List.filled_by(68, i => "{add(desk, 0, 0)},{remove(5 + i)}")
+    for name in access_test.names {
+      path = "/rooms/{staff.post("/rooms", room_json("{name}'s used room")).text_at("id")}"
+      _ = staff.put("{path}/roommates/graduate", "")
+      sent = batch(1, passing + [add(dresser, 35, 22, :west)])
+      expect graduate.post("{path}/batches", sent).int_at("room.pieces.4.id") == 73
+      expect staff.delete("{path}/roommates/graduate").status() == 204
+    }
+
+    scenario()
+  })
+}
+
+fn set_up_in_used_room(name: Str) -> Customer {
+  staff = log_in("housing")
+  index = access_test.names.find(name) else panic("it's one of the test's names")
+  path = "/rooms/{staff.get("/rooms").text_at("rooms.{index}.id")}"
+  ann = sign_up(name)
+  expect staff.put("{path}/roommates/{name}", "").status() == 204
+  expect ann.post("{path}/batches", batch(2, [add(dresser, 0, 22, :east)])).status() == 200
+  set_up_around(name, ann)
+}
+
+// It notes that no batch worked with an obstacle, and none should.
 test "each route keeps rooms apart" with scenarios {
   set_time_limit(5m)
-  access_test.run(with_server, set_up_customer)
+  access_test.run(with_used_rooms, set_up_in_used_room)
 }
 
 test "no sequence of requests breaks a rule" (seed: request_search.Seed) with scenarios {
