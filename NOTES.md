@@ -37,7 +37,8 @@ SPEC.md is a short brief, so these were decided without the owner.
 - Every piece is somewhere in the room. Nothing can be put aside, which would be a way to remove it.
 - Clear spaces may overlap each other, the door's space and the paths.
 - A door that opens inward keeps a whole square clear, and one that opens outward a strip one cell
-  deep. A closet's or a bathroom's door is a built-in piece of furniture with a clear space.
+  deep. A room that's too narrow for that square is refused. A closet's or a bathroom's door is a
+  built-in piece of furniture with a clear space.
 - A person can't step over anything, so rugs are left out of a plan.
 - To reach a piece, a person faces as much of its side as they're wide, or all of a shorter side.
 - Built-in pieces are blamed for cutting off a walk only if moving the others wouldn't help. Nothing

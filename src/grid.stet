@@ -88,3 +88,12 @@ pub fn Grid.door_space(self) -> Space {
 
   Space { area: @doorway(depth), low: 0, high: @door.height_cm }
 }
+
+// This isn't in Grid's `where`, which would make an older room that breaks it unreadable.
+pub fn Grid.door_clears_walls(self) -> Bool {
+  claim result == every x: Int, y: Int, z: Int {
+    if @door_needs_clear(x, y, z) { @has(x, y, z) }
+  }
+
+  @interior().contains(@door_space())
+}

@@ -9,7 +9,7 @@ import server/two_worlds
 import ./clash { Clash }
 import ./dorm_model { Model, Sending }
 import ./geometry { Direction }
-import ./grid { Door, Grid, Offset }
+import ./grid { Door, Grid, Offset, Swing }
 import ./moves { Move }
 import ./piece { Design, Owner, Pieces, Position }
 import ./samples { bed, desk, dresser, loft_bed, partition }
@@ -135,6 +135,25 @@ test "a room that makes no sense is refused" with scenarios {
       (`"from_cm":0`, `"from_cm":50`),
     ] {
       expect staff.post("/rooms", room_json("Elm 12").replace(good, bad)).status() == 400
+    }
+  })
+}
+
+test "a door that opens inward can't swing through the opposite wall" with scenarios {
+  with_server(() => {
+    staff = log_in("housing")
+    for wall in Direction.all {
+      for (across, opens, status) in [
+        (8, Swing.inward, 201),
+        (7, :inward, 400),
+        (7, :outward, 201),
+      ] {
+        door = Door { ..samples.double.door, wall, opens }
+        (width, depth) = if wall.is_north_or_south() { (40, across) } else { (across, 30) }
+        grid = Grid { ..samples.double, width, depth, door }
+        sent = json.object().put("name", "Elm 12").put("grid", grid).finish()
+        expect staff.post("/rooms", sent).status() == status
+      }
     }
   })
 }

@@ -32,7 +32,9 @@ data NewRoom {
   grid: Grid,
   built_in: List<BuiltIn> = [],
   furniture: List<Movable> = [],
-} where built_in.size + furniture.size <= search.max_pieces, "a room holds at most 64 pieces"
+}
+  where built_in.size + furniture.size <= search.max_pieces, "a room holds at most 64 pieces",
+    grid.door_clears_walls(), "the door would hit the opposite wall"
 
 NewRoom is Json
 

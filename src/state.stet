@@ -101,6 +101,13 @@ pub State is saved_state.Stored {
     kept_readable = tx.keeps_rule("a room is stored under its own id", can_be_read)
     proved require kept_readable
 
+    doors_open = rooms.all_changes(before.rooms, (id, was, now) => {
+      now_room = now?.read(private_rows.read_as(id)) else return true
+      was is not none or now_room.plan.grid.door_clears_walls()
+    })
+
+    tx.guard_rule("a new room's door clears its walls", doors_open)
+
     assigned_by_staff = is_staff or all_room_edits(before, after, (was_room, now_room) => {
       now_room.roommates.all((member, _) => was_room.roommates.has(member))
         and was_room.roommates.all((member, _) => member == user or now_room.roommates.has(member))

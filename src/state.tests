@@ -64,6 +64,13 @@ test "a room is stored under its own id" {
     == "a room is stored under its own id"
 }
 
+test "a new room's door clears its walls, but an older room stays in use" {
+  cramped = room_of([], [], Grid { ..samples.double, depth: 7 })
+  expect broken_by("housing", state => state.save_room("s", cramped))
+    == "a new room's door clears its walls"
+  expect broken_by_saving("housing", room_of(["ann"], [], cramped.plan.grid), cramped) is none
+}
+
 test "a room isn't deleted while someone lives in it" {
   expect broken_by("housing", state => state.rooms.remove("r"), room_of([])) is none
   expect broken_by("housing", state => state.rooms.remove("r"))
