@@ -23,6 +23,10 @@ pub check Viewer { reader: Reader }
 pub fn viewer_for(state: State, caller: http.SignedIn<Text>, room_id: Str) -> Viewer {
   claim if succeeds { may_see(state, caller.id, caller.role, result.reader) }
 
+  // Anyone else gets the same refusal, whatever is in the room, and whether or not there is one.
+  claim succeeds == may_see(state, caller.id, caller.role, private_rows.read_as(room_id))
+  claim if fails refusal { identical(refusal, error.not_found()) }
+
   admit(state, caller.id, caller.role, private_rows.read_as(room_id))
 }
 
@@ -31,6 +35,9 @@ pub fn writer_for(state: State, tx: Tx, room_id: Str) -> Viewer {
   claim if succeeds {
     result.reader.owner == room_id and may_see(state, tx.user_id, tx.role, result.reader)
   }
+
+  claim succeeds == may_see(state, tx.user_id, tx.role, private_rows.read_as(room_id))
+  claim if fails refusal { identical(refusal, error.not_found()) }
 
   admit(state, tx.user_id, tx.role, private_rows.read_as(room_id))
 }
