@@ -113,13 +113,6 @@ pub spec fn keep_apart(grid: Grid, pieces: Pieces) -> Bool {
 pub proof fn fitting_is_keeping_apart(grid: Grid, pieces: Pieces) {
   claim all_fit(grid, pieces) == keep_apart(grid, pieces)
 
-  prove every _, piece in pieces {
-    keeps_to_room(grid, piece)
-      == (is_inside(grid, piece)
-        and has_room_to_use(grid, piece)
-        and not piece.intrudes_on(grid.door_space()))
-  }
-
   prove every id, piece in pieces {
     every other_id, other in pieces {
       if all_fit(grid, pieces) and other_id != id { keeps_out_of(piece, other) }

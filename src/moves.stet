@@ -197,7 +197,6 @@ pub fn between(before: Pieces, after: Pieces) -> List<Move> {
 
   var moves = List<Move>()
   for id, _ in before {
-    invariant every move in moves { is_change(before, after, move) }
     invariant every gone, _ in before {
       _rest.has(gone) or after.has(gone) or moves.has(:remove(gone))
     }
@@ -208,9 +207,6 @@ pub fn between(before: Pieces, after: Pieces) -> List<Move> {
   for id, now in after {
     invariant every move in moves { is_change(before, after, move) }
     invariant every gone, _ in before { after.has(gone) or moves.has(:remove(gone)) }
-    invariant every done_id, done in after {
-      _rest.has(done_id) or brings(before, moves, done_id, done)
-    }
 
     match before.get(id) {
       none => moves.push(:add(id, now))

@@ -38,15 +38,9 @@ fn Floor.new(grid: Grid, pieces: Pieces) -> Floor {
     invariant blocks_no_free_spot(blockers, columns, grid, pieces)
 
     for solid in piece.solids() {
-      invariant blocks_no_free_spot(blockers, columns, grid, pieces)
-
       if solid.is_empty() or solid.low >= grid.headroom_cm { continue }
       for y in max(solid.area.north - grid.path_width + 1, 0)..min(solid.area.south, rows) {
-        invariant blocks_no_free_spot(blockers, columns, grid, pieces)
-
         for x in max(solid.area.west - grid.path_width + 1, 0)..min(solid.area.east, columns) {
-          invariant blocks_no_free_spot(blockers, columns, grid, pieces)
-
           proof numbering(columns, rows, x, y)
           proof solid_blocks(grid, pieces, piece, solid, x, y)
           blockers[y * columns + x] |= only(index)
@@ -93,10 +87,7 @@ fn Floor.explore(self, lifted: PieceSet = 0) -> Distances {
 
   var distances = List<i32?>.filled(@blockers.size, none), queue = List<(Int, i32)>()
   queue.reserve(@blockers.size)
-  for tried, number in @doorway {
-    invariant distances.size == @blockers.size and is_queued(distances, queue)
-    invariant @has_entered(distances, @doorway[..tried])
-
+  for number in @doorway {
     if (@blockers[number] & ~lifted) != 0 { continue }
     distances[number] = 0
     queue.push((number, 0))
@@ -106,14 +97,13 @@ fn Floor.explore(self, lifted: PieceSet = 0) -> Distances {
   while done < queue.size {
     invariant distances.size == @blockers.size and is_queued(distances, queue)
     invariant 0 <= done <= queue.size and @has_entered(distances, @doorway)
+
+    // Each spot that's reached joins the queue, and has its neighbors tried when it's taken off.
     invariant every i in 0..done { @has_left(distances, queue[i].0) }
 
     (number, distance) = queue[done]
     done += 1
     for tried, next in @neighbors[number] {
-      invariant distances.size == @blockers.size and is_queued(distances, queue)
-      invariant 0 < done <= queue.size and queue[done - 1].0 == number
-      invariant @has_entered(distances, @doorway)
       invariant every i in 0..done - 1 { @has_left(distances, queue[i].0) }
       invariant @has_entered(distances, @neighbors[number][..tried])
 
@@ -182,17 +172,12 @@ pub fn routes(grid: Grid, pieces: Pieces) -> Map<Int, Route> {
   distances = floor.explore()
   var found = Map<Int, Route>()
   for id, piece in pieces {
-    invariant every done_id, done in pieces {
-      _rest.has(done_id) or found.has(done_id) or not walk.is_reachable(grid, pieces, done)
-    }
-
     goals = floor.goals(piece)
     prove every route: Route {
       if walk.is_walk(grid, pieces, route, piece) { goals.any(goal => is_reached(distances, goal)) }
     } by {
       walk_is_explored(floor, pieces, distances, route, piece, route.size - 1)
       spec end = route[route.size - 1]
-      prove walk.can_use(grid, end, piece)
       prove goals.has(end.y * floor.columns + end.x)
     }
 

@@ -76,7 +76,6 @@ proof fn solid_blocks(grid: Grid, pieces: Pieces, piece: Piece, solid: Space, x:
   claim not walk.can_stand(grid, pieces, x, y)
 
   prove solid.has(max(x, solid.area.west), max(y, solid.area.north), solid.low)
-  prove piece.fills(max(x, solid.area.west), max(y, solid.area.north), solid.low)
 }
 
 proof fn free_spot(floor: Floor, pieces: Pieces, x: Int, y: Int) {
@@ -86,8 +85,6 @@ proof fn free_spot(floor: Floor, pieces: Pieces, x: Int, y: Int) {
   claim x < floor.columns and y < floor.rows() and floor.blockers.get(y * floor.columns + x) == 0
 
   prove floor.grid.has(x + floor.grid.path_width - 1, y + floor.grid.path_width - 1, 0)
-
-  numbering(floor.columns, floor.rows(), x, y)
 }
 
 proof fn step_is_explored(
@@ -106,15 +103,6 @@ proof fn step_is_explored(
 
   free_spot(floor, pieces, from.x, from.y)
   free_spot(floor, pieces, to.x, to.y)
-  numbering(floor.columns, floor.rows(), from.x, from.y)
-  number = from.y * floor.columns + from.x
-  around = floor.neighbors[number]
-  prove floor.has_left(distances, number)
-  prove are_neighbors(floor.columns, floor.rows(), number, around)
-  prove if to.y < from.y { around[0] == to.y * floor.columns + to.x }
-  prove if to.x > from.x { around[1] == to.y * floor.columns + to.x }
-  prove if to.y > from.y { around[2] == to.y * floor.columns + to.x }
-  prove if to.x < from.x { around[3] == to.y * floor.columns + to.x }
 }
 
 spec fn steps_between(from: Spot, to: Spot) -> Int {
@@ -160,8 +148,6 @@ proof fn walk_is_explored(
 
   claim route[i].x < floor.columns and route[i].y < floor.rows()
   claim is_reached(distances, route[i].y * floor.columns + route[i].x)
-
-  prove walk.is_clear_line(floor.grid, pieces, route[max(i - 1, 0)], route[i])
 
   free_spot(floor, pieces, route[i].x, route[i].y)
   if i > 0 {
