@@ -82,6 +82,19 @@ test "moving a piece that has been removed holds back the whole batch" {
   expect room.plan.pieces[3].at.x == 16
 }
 
+test "adopting a swap moves neither piece if one has since been removed" {
+  var room = shared_room()
+  id = room.new_piece_id()
+  expect room.send("ann", 1, [:add(id, owned_by("ann", placed(dresser, 0, 22, :east)))]) == []
+  :clashed(clashed) = room.merge("bo", Batch { base_version: 1, moves: [:swap(3, id)] })
+    else panic("Bo hadn't seen Ann's dresser")
+  kept = moves.between(room.plan.pieces, clashed.pieces)
+
+  expect room.send("ann", 2, [:remove(id)]) == []
+  before = copy room
+  expect room.send("bo", 3, kept) == [Clash { problem: :missing, piece: id }] and room == before
+}
+
 test "a batch can't name a version or a piece that never was" {
   var room = shared_room()
   expect room.send("ann", each(0, 2), []) fails BadBatch.no_such_version
