@@ -13,6 +13,9 @@ SPEC.md is a short brief, so these were decided without the owner.
   they get to a desk beneath a raised bed.
 - **How do students get into a room?** They sign up under any free name, and staff assign that name
   to a room. Nothing here checks who is behind a name, so staff have to learn it from the student.
+- **May half of a swap be adopted?** If one of its pieces is removed before the alternative is
+  adopted, adopting clashes, and the new alternative shows only the other piece moved. That one can
+  be adopted in turn, since it names the missing piece and the adopter has chosen what it shows.
 
 ## Rules that must always hold
 1. No two pieces in our plan occupy the same space, and none sticks through a wall or the ceiling.
@@ -24,6 +27,8 @@ SPEC.md is a short brief, so these were decided without the owner.
 5. Nobody else can remove my belongings.
 6. A move of mine is never undone by a roommate who hadn't seen it.
 7. Only my roommates and housing staff can see our room, and only roommates can rearrange it.
+8. Housing's furniture can be moved but not removed, and what's built in can't be moved. A room's
+   grid, and a piece's design and owner, never change.
 
 ## Other rules that a user would notice
 - Only the end of a batch has to be usable. Its moves are made in order, on the latest plan.
@@ -32,13 +37,10 @@ SPEC.md is a short brief, so these were decided without the owner.
   Removing one that has been moved since the base version is a clash, even for its owner.
 - A move that isn't allowed, or that names a piece or a version that never existed, refuses the
   whole batch, and leaves no alternative.
-- Housing's furniture can be moved but not removed, and what's built in can't be moved. A room's
-  grid and a piece's design never change.
 - Every piece is somewhere in the room. Nothing can be put aside, which would be a way to remove it.
 - Clear spaces may overlap each other, the door's space and the paths.
 - A door that opens inward keeps a whole square clear, and one that opens outward a strip one cell
-  deep. A room that's too narrow for that square is refused. A closet's or a bathroom's door is a
-  built-in piece of furniture with a clear space.
+  deep. A closet's or a bathroom's door is a built-in piece of furniture with a clear space.
 - A person can't step over anything, so rugs are left out of a plan.
 - To reach a piece, a person faces as much of its side as they're wide, or all of a shorter side.
 - Built-in pieces are blamed for cutting off a walk only if moving the others wouldn't help. Nothing

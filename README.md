@@ -67,7 +67,8 @@ header.
 **The grid.** Lengths along the floor are in cells, and heights in centimeters. Cell (0, 0) is the
 north-west corner. A person is a square of `path_width` cells, `headroom_cm` tall (190), who starts
 in the doorway. The door's `offset` counts from the west or north end of its `wall`. It has a
-`height_cm` (200), and `opens` `inward` (the default) or `outward`.
+`height_cm` (200), and `opens` `inward` (the default) or `outward`. To open inward, it can't be
+wider than the room is across.
 
 **A piece** is a `design` and a position, `at`. That's its north-west cell once it's turned, and
 where its front is `facing`: `south` (the default), `west`, `north` or `east`.
@@ -98,24 +99,47 @@ alternatives. A batch has up to 256 moves.
 
 ## How we know that it works
 
-Proved:
-- In a shared plan, no two pieces occupy the same space, and none sticks out of the room.
-- No piece stands in a clear space or in the door's space, and no clear space goes through a wall.
-  Working out where those spaces lie, and which cells a turned piece covers, is only tested.
-- A merge makes the whole drafted batch the shared plan, or leaves the plan as it was. A swap in the
-  draft moves both of its pieces or neither, and a piece that no move names stays put. That the
-  draft follows the other moves is only tested.
-- A merge never moves or removes a piece that has been moved since the batch's base version.
-- No route removes, takes over or reshapes a piece that belongs to another current roommate, and
-  only roommates change a room's pieces. Both are also checked at every save.
-- A handler can only read a stored room for its roommates and for staff. That trusts sign-in and the
-  store.
+The numbers are those of the rules in NOTES.md. The claims for 1 to 3 describe the room point by
+point, and share no geometry with the code.
 
-Checked on every call: a plan is only accepted with a route from the doorway to each bed and to all
-other furniture. It's proved that a person on such a route hits nothing, and that a bed's route ends
-against the bed.
+**Proved**
+- **1 and 2.** In a shared plan, no two pieces occupy the same space, and none sticks out of the
+  room. No piece stands in a clear space or in the door's space, and no piece's clear space goes
+  through a wall or the ceiling. That includes working out where those lie for each way of facing.
+- **3.** A route in a shared plan starts in the door's opening, and a person on it hits nothing. It
+  ends squarely against a side of a bed, and never just at its corner. For other furniture it ends
+  squarely in front, on the clear space there or right next to it. The search finds a route whenever
+  there is one. That what it finds is such a route is checked on every call, by a proved judge.
+- **4.** A merge makes the shared plan just what the moves ask for, or leaves it as it was. A swap
+  still stands at the end, unless a later move names one of its pieces or one was missing, which
+  holds back the whole batch. A batch that's allowed and within the limits is merged just when no
+  piece is missing, it undoes no unseen move, and the result keeps rules 1 to 3. Otherwise the
+  merge gives the plan that was asked for, with at least one clash.
+- **4, on adoption.** The moves that are stored with an alternative put each piece that it changed
+  where it shows it, on any later plan that still has the piece, and leave the others alone.
+- **5.** No route removes, takes over or reshapes a piece that belongs to another current roommate.
+- **6.** A merge never moves or removes a piece that has been moved since the batch's base version,
+  and no route changes a plan without noting that. It takes the client's word for what they saw.
+- **7.** Only roommates change a room's pieces. A handler can only read a stored room for its
+  roommates and for staff, and asking for anyone else gives the same 404 whether or not the room
+  exists. That trusts sign-in and the store.
+- **8.** No route changes a room's grid, moves what's built in or removes
+  housing's furniture, short of deleting a room that nobody lives in. None changes a piece's design
+  or owner, or adds a piece to a room in another's name. That a new piece doesn't take the id of one
+  in the plan is checked on every call.
 
-Only tested, against a plain model on random rooms: that a route is found whenever there is one,
-that a batch is merged whenever it can be, and that a clash names the right pieces. Tests of the
-whole server cover alternatives, the JSON, races, crashes, retries, strangers' requests and the
-largest room.
+Each of those about what no route does is also checked at every save, as is who changes the pieces.
+
+**Only checked at every save:** that only staff add or delete a room, or move someone else in or
+out, that a new room's door doesn't swing through the opposite wall, and that an alternative is by
+whoever sent it.
+
+**Only tested**
+- That a clash names the right pieces, against a plain model on random rooms.
+- What the handlers do around a merge: passing it the request's moves and base version, after an
+  adopted alternative's, keeping and withdrawing alternatives, and writing the JSON. The whole
+  server is compared with a plain model of a room, in which students send and adopt batches and move
+  out and back in, and the server crashes.
+- That an outsider can't tell from any route's reply, including the list of rooms, what someone has
+  brought.
+- Races, disk faults, retries, strangers' requests and the largest room.
