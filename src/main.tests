@@ -321,6 +321,21 @@ test "adopting overrules only the moves that the adopter has seen" with scenario
   })
 }
 
+test "a swap can't be adopted once one of its pieces has been removed" with scenarios {
+  with_server(() => {
+    dorm = set_up_dorm()
+    _ = dorm.send(dorm.ann, 1, [add(dresser, 0, 22, :east)])
+    swap = dorm.clash(dorm.bo, 1, [swap_of(4, 5)])
+    expect dorm.send(dorm.ann, 2, [remove(5)]).status() == 200
+    before = dorm.ann.get(dorm.path).body
+
+    refused = each(dorm.ann, dorm.bo).post("{swap}/adopt", batch(3, []))
+    expect refused.status() == 409 and refused.text_at("error") == "piece_removed"
+    expect dorm.ann.get(dorm.path).body == before
+    expect dorm.authors() == ["bo"] and dorm.bo.get(swap).status() == 200
+  })
+}
+
 test "only its author adopts an alternative that adds or removes their belongings" with scenarios {
   with_server(() => {
     dorm = set_up_dorm()
