@@ -93,6 +93,7 @@ fn send_batch(
       and state.rooms.row(room_id)?.read(reader) is some(now)
       and was.roommates.has(tx.user_id)
       and is_fair_change(was, now, tx.user_id)
+      and moves.loses_no_move(was.plan.pieces, adopted)
   }
 
   var room = access.room_to_arrange(state, tx, room_id)

@@ -266,6 +266,29 @@ pub proof fn adopting_is_as_shown(
   adopts_so_far(before, after, latest, moves, moves.size, id)
 }
 
+// Whether each of an alternative's moves can still be made on the `latest` plan.
+pub spec fn loses_no_move(latest: Pieces, moves: [Move]) -> Bool {
+  every move in moves {
+    if move is :place(id, _) { latest.has(id) }
+  }
+}
+
+// Then adopting it makes every change that it shows, and so both halves of a swap.
+pub proof fn adopting_is_whole(
+  before: Pieces,
+  after: Pieces,
+  latest: Pieces,
+  moves: [Move],
+  id: Int,
+) {
+  require is_difference(before, after, moves), loses_no_move(latest, moves)
+  require after.get(id)?.at != before.get(id)?.at
+
+  claim piece_after(latest, moves, moves.size, id)?.at == after.get(id)?.at
+
+  adopting_is_as_shown(before, after, latest, moves, id)
+}
+
 proof fn adopts_so_far(
   before: Pieces,
   after: Pieces,

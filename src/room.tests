@@ -119,6 +119,18 @@ test "a room holds 64 pieces" {
   expect room.send("ann", 1, additions[1..]) == []
 }
 
+// Whether an adoption is merged or set aside again, it has every change that the alternative shows,
+// unless the adopter's own moves name that piece. So no run of adoptions drops part of a batch.
+fn expect_whole(sending: Sending, made: Pieces) {
+  kept = sending.adopting else return
+  mended = sending.moves.flat_map(move => move.ids())
+  for id in kept.before.keys() + kept.after.keys() {
+    if kept.after.get(id) != kept.before.get(id) and not mended.has(id) {
+      expect made.get(id) == kept.after.get(id)
+    }
+  }
+}
+
 // Sends it as the routes do, which keep nothing of a batch that's refused.
 fn Room.send_modeled(edit self, sending: Sending) -> Ending {
   var room = copy self, batch = Batch { base_version: sending.base_version, moves: [] }
@@ -133,6 +145,7 @@ fn Room.send_modeled(edit self, sending: Sending) -> Ending {
   }
 
   self = room
+  expect_whole(sending, if outcome is :clashed(clashed) { clashed.pieces } else { @plan.pieces })
   match outcome {
     :merged => :merged
     :clashed(clashed) => :set_aside(clashed.pieces, dorm_model.summary(clashed.clashes))
