@@ -13,9 +13,6 @@ SPEC.md is a short brief, so these were decided without the owner.
   they get to a desk beneath a raised bed.
 - **How do students get into a room?** They sign up under any free name, and staff assign that name
   to a room. Nothing here checks who is behind a name, so staff have to learn it from the student.
-- **May half of a swap be adopted?** If one of its pieces is removed before the alternative is
-  adopted, adopting clashes, and the new alternative shows only the other piece moved. That one can
-  be adopted in turn, since it names the missing piece and the adopter has chosen what it shows.
 
 ## Rules that must always hold
 1. No two pieces in our plan occupy the same space, and none sticks through a wall or the ceiling.
@@ -47,6 +44,8 @@ SPEC.md is a short brief, so these were decided without the owner.
   is blamed if the piece faces a wall.
 - An alternative shows the plan and the clashes as they were when it was made. Adopting it puts its
   changed pieces where it shows them, on the latest plan, which is checked afresh.
+- An alternative can't be adopted once a piece that it moves has been removed, since the rest might
+  be half of a swap. That's 409 `piece_removed`, and it stays until its author withdraws it.
 - Only its author can adopt an alternative that adds or removes their belongings.
 - An adopted alternative disappears once it's merged. If it clashes again, its author gets a new one
   in its place, and anyone else gets one of their own.

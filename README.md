@@ -116,7 +116,8 @@ point, and share no geometry with the code.
   piece is missing, it undoes no unseen move, and the result keeps rules 1 to 3. Otherwise the
   merge gives the plan that was asked for, with at least one clash.
 - **4, on adoption.** The moves that are stored with an alternative put each piece that it changed
-  where it shows it, on any later plan that still has the piece, and leave the others alone.
+  where it shows it, on any later plan, and leave the others alone. If a piece that they move has
+  been removed, the adoption is refused.
 - **5.** No route removes, takes over or reshapes a piece that belongs to another current roommate.
 - **6.** A merge never moves or removes a piece that has been moved since the batch's base version,
   and no route changes a plan without noting that. It takes the client's word for what they saw.

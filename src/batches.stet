@@ -97,6 +97,12 @@ fn send_batch(
   }
 
   var room = access.room_to_arrange(state, tx, room_id)
+
+  // Setting this aside again would keep the other moves alone, which may be half of a swap.
+  if moves.removed_piece(room.plan.pieces, adopted) is some(id) {
+    fail error.conflict("this moves piece {id}, which has been removed", code: "piece_removed")
+  }
+
   var batch = Batch { base_version: sent.base_version, moves: copy adopted }
   spec found = room
   for move in sent.moves { batch.moves.push(move.to_move(edit room, tx.user_id)) }

@@ -68,6 +68,11 @@ pub fn Model.send(edit self, sending: Sending) -> Ending {
 fn Model.drafted(self, sending: Sending) -> (Pieces, Set<Int>) {
   var now = @latest(), missing = Set<Int>()
   if sending.adopting is some(kept) {
+    for id, shown in kept.after {
+      was_moved = kept.before.get(id) is some(was) and was != shown
+      if was_moved and not now.has(id) { fail Refused { code: "piece_removed" } }
+    }
+
     for id in 1..=@last_piece_id {
       move: Move = match (kept.before.get(id), kept.after.get(id)) {
         (none, some(added)) => :add(id, added)

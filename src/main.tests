@@ -502,7 +502,10 @@ fn Model.send_to_both(
 
   reply = client.post(target, batch(sending.base_version, sending.moves.map(move_json)))
   match @send(sending) {
-    :refused(code) => expect reply.status() == 403 and reply.text_at("error") == code
+    :refused(code) => {
+      expect reply.status() == if code == "piece_removed" { 409 } else { 403 }
+      expect reply.text_at("error") == code
+    }
     :merged => expect reply.status() == 200 and reply.json_at("room") == client.get(path).body
     :set_aside(pieces, clashes) => {
       expect reply.status() == 201

@@ -240,6 +240,17 @@ spec fn is_change(before: Pieces, after: Pieces, move: Move) -> Bool {
   }
 }
 
+// A piece that an alternative moves, but that has been removed from the `latest` plan.
+pub fn removed_piece(latest: Pieces, moves: [Move]) -> Int? {
+  claim (result is none) == loses_no_move(latest, moves)
+
+  for move in moves {
+    if move is :place(id, _) and not latest.has(id) { return id }
+  }
+
+  none
+}
+
 // What adopting `after`, an alternative to `before`, should make of one piece of the `latest` plan.
 pub spec fn adopted(before: Pieces, after: Pieces, latest: Pieces, id: Int) -> Piece? {
   match (before.get(id), after.get(id)) {
@@ -266,14 +277,14 @@ pub proof fn adopting_is_as_shown(
   adopts_so_far(before, after, latest, moves, moves.size, id)
 }
 
-// Whether each of an alternative's moves can still be made on the `latest` plan.
+// Whether all of an alternative's moves can still be made on the `latest` plan.
 pub spec fn loses_no_move(latest: Pieces, moves: [Move]) -> Bool {
   every move in moves {
     if move is :place(id, _) { latest.has(id) }
   }
 }
 
-// Then adopting it makes every change that it shows, and so both halves of a swap.
+// If they can, adopting it makes every change that it shows, and so both halves of a swap.
 pub proof fn adopting_is_whole(
   before: Pieces,
   after: Pieces,

@@ -135,6 +135,7 @@ fn expect_whole(sending: Sending, made: Pieces) {
 fn Room.send_modeled(edit self, sending: Sending) -> Ending {
   var room = copy self, batch = Batch { base_version: sending.base_version, moves: [] }
   if sending.adopting is some(kept) { batch.moves = moves.between(kept.before, kept.after) }
+  if moves.removed_piece(@plan.pieces, batch.moves) is not none { return :refused("piece_removed") }
   for move in sending.moves {
     if move is :add(id, _) { expect room.new_piece_id() == id }
     batch.moves.push(move)
