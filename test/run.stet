@@ -1,5 +1,5 @@
 // Sends the built server the largest room and the costliest batch that its limits allow, and then
-// kills it to see that they were saved.
+// kills it to see that they were saved. Then one student tries to fill its memory.
 import exec
 import json { Json }
 import settings
@@ -21,6 +21,7 @@ fn start() -> exec.Child {
     env: [
       exec.Variable { name: "STAFF_NAME", value: "housing" },
       exec.Variable { name: "STAFF_PASSWORD", value: password },
+      exec.Variable { name: "STET_MEMORY", value: "256M" },
     ],
   }
 
@@ -97,6 +98,39 @@ fn costliest_batch() -> Batch {
   }
 }
 
+fn send_with_key(student: web.Client, room: Str, key: Str, batch: Batch) -> web.Response {
+  body = json.encode(batch)
+  student.request("/rooms/{room}/batches", web.Request {
+    method: "POST",
+    headers: [("idempotency-key", key)],
+    body: :json(body),
+  })
+}
+
+// Ann heaps up the boxes again and again, each time under a new key. Her replies come to more than
+// half of the server's memory, but Bo's retry still has to get his.
+fn flood_with_keys(staff: web.Client, ann: web.Client, room: Str) {
+  corner = Position { x: 90, y: 90, facing: "north" }
+  heap = Batch {
+    base_version: 2,
+    moves: List.filled_by(63, i => Place { piece: 2 + i, at: corner }),
+  }
+
+  for i in 0..600 {
+    kept = json.decode<SetAside>(send_with_key(ann, room, "heap-{i}", heap).full_body()).alternative
+    _ = ann.request("/rooms/{room}/alternatives/{kept.id}", web.Request { method: "DELETE" })
+  }
+
+  bo = signed_in("/join", "bo")
+  _ = staff.request("/rooms/{room}/roommates/bo", web.Request { method: "PUT" })
+  one_box = Batch { base_version: 2, moves: [Place { piece: 2, at: corner }] }
+  first = send_with_key(bo, room, "box", one_box)
+  retry = send_with_key(bo, room, "box", one_box)
+  if first.status != 200 or retry.full_body() != first.full_body() {
+    panic("Bo's retry didn't get his first reply")
+  }
+}
+
 fn main() {
   var server = start()
   (staff, ann) = (signed_in("/login", "housing"), signed_in("/join", "ann"))
@@ -127,6 +161,8 @@ fn main() {
 
   merged = ann.post_json<Merged>("/rooms/{room}/alternatives/{kept.id}/adopt", json.encode(mend))
   if merged.room.version != 2 { panic("the mended alternative wasn't merged") }
+
+  flood_with_keys(staff, ann, room)
 
   // On Windows, :term is a kill.
   stopped = exec.stop(server, :term, 10s)
