@@ -448,6 +448,67 @@ test "someone who has moved out can't see the room by repeating a request" with 
   })
 }
 
+// A batch that was sent with an idempotency key, and its reply.
+data Keyed { client: TestClient, path: Text, body: Text, reply: Reply }
+
+fn send_keyed(sender: TestClient, key: Str, path: Str, body: Str) -> Keyed {
+  client = sender.with_header("idempotency-key", key)
+  reply = client.post(path, body)
+  expect reply.status() == 200 or reply.status() == 201
+  Keyed { client, path, body, reply }
+}
+
+// Repeats the request, to see whether the server has kept its reply.
+fn Keyed.is_kept(self) -> Bool {
+  repeat = @client.post(@path, @body)
+  is_same = repeat.status() == @reply.status() and repeat.body == @reply.body
+  expect is_same or (repeat.status() == 409 and repeat.text_at("error") == "already_done")
+  is_same
+}
+
+test "the replies to 500 of a student's batches are kept in a day, and none is done twice"
+    with scenarios {
+  set_time_limit(5m)
+  with_server(() => {
+    dorm = set_up_dorm()
+    batches = "{dorm.path}/batches"
+    var alternative = dorm.clash(dorm.bo, 1, [place(3, 0, 0)]), sent = List<Keyed>()
+    for version in 1..=255 {
+      sent.push(send_keyed(dorm.ann, "swap-{version}", batches, batch(version, [swap_of(2, 3)])))
+      heap = batch(version + 1, [place(2, 0, 0), place(3, 0, 0)])
+      adopted = send_keyed(dorm.ann, "heap-{version}", "{alternative}/adopt", heap)
+      alternative = "{dorm.path}/alternatives/{adopted.reply.text_at("alternative.id")}"
+      sent.push(adopted)
+    }
+
+    for i, keyed in sent { expect keyed.is_kept() == (i < 500) }
+    expect dorm.ann.get(dorm.path).int_at("version") == 256 and dorm.authors() == ["bo", "ann"]
+    expect send_keyed(dorm.bo, "key", batches, batch(256, [swap_of(2, 3)])).is_kept()
+    wait(2 * day)
+    expect send_keyed(dorm.ann, "key", batches, batch(257, [swap_of(2, 3)])).is_kept()
+  })
+}
+
+test "a reply is kept if it's within 64 KiB, as a full room's is" with scenarios {
+  with_server(() => {
+    dorm = set_up_dorm()
+    batches = "{dorm.path}/batches"
+    box = Design { name: "📦".repeat(60), kind: :furniture, width: 1, depth: 1, height_cm: 30 }
+    for count in [1, 10, 20, 30, 60] {
+      heap = batch(1, List.filled(count, add(box, 0, 0)))
+      heaped = send_keyed(dorm.ann, "heap-{count}", batches, heap)
+      expect heaped.is_kept() == (heaped.reply.body.size <= 65_536)
+    }
+
+    stack = List.filled_by(60, i => {
+      add(Design { ..box, raised_cm: i, height_cm: i + 1, leg_width: 0 }, 0, 25, :east)
+    })
+
+    stacked = send_keyed(dorm.ann, "stack", batches, batch(1, stack))
+    expect stacked.is_kept() and stacked.reply.int_at("room.pieces.size") == 64
+  })
+}
+
 fn Model.room_json(self) -> Text {
   json.object()
     .put("name", "Elm 12")
