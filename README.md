@@ -62,7 +62,8 @@ curl -s $ALTERNATIVE/adopt -H "$ANN" --json '{
 | `GET /healthz` | anyone | Says that the server is up |
 
 An error is `{"error": code, "message": …}`. To retry a batch safely, send an `idempotency-key`
-header.
+header. A repeat within a day isn't done again, and gets the first reply. It gets 409 `already_done`
+instead if that was over 64 KiB, or if you'd already sent 500 batches in the day before it.
 
 **The grid.** Lengths along the floor are in cells, and heights in centimeters. Cell (0, 0) is the
 north-west corner. A person is a square of `path_width` cells, `headroom_cm` tall (190), who starts

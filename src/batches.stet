@@ -3,6 +3,7 @@ import error
 import json { Json }
 import server/http { Request, Response, SignedIn }
 import server/private_rows { Private }
+import server/rate
 import server/saved_state { Tx }
 import server/verbs { Verbs }
 import ./access
@@ -52,11 +53,25 @@ fn BatchReply.respond(self) -> Response {
   http.json_of(if self is :merged(_) { 200 } else { 201 }, self)
 }
 
+const kept_replies = rate.Rate { name: "kept_replies", n: 500, per: 24h }
+
+// The reply to a request with an idempotency key stays in memory for a day, and a batch's shows a
+// whole plan. So past a student's allowance only the key is kept, which still stops a repeat.
+fn write_batch(
+  caller: SignedIn<Text>,
+  request: Request,
+  send: saved_state.Edit<State, BatchReply>,
+) -> Response {
+  may_keep_reply = rate.spend(kept_replies, caller.id, 1)
+  database.write(request, caller, (state, tx) => {
+    if not may_keep_reply { tx.mark_response_secret() }
+    send(edit state, edit tx).respond()
+  })
+}
+
 fn submit(caller: SignedIn<Text>, request: Request, room_id: Str, sent: SentBatch) -> Response {
   error.check(not sent.moves.is_empty(), "a batch needs a move")
-  database.write(request, caller, (state, tx) => {
-    send_batch(edit state, edit tx, room_id, [], sent).respond()
-  })
+  write_batch(caller, request, (state, tx) => send_batch(edit state, edit tx, room_id, [], sent))
 }
 
 // Sends an alternative's moves again, followed by any that the caller adds to mend it. They count
@@ -68,14 +83,14 @@ fn adopt(
   id: Str,
   sent: SentBatch,
 ) -> Response {
-  database.write(request, caller, (state, tx) => {
+  write_batch(caller, request, (state, tx) => {
     kept = access.alternative(state, access.writer_for(state, tx, room_id), id)
 
     // If it clashes again, its author gets a new one in its place, and anyone else gets a copy.
     if access.is_author(tx, kept) { state.alternatives.remove((room_id, id)) }
     reply = send_batch(edit state, edit tx, room_id, kept.moves, sent)
     if reply is :merged(_) { state.alternatives.remove((room_id, id)) }
-    reply.respond()
+    reply
   })
 }
 

@@ -49,6 +49,7 @@ fn main() {
 
   http_config = http.Config {
     max_body: 262_144,
+    max_kept_response: 65_536,  // for a retry, and enough for a full room
     staff_role: access.staff_role,
     logged_params: ["room_id"],
   }
