@@ -124,7 +124,7 @@ point, and share no geometry with the code.
   and no route changes a plan without noting that. It takes the client's word for what they saw.
 - **7.** Only roommates change a room's pieces. A handler can only read a stored room for its
   roommates and for staff, and asking for anyone else gives the same 404 whether or not the room
-  exists. That trusts sign-in and the store.
+  exists. That trusts sign-in and the store. Moving someone out leaves them no longer a roommate.
 - **8.** No route changes a room's grid, moves what's built in or removes
   housing's furniture, short of deleting a room that nobody lives in. None changes a piece's design
   or owner, or adds a piece to a room in another's name. That a new piece doesn't take the id of one

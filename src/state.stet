@@ -43,6 +43,10 @@ pub fn State.save_room(edit self, room_id: Str, take room: Room) {
 
 pub fn State.move_out(edit self, edit tx: Tx, room_id: Str, member_id: Str) {
   claim has_same_plans(old self, self)
+  claim if succeeds {
+    @rooms.row(room_id)?.read(private_rows.read_as(room_id)) is some(now)
+      and not now.roommates.has(member_id)
+  }
 
   var room = access.room(self, access.writer_for(self, tx, room_id))
   room.move_out(member_id)
