@@ -5,14 +5,27 @@ SPEC.md is a short brief, so these were decided without the owner.
 
 - **May a roommate move another's belongings?** Yes, since swapping two pieces needs that. Only
   removing them is forbidden.
-- **What becomes of the belongings of someone who moves out?** They stay in the plan, so that a
-  mistake by staff loses nothing. They're no longer a roommate's, so those who remain may remove
-  them.
+- **What becomes of the belongings of someone who moves out?** They stay in the plan, but they're
+  no longer a roommate's, so those who remain may remove them. That goes for someone who was moved
+  out by mistake too, and for a student account that a member of staff has signed up for. The other
+  choice is that only staff clear them away.
 - **What does it take to reach a piece?** A person has to stand right against any side of a bed.
   For other furniture they stand at its front, or at the clear space in front of it, which is how
-  they get to a desk beneath a raised bed.
+  they get to a desk beneath a raised bed. That space counts at any height, so a piece whose clear
+  space is overhead is reached even with a wardrobe right in front of it. The other choice is a
+  limit on how far, and over what, a person can lean. A bed has no such gap.
 - **How do students get into a room?** They sign up under any free name, and staff assign that name
   to a room. Nothing here checks who is behind a name, so staff have to learn it from the student.
+- **May a batch that named a missing piece be adopted?** Yes. Its alternative has its other moves,
+  and a `swap` with that piece moves neither. But a trade that was written as two `place` moves
+  keeps the one whose piece is there. The other choice is to refuse to adopt any such alternative.
+- **May a roommate use up another's alternative?** Yes. It disappears once anyone's adoption of it
+  is merged, even if their own moves put everything back. So they can discard it, though they can't
+  withdraw it. The other choice is that it stays until its author adopts or withdraws it.
+- **Does a piece need anything to hold it up?** No. One without legs may hang in the middle of the
+  room. The other choice is to require a wall beside it or a piece beneath it.
+- **What about a stored room whose door swings through the opposite wall?** A new one is refused,
+  but an older one stays in use, though its door can't open. Staff would have to supply it again.
 
 ## Rules that must always hold
 1. No two pieces in our plan occupy the same space, and none sticks through a wall or the ceiling.
@@ -41,7 +54,9 @@ SPEC.md is a short brief, so these were decided without the owner.
 - A person can't step over anything, so rugs are left out of a plan.
 - To reach a piece, a person faces as much of its side as they're wide, or all of a shorter side.
 - Built-in pieces are blamed for cutting off a walk only if moving the others wouldn't help. Nothing
-  is blamed if the piece faces a wall.
+  is blamed if the piece faces a wall, or itself cuts off the way to its front.
+- Of two pieces that overlap, the one with the higher id has the clash and the other obstructs it,
+  whichever of them the batch moved.
 - An alternative shows the plan and the clashes as they were when it was made. Adopting it puts its
   changed pieces where it shows them, on the latest plan, which is checked afresh.
 - An alternative can't be adopted once a piece that it moves has been removed, since the rest might

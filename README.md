@@ -78,7 +78,7 @@ where its front is `facing`: `south` (the default), `west`, `north` or `east`.
 |-|-|
 | `name`, `width`, `depth`, `height_cm` | `width` runs along the front |
 | `kind` | A `bed` is reached from right beside it, and `furniture` at its front or across the clear space there. An `obstacle` has to be built in, and needn't be reached |
-| `raised_cm` (0), `leg_width` (1) | It's open below that height, but for a leg in each corner. With legs of 0 it hangs on the wall |
+| `raised_cm` (0), `leg_width` (1) | It's open below that height, but for a leg in each corner. With legs of 0 it hangs, as on a wall, and nothing checks what holds it up |
 | `clear.front`, `back`, `left`, `right` | Cells to keep clear, as seen from in front, between `clear.from_cm` (0) and `clear.to_cm` (its own height) |
 | `clear.above_cm` | Space to keep clear above it |
 
@@ -109,8 +109,9 @@ point, and share no geometry with the code.
   through a wall or the ceiling. That includes working out where those lie for each way of facing.
 - **3.** A route in a shared plan starts in the door's opening, and a person on it hits nothing. It
   ends squarely against a side of a bed, and never just at its corner. For other furniture it ends
-  squarely in front, on the clear space there or right next to it. The search finds a route whenever
-  there is one. That what it finds is such a route is checked on every call, by a proved judge.
+  squarely in front, on the clear space there or right next to it, however high up that space is.
+  The search finds a route whenever there is one. That what it finds is such a route is checked on
+  every call, by a proved judge.
 - **4.** A merge makes the shared plan just what the moves ask for, or leaves it as it was. A swap
   still stands at the end, unless a later move names one of its pieces or one was missing, which
   holds back the whole batch. A batch that's allowed and within the limits is merged just when no
@@ -144,4 +145,5 @@ whoever sent it.
   out and back in, and the server crashes.
 - That an outsider can't tell from any route's reply, including the list of rooms, what someone has
   brought.
+- That the replies which are kept for one student's retries are limited in number and size.
 - Races, disk faults, retries, strangers' requests and the largest room.
