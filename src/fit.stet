@@ -120,9 +120,6 @@ pub proof fn fitting_is_keeping_apart(grid: Grid, pieces: Pieces) {
   } by {
     prove fits_among(grid, pieces, id, piece)
     prove fits_among(grid, pieces, other_id, other)
-    prove not piece.crowds(other)
-    prove other_id <= id or not piece.collides_with(other)
-    prove other_id >= id or not other.collides_with(piece)
   }
 
   prove every id, piece in pieces {

@@ -101,7 +101,6 @@ proof fn step_is_explored(
 
   claim is_reached(distances, to.y * floor.columns + to.x)
 
-  free_spot(floor, pieces, from.x, from.y)
   free_spot(floor, pieces, to.x, to.y)
 }
 
