@@ -11,7 +11,7 @@ import ./dorm_model { Model, Sending }
 import ./geometry { Direction }
 import ./grid { Door, Grid, Offset, Swing }
 import ./moves { Move }
-import ./piece { Design, Owner, Pieces, Position }
+import ./piece { Clearance, Design, Owner, Pieces, Position, Rise }
 import ./samples { bed, desk, dresser, loft_bed, partition }
 import ./views { AlternativeView, OwnerView, PieceView, RoomView }
 
@@ -53,12 +53,23 @@ fn empty_room_json(name: Str, wall: Direction) -> Text {
   json.object().put("name", name).put("grid", grid).finish()
 }
 
+// 4.5 m by 3.6 m, with only these pieces in it.
+fn large_room_json(furniture: List<Supplied> = [], built_in: List<Supplied> = []) -> Text {
+  door = Door { wall: :south, offset: 18, width: 9 }
+  json.object()
+    .put("name", "Oak 3")
+    .put("grid", Grid { ..samples.double, width: 45, depth: 36, door })
+    .put("built_in", built_in)
+    .put("furniture", furniture)
+    .finish()
+}
+
 // Ann and Bo's room, and its path.
 data Dorm { staff: TestClient, ann: TestClient, bo: TestClient, path: Text }
 
-fn set_up_dorm() -> Dorm {
+fn set_up_dorm(room: Str = room_json("Elm 12")) -> Dorm {
   (staff, ann, bo) = (log_in("housing"), sign_up("ann"), sign_up("bo"))
-  path = "/rooms/{staff.post("/rooms", room_json("Elm 12")).text_at("id")}"
+  path = "/rooms/{staff.post("/rooms", room).text_at("id")}"
   for name in ["ann", "bo"] {
     expect staff.put("{path}/roommates/{name}", "").status() == 204
   }
@@ -282,6 +293,50 @@ test "a batch that makes no sense is refused" with scenarios {
     expect dorm.send(dorm.ann, 2, [swap_of(2, 3)]).text_at("error") == "no_such_version"
     expect dorm.send(dorm.ann, 1, List.filled(61, add(desk, 0, 0))).text_at("error")
       == "too_many_pieces"
+  })
+}
+
+const wardrobe = Design { name: "wardrobe", kind: :furniture, width: 8, depth: 6, height_cm: 190 }
+
+// A dresser that's 80 cm high.
+fn dresser_clear_from(from_cm: Rise) -> Design {
+  Design { ..dresser, height_cm: 80, clear: Clearance { front: 6, from_cm, to_cm: 240 } }
+}
+
+fn expect_clear_space_refused(reply: Reply) {
+  expect reply.status() == 400
+  expect reply.text_at("message").contains("clear.from_cm has to be less than height_cm")
+}
+
+test "nobody adds furniture whose clear space in front is all above it" with scenarios {
+  with_server(() => {
+    dorm = set_up_dorm(large_room_json())
+    for from_cm in [200, 80] {
+      overhead = add(dresser_clear_from(from_cm), 0, 0)
+      expect_clear_space_refused(dorm.send(dorm.ann, 1, [overhead, add(wardrobe, 0, 5)]))
+      expect_clear_space_refused(dorm.send(dorm.ann, 1, [overhead]))
+    }
+
+    expect dorm.ann.get(dorm.path).int_at("version") == 1 and dorm.authors() == []
+
+    alternative = dorm.clash(dorm.ann, 1, [add(wardrobe, 44, 0)])
+    mend = batch(1, [place(1, 0, 5), add(dresser_clear_from(200), 0, 0)])
+    expect_clear_space_refused(dorm.ann.post("{alternative}/adopt", mend))
+    expect dorm.ann.get(dorm.path).int_at("version") == 1
+    expect dorm.ann.get(alternative).status() == 200
+  })
+}
+
+test "staff can't supply furniture whose clear space in front is all above it" with scenarios {
+  with_server(() => {
+    staff = log_in("housing")
+    for from_cm in [200, 80] {
+      piece = Supplied { design: dresser_clear_from(from_cm), at: Position { x: 0, y: 0 } }
+      expect_clear_space_refused(staff.post("/rooms", large_room_json(furniture: [piece])))
+      expect_clear_space_refused(staff.post("/rooms", large_room_json(built_in: [piece])))
+    }
+
+    expect staff.get("/rooms").int_at("rooms.size") == 0
   })
 }
 
