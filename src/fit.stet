@@ -95,7 +95,7 @@ spec fn keeps_to_room(grid: Grid, piece: Piece) -> Bool {
   }
 }
 
-spec fn keeps_out_of(piece: Piece, other: Piece) -> Bool {
+pub spec fn keeps_out_of(piece: Piece, other: Piece) -> Bool {
   opaque
   every x: Int, y: Int, z: Int {
     if piece.fills(x, y, z) { not other.fills(x, y, z) and not other.needs_clear(x, y, z) }

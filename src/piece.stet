@@ -41,6 +41,9 @@ pub data Design {
 
 pub Design is Json
 
+// A design that staff may supply, or a roommate may add.
+pub type NewDesign = Design
+
 // `x` and `y` are the north-west cell of the piece, after it has been turned.
 pub data Position { x: Offset, y: Offset, facing: Direction = :south }
 pub Position is Json

@@ -4,7 +4,7 @@ import server/store
 import ./clash { Clash }
 import ./fit
 import ./grid { Grid }
-import ./piece { Pieces }
+import ./piece { NewDesign, Pieces }
 import ./search
 import ./walk { Route }
 
@@ -57,4 +57,27 @@ pub proof fn every_plan_is_usable(plan: Plan) {
   }
 
   fit.fitting_is_keeping_apart(plan.grid, plan.pieces)
+}
+
+// Wherever new furniture and the other pieces are put, its route doesn't end behind one of them.
+pub proof fn new_furniture_is_never_walled_in(plan: Plan, id: Int, design: NewDesign) {
+  require plan.pieces.get(id)?.design == design, design.kind is :furniture
+
+  claim plan.routes.get(id) is some(route)
+    and route.last() is some(end)
+    and every _, other in plan.pieces {
+      not walk.is_reached_through(plan.grid, end, plan.pieces[id], other)
+    }
+
+  every_plan_is_usable(plan)
+  spec piece = plan.pieces[id]
+  prove every other_id, other in plan.pieces {
+    every x: Int, y: Int {
+      if other_id != id and other.fills(x, y, design.clear.from_cm) {
+        not piece.needs_clear(x, y, design.clear.from_cm)
+      }
+    }
+  } by {
+    prove fit.keeps_out_of(other, piece)
+  }
 }

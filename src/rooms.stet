@@ -6,7 +6,7 @@ import server/private_rows { Private }
 import server/verbs { Verbs }
 import ./access
 import ./grid { Grid }
-import ./piece { Design, Piece, Pieces, Position }
+import ./piece { NewDesign, Piece, Pieces, Position }
 import ./plan
 import ./room { Room, RoomName }
 import ./search
@@ -22,9 +22,9 @@ pub fn add_routes(edit router: http.Router<Text>) {
   router.write("DELETE /rooms/:room_id/roommates/:name", move_out)
 }
 
-data BuiltIn { design: Design, at: Position }
+data BuiltIn { design: NewDesign, at: Position }
 
-pub data Movable { design: Design, at: Position }
+pub data Movable { design: NewDesign, at: Position }
   where design.kind is not :obstacle, "only a built-in piece can be an obstacle"
 
 data NewRoom {

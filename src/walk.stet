@@ -186,3 +186,17 @@ spec fn is_alongside(piece: Piece, x: Int, y: Int) -> Bool {
       or piece.covers(x, y - 1)
       or piece.covers(x, y + 1))
 }
+
+// Whether `other` is solid from the floor up, is at least as tall as the piece, and has a cell
+// between the piece's front and a person who stands here.
+pub spec fn is_reached_through(grid: Grid, spot: Spot, piece: Piece, other: Piece) -> Bool {
+  last = grid.path_width - 1
+  nearest = min(piece.forward(spot.x, spot.y), piece.forward(spot.x + last, spot.y + last))
+  other.design.raised_cm == 0
+    and other.design.height_cm >= piece.design.height_cm
+    and any x: Int, y: Int {
+      other.covers(x, y)
+        and 0 <= piece.rightward(x, y) < piece.design.width
+        and piece.design.depth <= piece.forward(x, y) < nearest
+    }
+}
