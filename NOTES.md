@@ -9,11 +9,6 @@ SPEC.md is a short brief, so these were decided without the owner.
   no longer a roommate's, so those who remain may remove them. That goes for someone who was moved
   out by mistake too, and for a student account that a member of staff has signed up for. The other
   choice is that only staff clear them away.
-- **What does it take to reach a piece?** A person has to stand right against any side of a bed.
-  For other furniture they stand at its front, or at the clear space in front of it, which is how
-  they get to a desk beneath a raised bed. That space counts at any height, so a piece whose clear
-  space is overhead is reached even with a wardrobe right in front of it. The other choice is a
-  limit on how far, and over what, a person can lean. A bed has no such gap.
 - **How do students get into a room?** They sign up under any free name, and staff assign that name
   to a room. Nothing here checks who is behind a name, so staff have to learn it from the student.
 - **May a batch that named a missing piece be adopted?** Yes. Its alternative has its other moves,
@@ -39,6 +34,8 @@ SPEC.md is a short brief, so these were decided without the owner.
 7. Only my roommates and housing staff can see our room, and only roommates can rearrange it.
 8. Housing's furniture can be moved but not removed, and what's built in can't be moved. A room's
    grid, and a piece's design and owner, never change.
+9. New furniture never counts as reached through a piece that's solid from the floor up and at least
+   as tall as it.
 
 ## Other rules that a user would notice
 - Only the end of a batch has to be usable. Its moves are made in order, on the latest plan.
@@ -52,6 +49,10 @@ SPEC.md is a short brief, so these were decided without the owner.
 - A door that opens inward keeps a whole square clear, and one that opens outward a strip one cell
   deep. A closet's or a bathroom's door is a built-in piece of furniture with a clear space.
 - A person can't step over anything, so rugs are left out of a plan.
+- A person has to stand right against any side of a bed. For other furniture they stand at its
+  front, or at the clear space in front of it, which is how they get to a desk beneath a raised bed.
+- So new `furniture` with a clear space in front has to have that space start below its top, or the
+  whole request is 400. Stored rooms and alternatives that have such a piece still work as before.
 - To reach a piece, a person faces as much of its side as they're wide, or all of a shorter side.
 - Built-in pieces are blamed for cutting off a walk only if moving the others wouldn't help. Nothing
   is blamed if the piece faces a wall, or itself cuts off the way to its front.

@@ -82,6 +82,10 @@ where its front is `facing`: `south` (the default), `west`, `north` or `east`.
 | `clear.front`, `back`, `left`, `right` | Cells to keep clear, as seen from in front, between `clear.from_cm` (0) and `clear.to_cm` (its own height) |
 | `clear.above_cm` | Space to keep clear above it |
 
+New `furniture` with a `clear.front` has to have `clear.from_cm` below its `height_cm`, or the
+request is 400. Across a clear space, a person still reaches over what's below it and under what's
+above it, however far that is.
+
 **A move** has a `type`: `add` (`design`, `at`), `place` (`piece`, `at`), `swap` (`piece`, `other`)
 or `remove` (`piece`). `base_version` is the version of the plan that you were looking at.
 

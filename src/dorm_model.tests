@@ -5,7 +5,7 @@ import ./clash { Clash }
 import ./grid { Grid }
 import ./model
 import ./moves { Move }
-import ./piece { Owner, Pieces }
+import ./piece { Design, Owner, Pieces }
 import ./plan
 
 pub const students: [Str] = ["ann", "bo", "cy"]
@@ -64,8 +64,20 @@ pub fn Model.send(edit self, sending: Sending) -> Ending {
   :set_aside(wanted, summary(clashes))
 }
 
+fn is_accepted(design: Design) -> Bool {
+  if design.kind is :furniture and design.clear.front > 0 {
+    design.clear.from_cm < design.height_cm
+  } else {
+    true
+  }
+}
+
 // The pieces after the batch, and those that weren't there to move.
 fn Model.drafted(self, sending: Sending) -> (Pieces, Set<Int>) {
+  if sending.moves.any(move => move is :add(_, piece) and not is_accepted(piece.design)) {
+    fail Refused { code: "bad_request" }
+  }
+
   var now = @latest(), missing = Set<Int>()
   if sending.adopting is some(kept) {
     for id, shown in kept.after {
@@ -159,7 +171,7 @@ pub fn random_model(edit rng: random.Rng) -> Model {
     for _ in 0..50 {
       var more = copy pieces
       more[pieces.size + 1] = model.random_piece(edit rng, owner)
-      if is_promising(grid, more) {
+      if is_accepted(more[more.size].design) and is_promising(grid, more) {
         pieces = more
         break
       }

@@ -340,6 +340,46 @@ test "staff can't supply furniture whose clear space in front is all above it" w
   })
 }
 
+test "a clear space that starts just below a dresser's top keeps a wardrobe out" with scenarios {
+  with_server(() => {
+    dorm = set_up_dorm(large_room_json())
+    expect dorm.send(dorm.ann, 1, [add(dresser_clear_from(79), 0, 0)]).status() == 200
+    expect dorm.send(dorm.ann, 2, [add(wardrobe, 0, 5)]).json_at("alternative.clashes")
+      == `[{"problem":"clear_space_blocked","piece":{"id":1,"name":"dresser"},"obstructed_by":[{"id":2,"name":"wardrobe"}]}]`
+  })
+}
+
+test "other clear spaces may be overhead" with scenarios {
+  with_server(() => {
+    overhead = Clearance { front: 3, from_cm: 100, to_cm: 150 }
+    radiator = Design { ..partition(4), name: "radiator", height_cm: 60, clear: overhead }
+    dorm = set_up_dorm(large_room_json(built_in: [
+      Supplied { design: radiator, at: Position { x: 0, y: 30 } },
+    ]))
+
+    beside = Clearance { right: 3, from_cm: 50, to_cm: 100 }
+    chest = Design { ..dresser, name: "chest", height_cm: 50, clear: beside }
+    cabinet = Design {
+      name: "cabinet",
+      kind: :furniture,
+      width: 8,
+      depth: 3,
+      height_cm: 200,
+      raised_cm: 150,
+      leg_width: 0,
+      clear: Clearance { front: 4, from_cm: 150 },
+    }
+
+    sent = dorm.send(dorm.ann, 1, [
+      add(chest, 0, 0),
+      add(Design { ..bed, width: 20, depth: 10, height_cm: 60, clear: overhead }, 25, 0),
+      add(Design { ..desk, width: 11 }, 12, 0),
+      add(cabinet, 12, 0),
+    ])
+    expect sent.status() == 200
+  })
+}
+
 test "a roommate adopts an alternative, with a move that makes room for it" with scenarios {
   with_server(() => {
     dorm = set_up_dorm()
@@ -619,7 +659,12 @@ fn Model.send_to_both(
   reply = client.post(target, batch(sending.base_version, sending.moves.map(move_json)))
   match @send(sending) {
     :refused(code) => {
-      expect reply.status() == if code == "piece_removed" { 409 } else { 403 }
+      expect reply.status() == match code {
+        "bad_request" => 400
+        "piece_removed" => 409
+        else => 403
+      }
+
       expect reply.text_at("error") == code
     }
     :merged => expect reply.status() == 200 and reply.json_at("room") == client.get(path).body

@@ -191,14 +191,18 @@ fn seldom(edit rng: random.Rng) -> Int {
 
 pub fn random_piece(edit rng: random.Rng, owner: Owner) -> Piece {
   (width, depth, height_cm) = (1 + rng.below(5), 1 + rng.below(3), 1 + rng.below(7))
-  from_cm = rng.below(height_cm)
+  from_cm = if rng.below(8) == 0 { height_cm + rng.below(2) } else { rng.below(height_cm) }
   clear = Clearance {
     front: rng.below(3),
     back: seldom(edit rng),
     left: seldom(edit rng),
     right: seldom(edit rng),
     from_cm,
-    to_cm: if rng.below(2) == 0 { none } else { from_cm + 1 + rng.below(3) },
+    to_cm: if from_cm < height_cm and rng.below(2) == 0 {
+      none
+    } else {
+      from_cm + 1 + rng.below(3)
+    },
     above_cm: seldom(edit rng),
   }
 

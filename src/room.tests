@@ -2,7 +2,7 @@ import random
 import ./geometry { Direction }
 import ./grid { Offset }
 import ./dorm_model { Ending, Sending }
-import ./piece { Clearance, Design, Position }
+import ./piece { Clearance, Design, NewDesign, Position }
 import ./samples { bed, dresser, owned_by, placed }
 
 // Pieces 1 and 2 are beds along the west and east walls, and 3 is a dresser between them.
@@ -133,6 +133,10 @@ fn expect_whole(sending: Sending, made: Pieces) {
 
 // Sends it as the routes do, which keep nothing of a batch that's refused.
 fn Room.send_modeled(edit self, sending: Sending) -> Ending {
+  if sending.moves.any(move => move is :add(_, piece) and NewDesign.of(piece.design) is none) {
+    return :refused("bad_request")
+  }
+
   var room = copy self, batch = Batch { base_version: sending.base_version, moves: [] }
   if sending.adopting is some(kept) { batch.moves = moves.between(kept.before, kept.after) }
   if moves.removed_piece(@plan.pieces, batch.moves) is not none { return :refused("piece_removed") }
