@@ -2,7 +2,7 @@
 import server/store
 import ./clash { Clash }
 import ./moves { Move, Mover }
-import ./piece { Pieces, Position }
+import ./piece { NewDesign, Pieces, Position }
 import ./plan { Plan }
 import ./search
 
@@ -82,6 +82,13 @@ pub fn keeps_designs(was: Room, now: Room, user: Str) -> Bool {
       none => piece.owner is :student(owner) and owner == user
     }
   }
+}
+
+// Whether each of these pieces has a design that's accepted today, or else already had its id in
+// `was`. An older alternative's pieces have theirs, so it can still be adopted.
+pub fn has_acceptable_designs(was: Room?, pieces: Pieces) -> Bool {
+  last_id = was?.last_piece_id else 0
+  pieces.all((id, piece) => id <= last_id or NewDesign.of(piece.design) is not none)
 }
 
 // Whether a changed plan has a later version, and the room knows when each piece last moved. That's

@@ -112,6 +112,21 @@ pub State is saved_state.Stored {
 
     tx.guard_rule("a new room's door clears its walls", doors_open)
 
+    plans_acceptable = rooms.all_changes(before.rooms, (id, was, now) => {
+      reader = private_rows.read_as(id)
+      now_room = now?.read(reader) else return true
+      room.has_acceptable_designs(was?.read(reader), now_room.plan.pieces)
+    })
+
+    alternatives_acceptable = alternatives.all_changes(before.alternatives, (key, _, now) => {
+      stored = now else return true
+      reader = private_rows.read_as(stored.owner)
+      kept = stored.read(reader) else return false
+      room.has_acceptable_designs(before.rooms.get(key.0)?.read(reader), kept.pieces)
+    })
+
+    tx.guard_rule("new furniture can't be walled in", plans_acceptable and alternatives_acceptable)
+
     assigned_by_staff = is_staff or all_room_edits(before, after, (was_room, now_room) => {
       now_room.roommates.all((member, _) => was_room.roommates.has(member))
         and was_room.roommates.all((member, _) => member == user or now_room.roommates.has(member))

@@ -2,7 +2,7 @@
 // would notice if a rule were weakened or removed.
 import ./grid { Grid }
 import ./moves { Move }
-import ./piece { Design, Piece, Position }
+import ./piece { Clearance, Design, Piece, Position }
 import ./plan
 import ./room { Batch }
 import ./samples { bed, dresser, owned_by, partition, placed }
@@ -69,6 +69,30 @@ test "a new room's door clears its walls, but an older room stays in use" {
   expect broken_by("housing", state => state.save_room("s", cramped))
     == "a new room's door clears its walls"
   expect broken_by_saving("housing", room_of(["ann"], [], cramped.plan.grid), cramped) is none
+}
+
+test "new furniture can't be walled in, but an older piece stays in use" {
+  rule = "new furniture can't be walled in"
+  overhead = Design { ..dresser, clear: Clearance { front: 4, from_cm: 90, to_cm: 240 } }
+  piece = owned_by("ann", placed(overhead, 16, 0))
+  expect broken_by("housing", state => state.save_room("s", room_of([], [piece]))) == rule
+
+  added = after_batch([:add(4, piece)])
+  kept = Private("r", Alternative {
+    author: "ann",
+    version: 1,
+    pieces: added.plan.pieces,
+    moves: [],
+    clashes: [],
+  })
+
+  expect broken_by_saving("ann", added) == rule
+  expect broken_by("ann", state => state.alternatives.insert(("r", "a"), kept)) == rule
+
+  var older = first_room()
+  _ = older.new_piece_id()
+  expect broken_by_saving("ann", added, older) is none
+  expect broken_by("ann", state => state.alternatives.insert(("r", "a"), kept), older) is none
 }
 
 test "a room isn't deleted while someone lives in it" {
