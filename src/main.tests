@@ -3,21 +3,25 @@ import json
 import random
 import tasks
 import server/access_test { Customer }
+import server/private_rows { Private }
 import server/request_search
 import server/scenarios { Reply, TestClient, anonymous, as_user, day, kill, start, wait }
 import server/two_worlds
+import server/verbs { Verbs }
+import ./alternative { Alternative }
 import ./clash { Clash }
 import ./dorm_model { Model, Sending }
 import ./geometry { Direction }
 import ./grid { Door, Grid, Offset, Swing }
 import ./moves { Move }
 import ./piece { Clearance, Design, Owner, Pieces, Position, Rise }
+import ./room { Batch, Clashed }
 import ./samples { bed, desk, dresser, loft_bed, partition }
 import ./views { AlternativeView, OwnerView, PieceView, RoomView }
 
-fn with_server(scenario: fn()) {
-  scenarios.run(main, settings: ["STAFF_NAME=housing", "STAFF_PASSWORD=housing password"], scenario)
-}
+const staff_account: [Str] = ["STAFF_NAME=housing", "STAFF_PASSWORD=housing password"]
+
+fn with_server(scenario: fn()) { scenarios.run(main, settings: staff_account, scenario) }
 
 fn sign_up(name: Str) -> TestClient {
   as_user(name).with_login(anonymous().post("/join", "name={name}&password={name}+password", :form))
@@ -377,6 +381,75 @@ test "other clear spaces may be overhead" with scenarios {
       add(cabinet, 12, 0),
     ])
     expect sent.status() == 200
+  })
+}
+
+// Stores what an earlier version accepted: Ann's walled-in dresser, and her alternative that adds
+// another in the same place. The store's rules take them for older pieces, since their ids are
+// given out in a change before.
+fn store_overhead_dressers(ann: http.SignedIn<Text>, room_id: Str) {
+  database.change(ann, (stored, tx) => {
+    var room = access.room_to_arrange(stored, tx, room_id)
+    for _ in 0..3 { _ = room.new_piece_id() }
+    stored.save_room(room_id, room)
+  })
+
+  overhead = samples.owned_by(ann.id, samples.placed(dresser_clear_from(200), 0, 0))
+  wall = samples.owned_by(ann.id, samples.placed(wardrobe, 0, 5))
+  database.change(ann, (stored, tx) => {
+    var room = access.room_to_arrange(stored, tx, room_id)
+    walling_in = Batch { base_version: 1, moves: [:add(1, overhead), :add(2, wall)] }
+    another = Batch { base_version: 2, moves: [:add(3, overhead)] }
+    outcomes = [walling_in, another].map(each => {
+      room.merge(ann.id, each) catch _ { panic("it's allowed") }
+    })
+
+    [:merged, :clashed(Clashed { pieces, clashes })] = outcomes else panic("the second clashes")
+    kept = Alternative { author: ann.id, version: 2, pieces, moves: another.moves, clashes }
+    stored.alternatives.insert((room_id, "older"), Private(room_id, kept))
+    stored.save_room(room_id, room)
+  })
+}
+
+fn add_older_route(edit router: http.Router<Text>) {
+  router.write("POST /rooms/:room_id/older", store_overhead_dressers)
+}
+
+fn serve_older_route() {
+  with saved_state.Store = database.open() {
+    http.serve(
+      "127.0.0.1",
+      8090,
+      http.Config {},
+      sign_in,
+      http.coded_errors,
+      add_older_route,
+      store: database.upkeep(),
+    )
+  }
+}
+
+fn either_build() -> u8 {
+  if Env.get("BUILD") != "old" { return main() }
+  serve_older_route() catch _ { return 1 }
+  0
+}
+
+test "a stored room and alternative with an overhead clear space still work" with scenarios {
+  scenarios.run(either_build, settings: staff_account, () => {
+    dorm = set_up_dorm(large_room_json())
+    start(["BUILD=old"])
+    expect dorm.ann.post("{dorm.path}/older", "").status() == 204
+    start(["BUILD=new"])
+
+    shown = dorm.bo.get(dorm.path)
+    expect shown.int_at("pieces.size") == 2 and shown.int_at("pieces.0.design.clear.from_cm") == 200
+    expect dorm.send(dorm.bo, 2, [place(1, 20, 0)]).status() == 200
+
+    adopted = dorm.ann.post("{dorm.path}/alternatives/older/adopt", batch(3, [place(3, 20, 0)]))
+    again = "{dorm.path}/alternatives/{adopted.text_at("alternative.id")}"
+    expect dorm.ann.post("{again}/adopt", batch(3, [place(3, 0, 0)])).int_at("room.pieces.size")
+      == 3
   })
 }
 
