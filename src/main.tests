@@ -464,6 +464,71 @@ test "a roommate adopts an alternative, with a move that makes room for it" with
   })
 }
 
+// Housing supplies piece 1 at (0, 0), and piece 2 at (20, 0).
+fn set_up_two_dressers() -> Dorm {
+  design = Design { ..dresser, height_cm: 80, clear: Clearance { front: 5 } }
+  set_up_dorm(large_room_json([
+    Supplied { design, at: Position { x: 0, y: 0 } },
+    Supplied { design, at: Position { x: 20, y: 0 } },
+  ]))
+}
+
+test "my alternative stays if a roommate adopts it and puts my piece back" with scenarios {
+  with_server(() => {
+    dorm = set_up_two_dressers()
+    alternative = dorm.clash(dorm.bo, 1, [place(1, 20, 0)])
+    before = dorm.bo.get(alternative).body
+    expect dorm.ann.post("{alternative}/adopt", batch(1, [place(1, 0, 0)])).status() == 200
+    expect dorm.authors() == ["bo"] and dorm.bo.get(alternative).body == before
+
+    kill()
+    start([])
+    expect dorm.authors() == ["bo"] and dorm.bo.get(alternative).body == before
+    expect dorm.bo.delete(alternative).status() == 204
+  })
+}
+
+test "my alternative goes once a roommate has put all of it into the plan" with scenarios {
+  with_server(() => {
+    dorm = set_up_two_dressers()
+    alternative = dorm.clash(dorm.bo, 1, [place(1, 20, 0)])
+    adopted = dorm.ann.post("{alternative}/adopt", batch(1, [place(2, 0, 0)]))
+    expect adopted.int_at("room.pieces.0.at.x") == 20 and dorm.authors() == []
+  })
+}
+
+test "my alternative stays if a roommate turns my piece, but not if I move it" with scenarios {
+  with_server(() => {
+    dorm = set_up_two_dressers()
+    alternative = dorm.clash(dorm.bo, 1, [place(1, 20, 0)])
+    turning = batch(1, [place(2, 0, 0), place(1, 20, 0, :east)])
+    expect dorm.ann.post("{alternative}/adopt", turning).status() == 200
+    expect dorm.authors() == ["bo"]
+    expect dorm.bo.post("{alternative}/adopt", batch(2, [place(1, 30, 0)])).status() == 200
+    expect dorm.authors() == []
+  })
+}
+
+test "my alternative stays if a roommate takes only part of it" with scenarios {
+  with_server(() => {
+    dorm = set_up_two_dressers()
+    alternative = dorm.clash(dorm.bo, 1, [place(1, 20, 0), place(2, 24, 0)])
+    adopted = dorm.ann.post("{alternative}/adopt", batch(1, [place(2, 30, 0)]))
+    expect adopted.int_at("room.pieces.0.at.x") == 20 and dorm.authors() == ["bo"]
+  })
+}
+
+test "my alternative stays if a roommate adopts it and removes a piece that it moves"
+    with scenarios {
+  with_server(() => {
+    dorm = set_up_two_dressers()
+    expect dorm.send(dorm.ann, 1, [add(wardrobe, 30, 0)]).status() == 200
+    alternative = dorm.clash(dorm.bo, 2, [place(3, 20, 0)])
+    expect dorm.ann.post("{alternative}/adopt", batch(2, [remove(3)])).status() == 200
+    expect dorm.authors() == ["bo"]
+  })
+}
+
 test "adopting an alternative that still clashes replaces it only for its author" with scenarios {
   with_server(() => {
     dorm = set_up_dorm()
