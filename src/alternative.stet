@@ -14,3 +14,18 @@ pub data Alternative {
   moves: List<Move>,
   clashes: List<Clash>,
 }
+
+// Whether each piece that this changed is where it shows it in `plan`, or gone if it was removed.
+pub fn Alternative.is_all_in(self, plan: Pieces) -> Bool {
+  @moves.all(move => move.ids().all(id => plan.get(id)?.at == @pieces.get(id)?.at))
+}
+
+// That covers every difference from the plan that it was an alternative to, and no other piece.
+pub proof fn all_in_is_every_change(before: Pieces, kept: Alternative, plan: Pieces) {
+  require moves.is_difference(before, kept.pieces, kept.moves)
+
+  claim kept.is_all_in(plan) == every id: Int {
+    shown = kept.pieces.get(id)?.at
+    shown == before.get(id)?.at or shown == plan.get(id)?.at
+  }
+}

@@ -102,6 +102,11 @@ fn send_batch(
   sent: SentBatch,
 ) -> BatchReply {
   claim state.rooms.differs_only_at((old state).rooms, room_id)
+  claim every key: (Text, Text) {
+    was = (old state).alternatives.row(key)
+    was is none or identical(state.alternatives.row(key), was)
+  }
+
   claim if succeeds {
     reader = private_rows.read_as(room_id)
     (old state).rooms.row(room_id)?.read(reader) is some(was)

@@ -44,7 +44,9 @@ pub fn Model.send(edit self, sending: Sending) -> Ending {
 
   clashes = missing.keys().map(id => Clash { problem: :missing, piece: id })
     + @clashes_of(wanted, sending.base_version)
-  if sending.adopting is some(adopted) and (clashes == [] or adopted.author == sending.author) {
+  if sending.adopting is some(adopted)
+      and (adopted.author == sending.author
+        or (clashes == [] and has_every_change(wanted, adopted))) {
     @alternatives.retain(kept => kept.number != adopted.number)
   }
 
@@ -62,6 +64,15 @@ pub fn Model.send(edit self, sending: Sending) -> Ending {
   })
 
   :set_aside(wanted, summary(clashes))
+}
+
+// Each piece that the alternative moved is at that cell and facing, and each that it removed is
+// gone. Only its author can adopt one that adds a piece.
+fn has_every_change(merged: Pieces, kept: Kept) -> Bool {
+  kept.before.all((id, was) => match kept.after.get(id) {
+    some(shown) => shown.at == was.at or merged.get(id)?.at == shown.at
+    none => not merged.has(id)
+  })
 }
 
 fn is_accepted(design: Design) -> Bool {
@@ -193,11 +204,23 @@ pub fn Model.random_step(self, edit rng: random.Rng) -> Step {
   move_count = rng.below(2) + if adopting is none { 1 } else { 0 }
   for _ in 0..(if rng.below(2) == 0 { 1 } else { 20 }) {
     sending.moves = @random_moves(edit rng, author, move_count)
+    if adopting is some(kept) { sending.moves.append(random_undoing(edit rng, kept)) }
     (wanted, _) = @drafted(sending) catch _ { continue }
     if is_promising(@grid, wanted) { break }
   }
 
   :send(sending)
+}
+
+// Moves that put back some of the pieces that an alternative moves.
+fn random_undoing(edit rng: random.Rng, kept: Kept) -> List<Move> {
+  var chosen = List<Move>()
+  for id, was in kept.before {
+    was_moved = kept.after.get(id) is some(shown) and shown.at != was.at
+    if was_moved and rng.below(3) == 0 { chosen.push(:place(id, was.at)) }
+  }
+
+  chosen
 }
 
 fn Model.random_moves(self, edit rng: random.Rng, author: Str, count: Int) -> List<Move> {

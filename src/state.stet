@@ -48,10 +48,16 @@ pub fn State.move_out(edit self, edit tx: Tx, room_id: Str, member_id: Str) {
       and not now.roommates.has(member_id)
   }
 
+  claim withdraws_only(old self, self, room_id, member_id)
+
   var room = access.room(self, access.writer_for(self, tx, room_id))
   room.move_out(member_id)
   @save_room(room_id, room)
-  for key in @alternatives.all_with_key(it => it.author, (room_id, member_id)).keys() {
+  theirs = @alternatives.all_with_key(it => it.author, (room_id, member_id)).keys()
+  prove every key in theirs { is_by(old self, key, room_id, member_id) }
+  for key in theirs {
+    invariant withdraws_only(old self, self, room_id, member_id)
+
     @alternatives.remove(key)
   }
 
@@ -70,11 +76,29 @@ spec fn has_same_plans(before: State, after: State) -> Bool {
   }
 }
 
+// Whether every alternative is as it was, apart from this member's in this room.
+spec fn withdraws_only(before: State, after: State, room_id: Str, member_id: Str) -> Bool {
+  every key: (Text, Text) {
+    identical(after.alternatives.row(key), before.alternatives.row(key))
+      or (after.alternatives.row(key) is none and is_by(before, key, room_id, member_id))
+  }
+}
+
+spec fn is_by(state: State, key: (Text, Text), room_id: Str, member_id: Str) -> Bool {
+  kept = state.alternatives.row(key)?.read(private_rows.read_as(room_id))
+  key.0 == room_id and (kept is none or kept?.author == member_id)
+}
+
 // Moves a deleted account out of its rooms. The library calls it as that member.
 pub fn State.remove_member(edit self, edit tx: Tx, _member_id: Str) {
   State { rooms: _, alternatives: _ } = self  // A new table won't compile until it's listed here.
   member_id = copy tx.user_id
   for room_id in @rooms.all_with_key(it => it.roommate, member_id).keys() {
+    invariant every key: (Text, Text) {
+      identical(@alternatives.row(key), (old self).alternatives.row(key))
+        or (@alternatives.row(key) is none and is_by(old self, key, key.0, member_id))
+    }
+
     @move_out(edit tx, room_id, member_id)
   }
 }
@@ -171,5 +195,20 @@ pub State is saved_state.Stored {
     })
 
     tx.guard_rule("an alternative is by the roommate who sent it", has_author)
+
+    alternatives_stay = alternatives.all_changes(before.alternatives, (key, was, now) => {
+      reader = private_rows.read_as(key.0)
+      kept = was?.read(reader) else return true
+      now_room = rooms.get(key.0)?.read(reader) else return true
+      kept.author == user
+        or not now_room.roommates.has(kept.author)
+        or (now is none and kept.is_all_in(now_room.plan.pieces))
+    })
+
+    kept_alternatives = tx.keeps_rule(
+      "another roommate's alternative stays until it's all in the plan",
+      alternatives_stay,
+    )
+    proved require kept_alternatives
   }
 }

@@ -26,6 +26,10 @@ fn first_room() -> Room { room_of(["ann", "bo"]) }
 fn broken_by(user_id: Str, make_edit: fn(edit State), start: Room? = none) -> Text? {
   var before = State {}
   before.save_room("r", start else first_room())
+  broken_from(before, user_id, make_edit)
+}
+
+fn broken_from(before: State, user_id: Str, make_edit: fn(edit State)) -> Text? {
   role = if user_id == "housing" { 1 } else { 0 }
   var after = copy before, tx = saved_state.fake_tx(user_id, Moment.epoch(), role: role)
   make_edit(edit after)
@@ -175,4 +179,35 @@ test "an alternative is by the roommate who sent it" {
   expect broken_by("ann", state => state.alternatives.insert(("r", "a"), kept)) is none
   expect broken_by("bo", state => state.alternatives.insert(("r", "a"), kept))
     == "an alternative is by the roommate who sent it"
+}
+
+// Ann has an alternative that moves housing's bed and removes her dresser. Returns the rule that's
+// broken if, in this room, the user removes that or replaces it with their own.
+fn broken_by_dropping(user_id: Str, room: Room, is_replaced: Bool = false) -> Text? {
+  changes: List<Move> = [:remove(3), :place(2, Position { x: 31, y: 1 })]
+  pieces = after_batch(changes).plan.pieces
+  kept = Alternative { author: "ann", version: 1, pieces, moves: changes, clashes: [] }
+  var before = State {}
+  before.save_room("r", room)
+  before.alternatives.insert(("r", "a"), Private("r", kept))
+  broken_from(before, user_id, state => {
+    if is_replaced {
+      state.alternatives.put(("r", "a"), Private("r", Alternative { ..kept, author: user_id }))
+    } else {
+      state.alternatives.remove(("r", "a"))
+    }
+  })
+}
+
+test "another roommate's alternative stays until it's all in the plan" {
+  rule = "another roommate's alternative stays until it's all in the plan"
+  moved = Move.place(2, Position { x: 31, y: 1 })
+  whole = after_batch([moved, :remove(3)])
+  expect broken_by_dropping("bo", whole) is none
+  expect broken_by_dropping("bo", whole, is_replaced: true) == rule
+  expect broken_by_dropping("ann", first_room()) is none
+  expect broken_by_dropping("housing", room_of(["bo"])) is none
+
+  partial = each(first_room(), after_batch([moved]), after_batch([:remove(3)]))
+  expect broken_by_dropping(each("bo", "housing"), partial) == rule
 }
