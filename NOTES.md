@@ -14,9 +14,6 @@ SPEC.md is a short brief, so these were decided without the owner.
 - **May a batch that named a missing piece be adopted?** Yes. Its alternative has its other moves,
   and a `swap` with that piece moves neither. But a trade that was written as two `place` moves
   keeps the one whose piece is there. The other choice is to refuse to adopt any such alternative.
-- **May a roommate use up another's alternative?** Yes. It disappears once anyone's adoption of it
-  is merged, even if their own moves put everything back. So they can discard it, though they can't
-  withdraw it. The other choice is that it stays until its author adopts or withdraws it.
 - **Does a piece need anything to hold it up?** No. One without legs may hang in the middle of the
   room. The other choice is to require a wall beside it or a piece beneath it.
 - **What about a stored room whose door swings through the opposite wall?** A new one is refused,
@@ -36,6 +33,8 @@ SPEC.md is a short brief, so these were decided without the owner.
    grid, and a piece's design and owner, never change.
 9. New furniture never counts as reached through a piece that's solid from the floor up and at least
    as tall as it.
+10. While I live in the room, nobody else can make my alternative disappear, except by putting all
+    of it into our plan.
 
 ## Other rules that a user would notice
 - Only the end of a batch has to be usable. Its moves are made in order, on the latest plan.
@@ -63,8 +62,11 @@ SPEC.md is a short brief, so these were decided without the owner.
 - An alternative can't be adopted once a piece that it moves has been removed, since the rest might
   be half of a swap. That's 409 `piece_removed`, and it stays until its author withdraws it.
 - Only its author can adopt an alternative that adds or removes their belongings.
-- An adopted alternative disappears once it's merged. If it clashes again, its author gets a new one
-  in its place, and anyone else gets one of their own.
+- An alternative disappears once its author's adoption is merged. After anyone else's, it does so
+  only if each piece that it moved is at that cell and facing, and each that it removed is gone,
+  which is always so if it changes nothing. Otherwise the merge stands, and it stays as it was.
+- If an adoption clashes, the author gets a new alternative in place of the old, and anyone else
+  gets one of their own.
 - Moving out, or deleting an account, withdraws that person's alternatives. Someone who moves back
   in owns again whatever of theirs is still there.
 - A staff account can't be a roommate. A student may be assigned to more than one room.

@@ -57,7 +57,7 @@ curl -s $ALTERNATIVE/adopt -H "$ANN" --json '{
 | `GET /rooms/:room` | roommates, staff | The shared plan: its `version`, and each piece with a `route` from the door |
 | `POST /rooms/:room/batches` | roommates | Takes `base_version` and `moves`. It's 200 with the `room`, or 201 with an `alternative`, as `outcome` says. `added` has the new pieces' ids |
 | `GET /rooms/:room/alternatives`, and `/:id` | roommates, staff | Lists the alternatives, or shows one's `pieces` and `clashes` |
-| `POST /rooms/:room/alternatives/:id/adopt` | roommates | Sends it again as your own batch, with your `base_version` and any more `moves` |
+| `POST /rooms/:room/alternatives/:id/adopt` | roommates | Sends it again as your own batch, with your `base_version` and any more `moves`. Someone else's stays listed unless all of it is merged |
 | `DELETE /rooms/:room/alternatives/:id` | its author | Withdraws it |
 | `GET /healthz` | anyone | Says that the server is up |
 

@@ -84,12 +84,18 @@ fn adopt(
   sent: SentBatch,
 ) -> Response {
   write_batch(caller, request, (state, tx) => {
-    kept = access.alternative(state, access.writer_for(state, tx, room_id), id)
+    viewer = access.writer_for(state, tx, room_id)
+    kept = access.alternative(state, viewer, id)
 
     // If it clashes again, its author gets a new one in its place, and anyone else gets a copy.
     if access.is_author(tx, kept) { state.alternatives.remove((room_id, id)) }
     reply = send_batch(edit state, edit tx, room_id, kept.moves, sent)
-    if reply is :merged(_) { state.alternatives.remove((room_id, id)) }
+
+    // Anyone else uses it up only if their own moves have undone none of it.
+    if reply is :merged(_) and kept.is_all_in(access.room(state, viewer).plan.pieces) {
+      state.alternatives.remove((room_id, id))
+    }
+
     reply
   })
 }
