@@ -1,23 +1,9 @@
 # Notes
 
 ## Open questions
-SPEC.md is a short brief, so these were decided without the owner.
-
-- **May a roommate move another's belongings?** Yes, since swapping two pieces needs that. Only
-  removing them is forbidden.
-- **What becomes of the belongings of someone who moves out?** They stay in the plan, but they're
-  no longer a roommate's, so those who remain may remove them. That goes for someone who was moved
-  out by mistake too, and for a student account that a member of staff has signed up for. The other
-  choice is that only staff clear them away.
-- **How do students get into a room?** They sign up under any free name, and staff assign that name
-  to a room. Nothing here checks who is behind a name, so staff have to learn it from the student.
-- **May a batch that named a missing piece be adopted?** Yes. Its alternative has its other moves,
-  and a `swap` with that piece moves neither. But a trade that was written as two `place` moves
-  keeps the one whose piece is there. The other choice is to refuse to adopt any such alternative.
-- **Does a piece need anything to hold it up?** No. One without legs may hang in the middle of the
-  room. The other choice is to require a wall beside it or a piece beneath it.
-- **What about a stored room whose door swings through the opposite wall?** A new one is refused,
-  but an older one stays in use, though its door can't open. Staff would have to supply it again.
+- **May an older alternative still bring in furniture that would now be refused?** Yes, since stored
+  alternatives have to work as before. So rule 9 doesn't cover a piece that one of those adds, even
+  if it's adopted today. The other choice is to refuse that adoption with 400.
 
 ## Rules that must always hold
 1. No two pieces in our plan occupy the same space, and none sticks through a wall or the ceiling.
@@ -38,15 +24,18 @@ SPEC.md is a short brief, so these were decided without the owner.
 
 ## Other rules that a user would notice
 - Only the end of a batch has to be usable. Its moves are made in order, on the latest plan.
+- Roommates may move each other's belongings.
 - A swap trades the two pieces' north-west cells and facings.
 - Putting a piece where a roommate has just put it is no clash, and nor is removing one that's gone.
   Removing one that has been moved since the base version is a clash, even for its owner.
 - A move that isn't allowed, or that names a piece or a version that never existed, refuses the
   whole batch, and leaves no alternative.
 - Every piece is somewhere in the room. Nothing can be put aside, which would be a way to remove it.
+- A piece without legs needs nothing to hold it up.
 - Clear spaces may overlap each other, the door's space and the paths.
 - A door that opens inward keeps a whole square clear, and one that opens outward a strip one cell
   deep. A closet's or a bathroom's door is a built-in piece of furniture with a clear space.
+- A stored room whose door swings through the opposite wall stays in use.
 - A person can't step over anything, so rugs are left out of a plan.
 - A person has to stand right against any side of a bed. For other furniture they stand at its
   front, or at the clear space in front of it, which is how they get to a desk beneath a raised bed.
@@ -61,6 +50,8 @@ SPEC.md is a short brief, so these were decided without the owner.
   changed pieces where it shows them, on the latest plan, which is checked afresh.
 - An alternative can't be adopted once a piece that it moves has been removed, since the rest might
   be half of a swap. That's 409 `piece_removed`, and it stays until its author withdraws it.
+- A batch that named a missing piece may be adopted, since its alternative shows just what will go
+  in. There a `swap` with that piece has moved neither.
 - Only its author can adopt an alternative that adds or removes their belongings.
 - An alternative disappears once its author's adoption is merged. After anyone else's, it does so
   only if each piece that it moved is at that cell and facing, and each that it removed is gone,
@@ -69,5 +60,8 @@ SPEC.md is a short brief, so these were decided without the owner.
   gets one of their own.
 - Moving out, or deleting an account, withdraws that person's alternatives. Someone who moves back
   in owns again whatever of theirs is still there.
+- Those who remain may remove what someone left behind, however that person came to be moved out.
+- Students sign up under any free name, and staff assign that name to a room. Nothing checks who is
+  behind it.
 - A staff account can't be a roommate. A student may be assigned to more than one room.
 - Someone else's room is 404, as if it didn't exist.
