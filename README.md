@@ -134,19 +134,24 @@ point, and share no geometry with the code.
   housing's furniture, short of deleting a room that nobody lives in. None changes a piece's design
   or owner, or adds a piece to a room in another's name. That a new piece doesn't take the id of one
   in the plan is checked on every call.
+- **9.** If furniture has a design that's accepted today, then in any shared plan no piece that's
+  solid from the floor up and at least as tall stands between its front and the end of its route.
+- **10.** No route changes an alternative of someone else who still lives in the room, or removes it
+  unless the plan then has each piece that it moved where it shows it, and none that it removed.
 
 Each of those about what no route does is also checked at every save, as is who changes the pieces.
 
 **Only checked at every save:** that only staff add or delete a room, or move someone else in or
-out, that a new room's door doesn't swing through the opposite wall, and that an alternative is by
-whoever sent it.
+out, that a new room's door doesn't swing through the opposite wall, that a new piece has a
+design that's accepted today, and that an alternative is by whoever sent it.
 
 **Only tested**
 - That a clash names the right pieces, against a plain model on random rooms.
 - What the handlers do around a merge: passing it the request's moves and base version, after an
-  adopted alternative's, keeping and withdrawing alternatives, and writing the JSON. The whole
-  server is compared with a plain model of a room, in which students send and adopt batches and move
-  out and back in, and the server crashes.
+  adopted alternative's, keeping alternatives, dropping those that are withdrawn or used up, and
+  writing the JSON. The whole server is compared with a plain model of a room, in which students
+  send and adopt batches and move out and back in, and the server crashes.
+- That a design is refused just when it should be, and that stored ones like it still work.
 - That an outsider can't tell from any route's reply, including the list of rooms, what someone has
   brought.
 - That the replies which are kept for one student's retries are limited in number and size.
