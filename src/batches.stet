@@ -191,6 +191,7 @@ fn merge_or_refuse(edit room: Room, author: Str, batch: Batch) -> Outcome {
       Forbidden(:not_yours(id)) =>
         error.forbidden("piece {id} isn't yours to add or remove", code: "not_yours")
       Forbidden(:built_in(id)) => error.forbidden("piece {id} is built in", code: "built_in")
+      Forbidden(:too_high(id)) => rooms.too_high(id)
       BadBatch(:no_such_version) =>
         error.new(422, "the plan has never had that version", code: "no_such_version")
       BadBatch(:no_such_piece(id)) =>

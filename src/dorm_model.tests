@@ -5,7 +5,7 @@ import ./clash { Clash }
 import ./grid { Grid }
 import ./model
 import ./moves { Move }
-import ./piece { Design, Owner, Pieces }
+import ./piece { Design, Owner, Pieces, Position }
 import ./plan
 
 pub const students: [Str] = ["ann", "bo", "cy"]
@@ -66,7 +66,7 @@ pub fn Model.send(edit self, sending: Sending) -> Ending {
   :set_aside(wanted, summary(clashes))
 }
 
-// Each piece that the alternative moved is at that cell and facing, and each that it removed is
+// Each piece that the alternative moved is just where it shows it, and each that it removed is
 // gone. Only its author can adopt one that adds a piece.
 fn has_every_change(merged: Pieces, kept: Kept) -> Bool {
   kept.before.all((id, was) => match kept.after.get(id) {
@@ -116,17 +116,21 @@ fn Model.make(self, move: Move, author: Str, edit now: Pieces, edit missing: Set
   match move {
     :add(id, piece) => {
       if piece.owner != :student(author) { fail Refused { code: "not_yours" } }
+      if piece.at.lift_cm > piece.design.max_lift_cm { fail Refused { code: "too_high" } }
       now[id] = piece
     }
     :remove(id) => if now.swap_remove(id) is some(piece) {
       :student(owner) = piece.owner else fail Refused { code: "not_yours" }
       if owner != author and @roommates.has(owner) { fail Refused { code: "not_yours" } }
     }
-    :place(id, at) => if can_move([id], now, edit missing) { now[id].at = at }
+    :place(id, at) => if can_move([id], now, edit missing) {
+      if at.lift_cm > now[id].design.max_lift_cm { fail Refused { code: "too_high" } }
+      now[id].at = at
+    }
     :swap(a, b) => if can_move([a, b], now, edit missing) {
       (at_a, at_b) = (now[a].at, now[b].at)
-      now[a].at = at_b
-      now[b].at = at_a
+      now[a].at = Position { ..at_b, lift_cm: at_a.lift_cm }
+      now[b].at = Position { ..at_a, lift_cm: at_b.lift_cm }
     }
   }
 }
@@ -228,15 +232,24 @@ fn Model.random_moves(self, edit rng: random.Rng, author: Str, count: Int) -> Li
   for _ in 0..count {
     ids = if rng.below(4) == 0 { List.filled_by(last_id, i => i + 1) } else { @latest().keys() }
     chosen.push(match (rng.below(7), rng.choice(ids), rng.choice(ids)) {
-      (0..=2, some(id), _) => :place(id, model.random_position(edit rng))
+      (0..=2, some(id), _) => :place(id, @random_place(edit rng, id))
       (3, some(a), some(b)) => :swap(a, b)
       (4, some(a), some(b)) => :remove(max(a, b))  // Students' pieces have the higher ids.
       else => {
         last_id += 1
-        :add(last_id, model.random_piece(edit rng, :student(author)))
+        var piece = model.random_piece(edit rng, :student(author))
+        if rng.below(30) == 0 { piece.at.lift_cm += 1 }
+        :add(last_id, piece)
       }
     })
   }
 
   chosen
+}
+
+// Now and then its lift may be too high.
+fn Model.random_place(self, edit rng: random.Rng, id: Int) -> Position {
+  most = @latest().get(id)?.design.max_lift_cm else 0
+  lift_cm = rng.below(most + if rng.below(15) == 0 { 2 } else { 1 })
+  Position { ..model.random_position(edit rng), lift_cm }
 }

@@ -23,9 +23,9 @@ fn is_inside(grid: Grid, piece: Piece) -> Bool {
     if piece.fills(x, y, z) { grid.has(x, y, z) }
   }
 
-  spec area = piece.footprint()
-  prove piece.fills(area.east - 1, area.south - 1, piece.design.height_cm - 1)
-  grid.floor().contains(piece.footprint()) and piece.design.height_cm <= grid.ceiling_cm
+  body = piece.solids()[0]
+  prove piece.fills(body.area.east - 1, body.area.south - 1, body.high - 1)
+  grid.interior().contains(body)
 }
 
 // Whether the walls and the ceiling leave the piece's clear spaces alone.

@@ -86,19 +86,19 @@ fn batch(base_version: Int, moves: [Text]) -> Text {
 }
 
 fn add(design: Design, x: Offset, y: Offset, facing: Direction = :south) -> Text {
-  json.object()
-    .put("type", "add")
-    .put("design", design)
-    .put("at", Position { x, y, facing })
-    .finish()
+  add_at(design, Position { x, y, facing })
+}
+
+fn add_at(design: Design, at: Position) -> Text {
+  json.object().put("type", "add").put("design", design).put("at", at).finish()
 }
 
 fn place(piece: Int, x: Offset, y: Offset, facing: Direction = :south) -> Text {
-  json.object()
-    .put("type", "place")
-    .put("piece", piece)
-    .put("at", Position { x, y, facing })
-    .finish()
+  place_at(piece, Position { x, y, facing })
+}
+
+fn place_at(piece: Int, at: Position) -> Text {
+  json.object().put("type", "place").put("piece", piece).put("at", at).finish()
 }
 
 fn swap_of(piece: Int, other: Int) -> Text {
@@ -607,6 +607,140 @@ test "each roommate may keep 50 alternatives" with scenarios {
   })
 }
 
+const adjustable_bed = Design {
+  ..bed,
+  width: 20,
+  depth: 10,
+  height_cm: 60,
+  clear: Clearance { above_cm: 70 },
+  max_lift_cm: 150,
+}
+
+const low_dresser = Design { ..dresser, height_cm: 80, clear: Clearance { front: 5 } }
+
+// Housing supplies a bed that can be raised as piece 1, a desk as 2, and dressers as 3 and 4.
+fn set_up_bedroom() -> Dorm {
+  set_up_dorm(large_room_json([
+    Supplied { design: adjustable_bed, at: Position { x: 0, y: 0 } },
+    Supplied { design: Design { ..desk, width: 11 }, at: Position { x: 25, y: 0 } },
+    Supplied { design: low_dresser, at: Position { x: 0, y: 20 } },
+    Supplied { design: low_dresser, at: Position { x: 35, y: 20 } },
+  ]))
+}
+
+fn lifted(x: Offset, y: Offset, lift_cm: Rise) -> Position { Position { x, y, lift_cm } }
+
+// Where a piece is in the merged plan, or else in the alternative.
+fn shown_at(reply: Reply, id: Int) -> Position? {
+  pieces = if reply.status() == 200 {
+    json.decode<RoomView>(reply.json_at("room")).pieces
+  } else {
+    json.decode<AlternativeView>(reply.json_at("alternative")).pieces
+  }
+
+  pieces.first_where(piece => piece.id == id)?.at
+}
+
+// Each has its problem, its piece and those that obstruct it.
+fn clashes_in(reply: Reply) -> List<Text> {
+  expect reply.status() == 201
+  json.decode<AlternativeView>(reply.json_at("alternative")).clashes.map(clash => {
+    "{clash.problem.name} {clash.piece?.id else 0} {clash.obstructed_by.map(label => label.id)}"
+  })
+}
+
+fn expect_unprocessable(reply: Reply, code: Str) {
+  expect reply.status() == 422 and reply.text_at("error") == code
+}
+
+fn desk_beneath_bed(lift_cm: Rise) -> List<Text> {
+  [place_at(1, lifted(0, 0, lift_cm)), place(2, 4, 0)]
+}
+
+test "a bed is raised just enough for a desk beneath it, and a sleeper above" with scenarios {
+  with_server(() => {
+    dorm = set_up_bedroom()
+    expect clashes_in(dorm.send(dorm.ann, 1, desk_beneath_bed(129)))
+      == ["clear_space_blocked 2 [1]"]
+    expect clashes_in(dorm.send(dorm.ann, 1, desk_beneath_bed(131))) == ["no_room_to_use 1 []"]
+    merged = dorm.send(dorm.ann, 1, desk_beneath_bed(130))
+    expect merged.json_at("room.pieces.0.at") == `{"x":0,"y":0,"facing":"south","lift_cm":130}`
+    expect merged.int_at("room.pieces.0.design.max_lift_cm") == 150
+    expect merged.int_at("room.pieces.1.at.lift_cm") == 0
+    expect merged.int_at("room.pieces.1.design.max_lift_cm") == 0
+
+    // Its legs reach the floor, where one is in the desk and one in the chair's space.
+    expect clashes_in(dorm.send(dorm.ann, 2, [place(2, 0, 0)]))
+      == ["overlap 2 [1]", "clear_space_blocked 2 [1]"]
+  })
+}
+
+test "no piece is raised by more than its design allows" with scenarios {
+  with_server(() => {
+    dorm = set_up_bedroom()
+    for moves in [
+      desk_beneath_bed(151),
+      [place_at(1, lifted(0, 0, 151)), place(1, 0, 0)],
+      [place_at(3, lifted(0, 20, 1))],
+      [add_at(adjustable_bed, lifted(10, 12, 151))],
+    ] {
+      expect_unprocessable(dorm.send(dorm.ann, 1, moves), "too_high")
+    }
+
+    expect dorm.ann.get(dorm.path).int_at("version") == 1 and dorm.authors() == []
+
+    high = Supplied { design: adjustable_bed, at: lifted(0, 0, 151) }
+    for room in [large_room_json(furniture: [high]), large_room_json(built_in: [high])] {
+      expect_unprocessable(dorm.staff.post("/rooms", room), "too_high")
+      supplied = dorm.staff.post("/rooms", room.replace("151", "130"))
+      expect supplied.int_at("pieces.0.at.lift_cm") == 130
+    }
+  })
+}
+
+test "only a bed with legs can have a lift, of up to 10 m" with scenarios {
+  with_server(() => {
+    dorm = set_up_bedroom()
+    for move in [
+      add(low_dresser, 10, 20).replace(`"max_lift_cm":0`, `"max_lift_cm":10`),
+      add(adjustable_bed, 10, 12).replace(`"leg_width":1`, `"leg_width":0`),
+      add(adjustable_bed, 10, 12).replace(`"max_lift_cm":150`, `"max_lift_cm":1001`),
+      place(1, 0, 0).replace(`"lift_cm":0`, `"lift_cm":1001`),
+      place(1, 0, 0).replace(`"lift_cm":0`, `"lift_cm":-1`),
+    ] {
+      expect dorm.send(dorm.ann, 1, [move]).status() == 400
+    }
+
+    clear = Clearance { front: 1, above_cm: 1_000 }
+    tallest = Design { ..adjustable_bed, height_cm: 1_000, clear, max_lift_cm: 1_000 }
+    expect clashes_in(dorm.send(dorm.ann, 1, [add_at(tallest, lifted(10, 12, 1_000))]))
+      == ["outside_room 5 []", "no_room_to_use 5 []"]
+  })
+}
+
+test "raising a bed is a move, which a swap keeps and a place undoes" with scenarios {
+  with_server(() => {
+    dorm = set_up_bedroom()
+    expect dorm.send(dorm.ann, 1, [place_at(1, lifted(0, 0, 100))]).status() == 200
+    expect clashes_in(dorm.send(dorm.bo, 1, [place(1, 0, 5)])) == ["moved_meanwhile 1 []"]
+
+    swapped = dorm.send(dorm.bo, 2, [swap_of(1, 2)])
+    expect swapped.status() == 200
+    expect shown_at(swapped, 1) == lifted(25, 0, 100) and shown_at(swapped, 2) == lifted(0, 0, 0)
+    lowered = dorm.send(dorm.bo, 3, [`{"type":"place","piece":1,"at":{"x":25,"y":0}}`])
+    expect lowered.int_at("room.pieces.0.at.lift_cm") == 0
+  })
+}
+
+test "my alternative stays if a roommate adopts it with another lift" with scenarios {
+  with_server(() => {
+    dorm = set_up_bedroom()
+    alternative = dorm.clash(dorm.bo, 1, desk_beneath_bed(129))
+    adopted = dorm.ann.post("{alternative}/adopt", batch(1, [place_at(1, lifted(0, 0, 130))]))
+    expect adopted.status() == 200 and dorm.authors() == ["bo"]
+  })
+}
+
 test "an old session needs the password to delete the account" with scenarios {
   with_server(() => {
     ann = sign_up("ann")
@@ -759,8 +893,8 @@ fn supplied_by(owner: Owner, pieces: Pieces) -> List<Supplied> {
 
 fn move_json(move: Move) -> Text {
   match move {
-    :add(_, piece) => add(piece.design, piece.at.x, piece.at.y, piece.at.facing)
-    :place(id, at) => place(id, at.x, at.y, at.facing)
+    :add(_, piece) => add_at(piece.design, piece.at)
+    :place(id, at) => place_at(id, at)
     :swap(a, b) => swap_of(a, b)
     :remove(id) => remove(id)
   }
@@ -800,6 +934,7 @@ fn Model.send_to_both(
       expect reply.status() == match code {
         "bad_request" => 400
         "piece_removed" => 409
+        "too_high" => 422
         else => 403
       }
 

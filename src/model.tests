@@ -22,13 +22,16 @@ fn cell_of(piece: Piece, right: Int, forward: Int) -> Cell {
 
 fn filled(piece: Piece) -> Set<Point> {
   Design { width, depth, height_cm, raised_cm, leg_width, .. } = piece.design
+  lift = piece.at.lift_cm
   var points = Set<Point>()
   for right in 0..width {
     for forward in 0..depth {
       (x, y) = cell_of(piece, right, forward)
       is_leg =
         min(right, width - 1 - right) < leg_width and min(forward, depth - 1 - forward) < leg_width
-      for z in (if is_leg { 0 } else { raised_cm })..height_cm { points.add((x, y, z)) }
+      for z in (if is_leg { 0 } else { raised_cm + lift })..height_cm + lift {
+        points.add((x, y, z))
+      }
     }
   }
 
@@ -37,14 +40,15 @@ fn filled(piece: Piece) -> Set<Point> {
 
 fn needed(piece: Piece) -> Set<Point> {
   Design { width, depth, height_cm, clear, .. } = piece.design
+  lift = piece.at.lift_cm
   var points = Set<Point>()
   for right in -clear.left..width + clear.right {
     for forward in -clear.back..depth + clear.front {
       (x, y) = cell_of(piece, right, forward)
       if 0 <= right < width and 0 <= forward < depth {
-        for z in height_cm..height_cm + clear.above_cm { points.add((x, y, z)) }
+        for z in height_cm..height_cm + clear.above_cm { points.add((x, y, z + lift)) }
       } else if 0 <= right < width or 0 <= forward < depth {
-        for z in clear.from_cm..(clear.to_cm else height_cm) { points.add((x, y, z)) }
+        for z in clear.from_cm..(clear.to_cm else height_cm) { points.add((x, y, z + lift)) }
       }
     }
   }
@@ -206,7 +210,7 @@ pub fn random_piece(edit rng: random.Rng, owner: Owner) -> Piece {
     above_cm: seldom(edit rng),
   }
 
-  design = Design {
+  var design = Design {
     name: "piece",
     kind: Kind.all[rng.below(if owner is :building { 3 } else { 2 })],
     width,
@@ -217,5 +221,7 @@ pub fn random_piece(edit rng: random.Rng, owner: Owner) -> Piece {
     clear,
   }
 
-  Piece { design, at: random_position(edit rng), owner }
+  if design.kind is :bed and design.leg_width > 0 { design.max_lift_cm = rng.below(5) }
+  at = Position { ..random_position(edit rng), lift_cm: rng.below(design.max_lift_cm + 1) }
+  Piece { design, at, owner }
 }

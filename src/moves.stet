@@ -23,7 +23,7 @@ fn Mover.may_remove(self, owner: Owner) -> Bool {
 }
 
 // These say which piece the move was for.
-pub type Forbidden = not_yours(Int) | built_in(Int)
+pub type Forbidden = not_yours(Int) | built_in(Int) | too_high(Int)
 
 // `missing` has the pieces that couldn't be moved because they aren't there.
 pub data Draft { pieces: Pieces, missing: List<Int> = [] }
@@ -64,18 +64,27 @@ pub spec fn piece_after(pieces: Pieces, moves: [Move], count: Int, id: Int) -> P
     :place(moved, to) if moved == id => Piece { ..try was, at: to }
     :swap(a, b) if a == id or b == id => {
       other = piece_after(pieces, moves, count - 1, if a == id { b } else { a }) else return was
-      Piece { ..try was, at: other.at }
+      traded(try was, other)
     }
     else => was
   }
+}
+
+// A piece that has taken the other's place, and kept its own lift.
+spec fn traded(piece: Piece, other: Piece) -> Piece {
+  Piece { ..piece, at: Position { ..other.at, lift_cm: piece.at.lift_cm } }
 }
 
 // Whether the move at this index is the mover's to make, once those before it have been made.
 pub spec fn is_allowed(pieces: Pieces, mover: Mover, moves: [Move], index: Int) -> Bool {
   move = moves.get(index) else return true
   match move {
-    :add(_, piece) => piece.owner == :student(mover.id)
-    :place(id, _) => piece_after(pieces, moves, index, id)?.owner != :building
+    :add(_, piece) =>
+      piece.owner == :student(mover.id) and piece.at.lift_cm <= piece.design.max_lift_cm
+    :place(id, to) => {
+      piece = piece_after(pieces, moves, index, id) else return true
+      piece.owner != :building and to.lift_cm <= piece.design.max_lift_cm
+    }
     :swap(a, b) => piece_after(pieces, moves, index, a)?.owner != :building
       and piece_after(pieces, moves, index, b)?.owner != :building
     :remove(id) => {
@@ -151,7 +160,8 @@ fn Draft.apply(edit self, mover: Mover, move: Move) {
   // A swap moves both of its pieces or neither.
   claim if move is :swap(a, b) {
     if succeeds and (old @pieces).has(a) and (old @pieces).has(b) {
-      @pieces[a].at == (old @pieces)[b].at and @pieces[b].at == (old @pieces)[a].at
+      @pieces[a] == traded((old @pieces)[a], (old @pieces)[b])
+        and @pieces[b] == traded((old @pieces)[b], (old @pieces)[a])
     } else {
       identical(@pieces, old @pieces) and (fails or not @missing.is_empty())
     }
@@ -160,16 +170,19 @@ fn Draft.apply(edit self, mover: Mover, move: Move) {
   match move {
     :add(id, piece) => {
       if piece.owner != :student(mover.id) { fail Forbidden.not_yours(id) }
+      if piece.is_too_high() { fail Forbidden.too_high(id) }
       if @pieces.has(id) { panic("a new piece's id is in use") }
       @pieces[id] = piece
     }
     :place(id, to) => if @find_movable(id) is some(piece) {
-      @pieces[id] = Piece { ..piece, at: to }
+      moved = Piece { ..piece, at: to }
+      if moved.is_too_high() { fail Forbidden.too_high(id) }
+      @pieces[id] = moved
     }
     :swap(a, b) => {
       (some(first), some(second)) = (@find_movable(a), @find_movable(b)) else return
-      @pieces[a] = Piece { ..first, at: second.at }
-      @pieces[b] = Piece { ..second, at: first.at }
+      @pieces[a] = Piece { ..first, at: Position { ..second.at, lift_cm: first.at.lift_cm } }
+      @pieces[b] = Piece { ..second, at: Position { ..first.at, lift_cm: second.at.lift_cm } }
     }
     :remove(id) => {
       piece = @pieces.get(id) else return  // It's gone already, which is what was wanted.
@@ -333,8 +346,8 @@ pub proof fn swap_stands(pieces: Pieces, moves: [Move], index: Int, a: Int, b: I
 
   claim piece_after(pieces, moves, index, a) is some(first)
     and piece_after(pieces, moves, index, b) is some(second)
-    and piece_after(pieces, moves, moves.size, a) == Piece { ..first, at: second.at }
-    and piece_after(pieces, moves, moves.size, b) == Piece { ..second, at: first.at }
+    and piece_after(pieces, moves, moves.size, a) == traded(first, second)
+    and piece_after(pieces, moves, moves.size, b) == traded(second, first)
 
   stays_put(pieces, moves, index + 1, moves.size, a)
   stays_put(pieces, moves, index + 1, moves.size, b)

@@ -24,7 +24,8 @@ pub data Clearance {
 }
 
 // `width` runs along the front. A raised piece is open below `raised_cm`, apart from a square leg
-// in each corner. One with a `leg_width` of 0 hangs on the wall.
+// in each corner. One with a `leg_width` of 0 hangs on the wall. A bed's legs may grow by up to
+// `max_lift_cm`.
 pub data Design {
   name: PieceName,
   kind: Kind,
@@ -34,10 +35,12 @@ pub data Design {
   raised_cm: Rise = 0,
   leg_width: Gap = 1,
   clear: Clearance = Clearance {},
+  max_lift_cm: Rise = 0,
 }
   where raised_cm < height_cm, "raised_cm has to be less than height_cm",
     leg_width <= width and leg_width <= depth, "a leg can't be wider than its piece",
-    clear.from_cm < (clear.to_cm else height_cm), "a clear space has to start below its top"
+    clear.from_cm < (clear.to_cm else height_cm), "a clear space has to start below its top",
+    max_lift_cm == 0 or (kind is :bed and leg_width > 0), "only a bed with legs can be raised"
 
 pub Design is Json
 
@@ -48,8 +51,9 @@ pub type NewDesign = Design
   where it.kind is not :furniture or it.clear.front == 0 or it.clear.from_cm < it.height_cm,
     "for furniture with a clear space in front, clear.from_cm has to be less than height_cm"
 
-// `x` and `y` are the north-west cell of the piece, after it has been turned.
-pub data Position { x: Offset, y: Offset, facing: Direction = :south }
+// `x` and `y` are the north-west cell of the piece, after it has been turned. `lift_cm` is how far
+// its body and its clear spaces have been raised.
+pub data Position { x: Offset, y: Offset, facing: Direction = :south, lift_cm: Rise = 0 }
 pub Position is Json
 
 // What's part of the building never moves. Housing's furniture moves, but stays in the room. A
@@ -60,6 +64,8 @@ pub data Piece { design: Design, at: Position, owner: Owner }
 
 // A room's pieces, by id.
 pub type Pieces = Map<Int, Piece>
+
+pub fn Piece.is_too_high(self) -> Bool { @at.lift_cm > @design.max_lift_cm }
 
 // The claims describe a piece point by point, as someone sees it who looks at its front. They call
 // none of the code below, so that a slip in turning a piece can't be in both.
@@ -93,18 +99,19 @@ pub spec fn Piece.fills(self, x: Int, y: Int, z: Int) -> Bool {
   (right, forward, leg) = (@rightward(x, y), @forward(x, y), @design.leg_width)
   is_in_corner = (right < leg or right >= @design.width - leg)
     and (forward < leg or forward >= @design.depth - leg)
-  @covers(x, y) and 0 <= z < @design.height_cm and (z >= @design.raised_cm or is_in_corner)
+  up = z - @at.lift_cm
+  @covers(x, y) and 0 <= z and up < @design.height_cm and (up >= @design.raised_cm or is_in_corner)
 }
 
 // Whether a drawer, a chair or a sleeper needs this point.
 pub spec fn Piece.needs_clear(self, x: Int, y: Int, z: Int) -> Bool {
-  (right, forward) = (@rightward(x, y), @forward(x, y))
+  (right, forward, up) = (@rightward(x, y), @forward(x, y), z - @at.lift_cm)
   Design { width, depth, height_cm, clear, .. } = @design
-  if @covers(x, y) { return height_cm <= z < height_cm + clear.above_cm }
+  if @covers(x, y) { return height_cm <= up < height_cm + clear.above_cm }
 
   is_ahead_or_behind = 0 <= right < width and -clear.back <= forward < depth + clear.front
   is_alongside = 0 <= forward < depth and -clear.left <= right < width + clear.right
-  (is_ahead_or_behind or is_alongside) and clear.from_cm <= z < (clear.to_cm else height_cm)
+  (is_ahead_or_behind or is_alongside) and clear.from_cm <= up < (clear.to_cm else height_cm)
 }
 
 // The floor beneath the piece.
@@ -128,7 +135,7 @@ pub fn Piece.solids(self) -> [Space; 5] {
 
   area = @footprint()
   [
-    Space { area, low: @design.raised_cm, high: @design.height_cm },
+    Space { area, low: @at.lift_cm + @design.raised_cm, high: @at.lift_cm + @design.height_cm },
     @leg_at(area.west, area.north),
     @leg_at(area.east - @design.leg_width, area.north),
     @leg_at(area.west, area.south - @design.leg_width),
@@ -138,7 +145,7 @@ pub fn Piece.solids(self) -> [Space; 5] {
 
 fn Piece.leg_at(self, west: Int, north: Int) -> Space {
   area = Area { west, north, east: west + @design.leg_width, south: north + @design.leg_width }
-  Space { area, low: 0, high: @design.raised_cm }
+  Space { area, low: 0, high: @at.lift_cm + @design.raised_cm }
 }
 
 // The four sides and the top. Those that need no room are empty.
@@ -147,21 +154,21 @@ pub fn Piece.clear_spaces(self) -> [Space; 5] {
     @needs_clear(x, y, z) == any space in result { space.has(x, y, z) }
   }
 
-  (clear, height, front) = (@design.clear, @design.height_cm, @at.facing)
+  (clear, top, front) = (@design.clear, @at.lift_cm + @design.height_cm, @at.facing)
   [
     @clear_space(front, clear.front),
     @clear_space(front.clockwise(), clear.left),
     @clear_space(front.clockwise().clockwise(), clear.back),
     @clear_space(front.clockwise().clockwise().clockwise(), clear.right),
-    Space { area: @footprint(), low: height, high: height + clear.above_cm },
+    Space { area: @footprint(), low: top, high: top + clear.above_cm },
   ]
 }
 
 fn Piece.clear_space(self, side: Direction, depth: Gap) -> Space {
   Space {
     area: @footprint().beside(side, depth),
-    low: @design.clear.from_cm,
-    high: @design.clear.to_cm else @design.height_cm,
+    low: @at.lift_cm + @design.clear.from_cm,
+    high: @at.lift_cm + (@design.clear.to_cm else @design.height_cm),
   }
 }
 

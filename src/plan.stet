@@ -14,6 +14,7 @@ pub type Plan {
   pub readonly pieces: Pieces,
   pub readonly routes: Map<Int, Route>,
 }
+  claim every _, piece in @pieces { piece.at.lift_cm <= piece.design.max_lift_cm }
   claim fit.all_fit(@grid, @pieces)
   claim walk.all_reached(@grid, @pieces, @routes)
 
@@ -24,6 +25,7 @@ pub type Verdict = usable(Plan) | clashing(List<Clash>)
 
 pub fn judge(grid: Grid, pieces: Pieces) -> Verdict {
   require pieces.size <= search.max_pieces
+  require every _, piece in pieces { not piece.is_too_high() }
 
   claim (result is :usable(_)) == is_usable(grid, pieces)
   claim match result {

@@ -146,7 +146,11 @@ fn Room.send_modeled(edit self, sending: Sending) -> Ending {
   }
 
   outcome = room.merge(sending.author, batch) catch moves.Forbidden(forbidden) {
-    return :refused(if forbidden is :built_in(_) { "built_in" } else { "not_yours" })
+    return :refused(match forbidden {
+      :not_yours(_) => "not_yours"
+      :built_in(_) => "built_in"
+      :too_high(_) => "too_high"
+    })
   }
 
   self = room

@@ -59,8 +59,16 @@ fn refuse_room(clashes: List<ClashView>) -> Response {
   http.json(422, json.encode(UnusableRoom { error: "unusable_room", message, clashes }))
 }
 
+pub fn too_high(id: Int) -> error.Error {
+  error.new(422, "piece {id} can't be raised by more than its max_lift_cm", code: "too_high")
+}
+
 fn create(staff: Staff<Text>, request: Request, new: NewRoom) -> Response {
   pieces = new.pieces()
+  for id, piece in pieces {
+    if piece.is_too_high() { fail too_high(id) }
+  }
+
   room = match plan.judge(new.grid, pieces) {
     :usable(first_plan) => Room(new.name, first_plan)
     :clashing(clashes) => return refuse_room(views.clash_views(clashes, pieces))

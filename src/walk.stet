@@ -193,6 +193,7 @@ pub spec fn is_reached_through(grid: Grid, spot: Spot, piece: Piece, other: Piec
   last = grid.path_width - 1
   nearest = min(piece.forward(spot.x, spot.y), piece.forward(spot.x + last, spot.y + last))
   other.design.raised_cm == 0
+    and other.at.lift_cm == 0
     and other.design.height_cm >= piece.design.height_cm
     and any x: Int, y: Int {
       other.covers(x, y)
