@@ -10,6 +10,7 @@ pub type Problem =
   | unreachable
   | moved_meanwhile
   | missing
+  | unsupported
 
 pub Problem is Json
 

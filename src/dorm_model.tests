@@ -143,8 +143,8 @@ fn can_move(ids: [Int], now: Pieces, edit missing: Set<Int>) -> Bool {
 
 fn Model.clashes_of(self, wanted: Pieces, base_version: Int) -> List<Clash> {
   var clashes = model.misfits(@grid, wanted)
-  for id, piece in wanted {
-    if piece.design.kind is not :obstacle and not model.can_reach(@grid, wanted, id) {
+  for id, _ in wanted {
+    if model.is_stranded(@grid, wanted, id) {
       clashes.push(Clash { problem: :unreachable, piece: id })
     }
   }
@@ -231,10 +231,15 @@ fn Model.random_moves(self, edit rng: random.Rng, author: Str, count: Int) -> Li
   var chosen = List<Move>(), last_id = @last_piece_id
   for _ in 0..count {
     ids = if rng.below(4) == 0 { List.filled_by(last_id, i => i + 1) } else { @latest().keys() }
-    chosen.push(match (rng.below(7), rng.choice(ids), rng.choice(ids)) {
+    chosen.push(match (rng.below(10), rng.choice(ids), rng.choice(ids)) {
       (0..=2, some(id), _) => :place(id, @random_place(edit rng, id))
       (3, some(a), some(b)) => :swap(a, b)
       (4, some(a), some(b)) => :remove(max(a, b))  // Students' pieces have the higher ids.
+      (5, some(a), some(b)) => :place(max(a, b), model.random_perch(edit rng, @latest()))
+      (6 | 7, _, _) => {
+        last_id += 1
+        :add(last_id, model.random_load(edit rng, @latest(), :student(author)))
+      }
       else => {
         last_id += 1
         var piece = model.random_piece(edit rng, :student(author))

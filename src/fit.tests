@@ -1,6 +1,6 @@
 import ./grid { Door }
-import ./piece { Design }
-import ./samples { bed, desk, double, dresser, loft_bed, numbered, placed }
+import ./piece { Clearance, Design }
+import ./samples { bed, desk, double, dresser, loft_bed, microwave, numbered, on_top_of, placed }
 
 fn clashes_in(pieces: [Piece]) -> List<Clash> { clashes(double, numbered(pieces)) }
 
@@ -44,4 +44,29 @@ test "a door that opens inward needs its whole swing" {
   outward = Grid { ..double, door: Door { ..double.door, opens: :outward } }
   expect clashes(outward, pieces) == []
   expect clashes(outward, numbered([placed(bed, 8, 10)])).size == 1
+}
+
+test "a piece is supported just when all of it is on the top" {
+  (x, y) = (each(1..7), each(1..6))
+  found = clashes_in([placed(dresser, 2, 2), on_top_of(1, placed(microwave, x, y))])
+  if 2 <= x <= 5 and 2 <= y <= 4 {
+    expect found == []
+  } else {
+    expect found == [Clash { problem: :unsupported, piece: 2, obstructed_by: [1] }]
+  }
+}
+
+test "the ceiling, the door and clear spaces are judged up where a piece stands" {
+  oven = on_top_of(1, placed(microwave, 0, 0))
+  expect clashes_in([placed(Design { ..dresser, height_cm: 230 }, 0, 0), oven]) == []
+  expect clashes_in([placed(Design { ..dresser, height_cm: 231 }, 0, 0), oven])
+    == [Clash { problem: :outside_room, piece: 2 }, Clash { problem: :no_room_to_use, piece: 2 }]
+  expect clashes_in([placed(Design { ..dresser, clear: Clearance { above_cm: 1 } }, 0, 0), oven])
+    == [Clash { problem: :clear_space_blocked, piece: 1, obstructed_by: [2] }]
+
+  shelf = Design { ..dresser, raised_cm: 200, height_cm: 205, leg_width: 0, clear: Clearance {} }
+  over_door = on_top_of(1, placed(microwave, 16, 23))
+  expect clashes_in([placed(shelf, 16, 23), over_door]) == []
+  expect clashes_in([placed(Design { ..shelf, raised_cm: 0, height_cm: 199 }, 16, 23), over_door])
+    == [Clash { problem: :door_blocked, piece: none, obstructed_by: [1, 2] }]
 }

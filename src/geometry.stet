@@ -13,7 +13,7 @@ pub table Direction.clockwise(self) -> Direction {
 
 // These are wide enough for anything that sticks out of a room.
 pub type Coordinate = Int where -1_000 <= it <= 1_000
-pub type Level = Int where 0 <= it <= 3_000
+pub type Level = Int where 0 <= it <= 4_000
 
 // The cells from `west` and `north` up to, but not including, `east` and `south`.
 pub data Area { west: Coordinate, north: Coordinate, east: Coordinate, south: Coordinate }

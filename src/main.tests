@@ -16,7 +16,7 @@ import ./grid { Door, Grid, Offset, Swing }
 import ./moves { Move }
 import ./piece { Clearance, Design, Owner, Pieces, Position, Rise }
 import ./room { Batch, Clashed }
-import ./samples { bed, desk, dresser, loft_bed, partition }
+import ./samples { bed, desk, dresser, loft_bed, microwave, partition }
 import ./views { AlternativeView, OwnerView, PieceView, RoomView }
 
 const staff_account: [Str] = ["STAFF_NAME=housing", "STAFF_PASSWORD=housing password"]
@@ -741,6 +741,101 @@ test "my alternative stays if a roommate adopts it with another lift" with scena
   })
 }
 
+fn on(support: Int, x: Offset, y: Offset, facing: Direction = :south) -> Position {
+  Position { x, y, facing, on: support }
+}
+
+// Ann's microwave is piece 5, on dresser 3, in version 2.
+fn set_up_microwave() -> Dorm {
+  dorm = set_up_bedroom()
+  added = dorm.send(dorm.ann, 1, [add_at(microwave, on(3, 1, 20))])
+  expect added.json_at("added") == "[5]" and added.int_at("room.version") == 2
+  dorm
+}
+
+test "a microwave stands on a dresser, and is reached when that is" with scenarios {
+  with_server(() => {
+    dorm = set_up_microwave()
+    room = dorm.bo.get(dorm.path)
+    expect room.json_at("pieces.4.at") == `{"x":1,"y":20,"facing":"south","lift_cm":0,"on":3}`
+    expect room.json_at("pieces.4.route") == room.json_at("pieces.2.route")
+
+    // It isn't blamed, or cut off, when its support is.
+    barrier = add(Design { ..wardrobe, width: 36, depth: 1 }, 9, 0, :east)
+    expect clashes_in(dorm.send(dorm.ann, 2, [place(1, 10, 0, :east), barrier]))
+      == ["unreachable 3 [6]"]
+
+    floored = dorm.send(dorm.bo, 2, [place(5, 10, 20)])
+    expect floored.json_at("room.pieces.4.at") == `{"x":10,"y":20,"facing":"south","lift_cm":0}`
+  })
+}
+
+test "a piece isn't supported by an edge, a bed, a stacked piece or itself" with scenarios {
+  with_server(() => {
+    dorm = set_up_microwave()
+    kettle = Design { name: "kettle", kind: :furniture, width: 2, depth: 2, height_cm: 25 }
+    for (move, clash) in [
+      (place_at(5, on(3, 4, 20)), "unsupported 5 [3]"),
+      (place_at(5, on(1, 1, 0)), "unsupported 5 [1]"),
+      (add_at(kettle, on(5, 1, 20)), "unsupported 6 [5]"),
+      (add_at(Design { ..kettle, kind: :bed }, on(4, 35, 20)), "unsupported 7 [4]"),
+      (place_at(5, on(5, 1, 20)), "unsupported 5 [5]"),
+      (place_at(5, on(3, 99, 99)), "unsupported 5 [3]"),
+    ] {
+      expect clashes_in(dorm.send(dorm.ann, 2, [move])) == [clash]
+    }
+  })
+}
+
+test "a support has to have existed, so a new room has none" with scenarios {
+  with_server(() => {
+    dorm = set_up_microwave()
+    for move in [
+      place_at(5, on(99, 1, 20)),
+      place_at(5, on(0, 1, 20)),
+      add_at(microwave, on(7, 1, 20)),
+    ] {
+      expect_unprocessable(dorm.send(dorm.ann, 2, [move]), "no_such_piece")
+    }
+
+    expect dorm.authors() == []
+    together = [add_at(microwave, on(7, 10, 20)), add(low_dresser, 10, 20)]
+    expect dorm.send(dorm.ann, 2, together).json_at("room.pieces.5.at.on") == "7"
+
+    stack: List<Supplied> = [
+      Supplied { design: low_dresser, at: Position { x: 0, y: 20 } },
+      Supplied { design: microwave, at: on(1, 1, 20) },
+    ]
+
+    expect dorm.staff.post("/rooms", large_room_json(furniture: stack)).status() == 400
+    expect dorm.staff.post("/rooms", large_room_json(built_in: stack)).status() == 400
+  })
+}
+
+test "a swap trades supports" with scenarios {
+  with_server(() => {
+    dorm = set_up_microwave()
+    swapped = dorm.send(dorm.bo, 2, [add(microwave, 10, 20), swap_of(5, 6)])
+    expect swapped.status() == 200
+    expect shown_at(swapped, 5) == Position { x: 10, y: 20 }
+      and shown_at(swapped, 6) == on(3, 1, 20)
+  })
+}
+
+test "removing a support removes nothing else" with scenarios {
+  with_server(() => {
+    dorm = set_up_bedroom()
+    fridge = Design { ..low_dresser, name: "fridge", width: 5, height_cm: 85 }
+    expect dorm.send(dorm.ann, 1, [add(fridge, 10, 20)]).status() == 200
+    expect dorm.send(dorm.bo, 2, [add_at(microwave, on(5, 10, 20))]).status() == 200
+    expect clashes_in(dorm.send(dorm.ann, 3, [remove(5)])) == ["unsupported 6 []"]
+    expect dorm.send(dorm.ann, 3, [remove(5), remove(6)]).status() == 403
+
+    merged = dorm.send(dorm.ann, 3, [remove(5), place_at(6, on(4, 36, 20))])
+    expect merged.text_at("room.pieces.4.roommate") == "bo" and shown_at(merged, 6) == on(4, 36, 20)
+  })
+}
+
 test "an old session needs the password to delete the account" with scenarios {
   with_server(() => {
     ann = sign_up("ann")
@@ -994,6 +1089,12 @@ test "the server agrees with a plain model of a room, across crashes" (seed: u32
       expect room.version == model.history.size and room.grid == model.grid
       expect room.roommates == model.roommates
       model.expect_shown(room.pieces, model.latest())
+      for view in room.pieces {
+        support = view.at.on else continue
+        expect view.route is not none
+          and view.route == room.pieces.first_where(other => other.id == support)?.route
+      }
+
       expect json.decode<Listing>(staff.get("{path}/alternatives").body).alternatives
         == model.alternatives.map(kept => Listed { id: ids[kept.number - 1], author: kept.author })
     }

@@ -20,7 +20,28 @@ fn cell_of(piece: Piece, right: Int, forward: Int) -> Cell {
   }
 }
 
-fn filled(piece: Piece) -> Set<Point> {
+fn cells(piece: Piece) -> Set<Cell> {
+  Design { width, depth, .. } = piece.design
+  Set.of(List.filled_by(width * depth, i => cell_of(piece, i % width, i / width)))
+}
+
+pub fn is_supported(pieces: Pieces, piece: Piece) -> Bool {
+  support = pieces.get(piece.at.on else return false) else return false
+  piece.design.kind is :furniture
+    and support.design.kind is :furniture
+    and support.at.on is none
+    and cells(support).has_all(cells(piece))
+}
+
+// Takes points that are measured from the piece's feet to where they are in the room. An
+// unsupported piece has none.
+fn in_room(pieces: Pieces, piece: Piece, points: Set<Point>) -> Set<Point> {
+  support = piece.at.on else return points
+  if not is_supported(pieces, piece) { return Set() }
+  Set.of(points.map(((x, y, z)) => (x, y, z + pieces[support].design.height_cm)))
+}
+
+fn filled(pieces: Pieces, piece: Piece) -> Set<Point> {
   Design { width, depth, height_cm, raised_cm, leg_width, .. } = piece.design
   lift = piece.at.lift_cm
   var points = Set<Point>()
@@ -35,10 +56,10 @@ fn filled(piece: Piece) -> Set<Point> {
     }
   }
 
-  points
+  in_room(pieces, piece, points)
 }
 
-fn needed(piece: Piece) -> Set<Point> {
+fn needed(pieces: Pieces, piece: Piece) -> Set<Point> {
   Design { width, depth, height_cm, clear, .. } = piece.design
   lift = piece.at.lift_cm
   var points = Set<Point>()
@@ -53,7 +74,7 @@ fn needed(piece: Piece) -> Set<Point> {
     }
   }
 
-  points
+  in_room(pieces, piece, points)
 }
 
 fn is_in_room(grid: Grid, points: Set<Point>) -> Bool {
@@ -75,15 +96,21 @@ fn is_near_door(grid: Grid, x: Int, y: Int, within: Int) -> Bool {
 pub fn misfits(grid: Grid, pieces: Pieces) -> List<Clash> {
   var found = List<Clash>()
   for id, piece in pieces {
-    (solid, clear) = (filled(piece), needed(piece))
+    if piece.at.on is some(support) and not is_supported(pieces, piece) {
+      obstructed_by = pieces.keys().filter(other => other == support)
+      found.push(Clash { problem: :unsupported, piece: id, obstructed_by })
+    }
+
+    (solid, clear) = (filled(pieces, piece), needed(pieces, piece))
     if not is_in_room(grid, solid) { found.push(Clash { problem: :outside_room, piece: id }) }
     if not is_in_room(grid, clear) { found.push(Clash { problem: :no_room_to_use, piece: id }) }
-    overlapping = pieces.keys().filter(other => other < id and filled(pieces[other]).has_any(solid))
+    overlapping =
+      pieces.keys().filter(other => other < id and filled(pieces, pieces[other]).has_any(solid))
     if overlapping != [] {
       found.push(Clash { problem: :overlap, piece: id, obstructed_by: overlapping })
     }
 
-    crowding = pieces.keys().filter(other => filled(pieces[other]).has_any(clear))
+    crowding = pieces.keys().filter(other => filled(pieces, pieces[other]).has_any(clear))
     if crowding != [] {
       found.push(Clash { problem: :clear_space_blocked, piece: id, obstructed_by: crowding })
     }
@@ -91,7 +118,7 @@ pub fn misfits(grid: Grid, pieces: Pieces) -> List<Clash> {
 
   swing = if grid.door.opens is :inward { Int(grid.door.width) } else { 1 }
   at_door = pieces.keys().filter(id => {
-    filled(pieces[id])
+    filled(pieces, pieces[id])
       .any(((x, y, z)) => is_near_door(grid, x, y, swing) and z < grid.door.height_cm)
   })
 
@@ -122,12 +149,13 @@ fn approaches(piece: Piece) -> List<List<List<Cell>>> {
   ]
 }
 
-// Whether a person can walk to the piece, once those in `lifted` are out of the way.
+// Whether a person can walk to the piece, once those in `lifted` are out of the way with whatever
+// is on them.
 pub fn can_reach(grid: Grid, pieces: Pieces, id: Int, lifted: [Int] = []) -> Bool {
   var blocked = Set<Cell>()
   for other, piece in pieces {
-    for (x, y, z) in filled(piece) {
-      if z < grid.headroom_cm and not lifted.has(other) { blocked.add((x, y)) }
+    for (x, y, z) in filled(pieces, piece) {
+      if z < grid.headroom_cm and not lifted.has(piece.at.on else other) { blocked.add((x, y)) }
     }
   }
 
@@ -158,9 +186,13 @@ pub fn can_reach(grid: Grid, pieces: Pieces, id: Int, lifted: [Int] = []) -> Boo
   false
 }
 
+pub fn is_stranded(grid: Grid, pieces: Pieces, id: Int) -> Bool {
+  piece = pieces[id]
+  piece.design.kind is not :obstacle and piece.at.on is none and not can_reach(grid, pieces, id)
+}
+
 pub fn is_usable(grid: Grid, pieces: Pieces) -> Bool {
-  misfits(grid, pieces) == []
-    and pieces.all((id, piece) => piece.design.kind is :obstacle or can_reach(grid, pieces, id))
+  misfits(grid, pieces) == [] and not pieces.any((id, _) => is_stranded(grid, pieces, id))
 }
 
 // The rooms are only 6 cm high, so that points are few and heights often tie.
@@ -224,4 +256,34 @@ pub fn random_piece(edit rng: random.Rng, owner: Owner) -> Piece {
   if design.kind is :bed and design.leg_width > 0 { design.max_lift_cm = rng.below(5) }
   at = Position { ..random_position(edit rng), lift_cm: rng.below(design.max_lift_cm + 1) }
   Piece { design, at, owner }
+}
+
+// On one of the pieces, at a cell of its top.
+pub fn random_perch(edit rng: random.Rng, pieces: Pieces) -> Position {
+  at = random_position(edit rng)
+  id = rng.choice(pieces.keys()) else return at
+  support = pieces[id]
+  (x, y) = cell_of(support, rng.below(support.design.width), rng.below(support.design.depth))
+  Position { ..at, x: min(x, 99), y: min(y, 99), on: id }
+}
+
+// A piece on another, which is usually small enough to be supported.
+pub fn random_load(edit rng: random.Rng, pieces: Pieces, owner: Owner) -> Piece {
+  (width, height_cm) = (1 + rng.below(2), 1 + rng.below(3))
+  design = if rng.below(4) == 0 {
+    random_piece(edit rng, owner).design
+  } else {
+    Design {
+      name: "load",
+      kind: :furniture,
+      width,
+      depth: 1,
+      height_cm,
+      raised_cm: rng.below(height_cm),
+      leg_width: rng.below(2),
+      clear: Clearance { front: seldom(edit rng), above_cm: seldom(edit rng) },
+    }
+  }
+
+  Piece { design, at: random_perch(edit rng, pieces), owner }
 }

@@ -11,6 +11,15 @@ pub fn Move.ids(self) -> List<Int> {
   }
 }
 
+// The piece that the move puts something on.
+pub fn Move.support(self) -> Int? {
+  match self {
+    :add(_, piece) => piece.at.on
+    :place(_, to) => to.on
+    :swap(_, _) | :remove(_) => none
+  }
+}
+
 // Who is making the moves, and everyone who lives in the room, by member id.
 pub data Mover { id: Text, roommates: List<Text> }
 

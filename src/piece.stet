@@ -52,8 +52,15 @@ pub type NewDesign = Design
     "for furniture with a clear space in front, clear.from_cm has to be less than height_cm"
 
 // `x` and `y` are the north-west cell of the piece, after it has been turned. `lift_cm` is how far
-// its body and its clear spaces have been raised.
-pub data Position { x: Offset, y: Offset, facing: Direction = :south, lift_cm: Rise = 0 }
+// its body and its clear spaces have been raised, and `on` is the id of the piece beneath it.
+pub data Position {
+  x: Offset,
+  y: Offset,
+  facing: Direction = :south,
+  lift_cm: Rise = 0,
+  on: Int? = none,
+}
+
 pub Position is Json
 
 // What's part of the building never moves. Housing's furniture moves, but stays in the room. A
@@ -62,7 +69,7 @@ pub type Owner = building | housing | student(Text)
 
 pub data Piece { design: Design, at: Position, owner: Owner }
 
-// A room's pieces, by id.
+// A room's pieces, by id. It takes these to tell how high one is, since it may be on another.
 pub type Pieces = Map<Int, Piece>
 
 pub fn Piece.is_too_high(self) -> Bool { @at.lift_cm > @design.max_lift_cm }
@@ -94,18 +101,43 @@ pub spec fn Piece.covers(self, x: Int, y: Int) -> Bool {
   0 <= @rightward(x, y) < @design.width and 0 <= @forward(x, y) < @design.depth
 }
 
-// Whether there's wood at this point. It's what the claims mean by occupying space.
-pub spec fn Piece.fills(self, x: Int, y: Int, z: Int) -> Bool {
+// Whether this piece lies wholly on the top of one that can hold it.
+pub spec fn Piece.lies_on(self, support: Piece) -> Bool {
+  @design.kind is :furniture
+    and @owner is not :building
+    and support.design.kind is :furniture
+    and support.at.on is none
+    and every x: Int, y: Int {
+      if @covers(x, y) { support.covers(x, y) }
+    }
+}
+
+// The height of what the piece stands on, or none if it's unsupported.
+pub spec fn Piece.level(self, pieces: Pieces) -> Rise? {
+  opaque
+  id = @at.on else return 0
+  support = try pieces.get(id)
+  if @lies_on(support) { support.design.height_cm } else { none }
+}
+
+// Whether there's wood at this point. It's what the claims mean by occupying space. A piece that's
+// unsupported isn't anywhere.
+pub spec fn Piece.fills(self, pieces: Pieces, x: Int, y: Int, z: Int) -> Bool {
+  level = @level(pieces) else return false
   (right, forward, leg) = (@rightward(x, y), @forward(x, y), @design.leg_width)
   is_in_corner = (right < leg or right >= @design.width - leg)
     and (forward < leg or forward >= @design.depth - leg)
-  up = z - @at.lift_cm
-  @covers(x, y) and 0 <= z and up < @design.height_cm and (up >= @design.raised_cm or is_in_corner)
+  up = z - level - @at.lift_cm
+  @covers(x, y)
+    and level <= z
+    and up < @design.height_cm
+    and (up >= @design.raised_cm or is_in_corner)
 }
 
 // Whether a drawer, a chair or a sleeper needs this point.
-pub spec fn Piece.needs_clear(self, x: Int, y: Int, z: Int) -> Bool {
-  (right, forward, up) = (@rightward(x, y), @forward(x, y), z - @at.lift_cm)
+pub spec fn Piece.needs_clear(self, pieces: Pieces, x: Int, y: Int, z: Int) -> Bool {
+  level = @level(pieces) else return false
+  (right, forward, up) = (@rightward(x, y), @forward(x, y), z - level - @at.lift_cm)
   Design { width, depth, height_cm, clear, .. } = @design
   if @covers(x, y) { return height_cm <= up < height_cm + clear.above_cm }
 
@@ -127,66 +159,97 @@ pub fn Piece.footprint(self) -> Area {
   }
 }
 
-// The body and the four legs. The legs of a piece that isn't raised are empty.
-pub fn Piece.solids(self) -> [Space; 5] {
-  claim every x: Int, y: Int, z: Int {
-    @fills(x, y, z) == any solid in result { solid.has(x, y, z) }
-  }
+// What's built in is never on another piece, since a new room has everything on the floor.
+pub fn Piece.fits_on(self, support: Piece) -> Bool {
+  claim result == @lies_on(support)
 
   area = @footprint()
+  prove @covers(area.west, area.north) and @covers(area.east - 1, area.south - 1)
+  @design.kind is :furniture
+    and @owner is not :building
+    and support.design.kind is :furniture
+    and support.at.on is none
+    and support.footprint().contains(area)
+}
+
+// The height of the floor or the top that the piece stands on, or none if it's unsupported.
+pub fn Piece.base_cm(self, pieces: Pieces) -> Rise? {
+  claim result == @level(pieces)
+
+  id = @at.on else return 0
+  support = try pieces.get(id)
+  if @fits_on(support) { support.design.height_cm } else { none }
+}
+
+const nowhere = Space { area: Area { west: 0, north: 0, east: 0, south: 0 }, low: 0, high: 0 }
+
+// The body and the four legs. The legs of a piece that isn't raised are empty, and so is all of one
+// that's unsupported.
+pub fn Piece.solids(self, pieces: Pieces) -> [Space; 5] {
+  claim every x: Int, y: Int, z: Int {
+    @fills(pieces, x, y, z) == any solid in result { solid.has(x, y, z) }
+  }
+
+  base = @base_cm(pieces) else return [nowhere; 5]
+  (area, rise, leg) = (@footprint(), base + @at.lift_cm, @design.leg_width)
   [
-    Space { area, low: @at.lift_cm + @design.raised_cm, high: @at.lift_cm + @design.height_cm },
-    @leg_at(area.west, area.north),
-    @leg_at(area.east - @design.leg_width, area.north),
-    @leg_at(area.west, area.south - @design.leg_width),
-    @leg_at(area.east - @design.leg_width, area.south - @design.leg_width),
+    Space { area, low: rise + @design.raised_cm, high: rise + @design.height_cm },
+    @leg_at(area.west, area.north, base),
+    @leg_at(area.east - leg, area.north, base),
+    @leg_at(area.west, area.south - leg, base),
+    @leg_at(area.east - leg, area.south - leg, base),
   ]
 }
 
-fn Piece.leg_at(self, west: Int, north: Int) -> Space {
+fn Piece.leg_at(self, west: Int, north: Int, base: Rise) -> Space {
   area = Area { west, north, east: west + @design.leg_width, south: north + @design.leg_width }
-  Space { area, low: 0, high: @at.lift_cm + @design.raised_cm }
+  Space { area, low: base, high: base + @at.lift_cm + @design.raised_cm }
 }
 
 // The four sides and the top. Those that need no room are empty.
-pub fn Piece.clear_spaces(self) -> [Space; 5] {
+pub fn Piece.clear_spaces(self, pieces: Pieces) -> [Space; 5] {
   claim every x: Int, y: Int, z: Int {
-    @needs_clear(x, y, z) == any space in result { space.has(x, y, z) }
+    @needs_clear(pieces, x, y, z) == any space in result { space.has(x, y, z) }
   }
 
-  (clear, top, front) = (@design.clear, @at.lift_cm + @design.height_cm, @at.facing)
+  base = @base_cm(pieces) else return [nowhere; 5]
+  (clear, front, rise) = (@design.clear, @at.facing, base + @at.lift_cm)
+  top = rise + @design.height_cm
   [
-    @clear_space(front, clear.front),
-    @clear_space(front.clockwise(), clear.left),
-    @clear_space(front.clockwise().clockwise(), clear.back),
-    @clear_space(front.clockwise().clockwise().clockwise(), clear.right),
+    @clear_space(front, clear.front, rise),
+    @clear_space(front.clockwise(), clear.left, rise),
+    @clear_space(front.clockwise().clockwise(), clear.back, rise),
+    @clear_space(front.clockwise().clockwise().clockwise(), clear.right, rise),
     Space { area: @footprint(), low: top, high: top + clear.above_cm },
   ]
 }
 
-fn Piece.clear_space(self, side: Direction, depth: Gap) -> Space {
+fn Piece.clear_space(self, side: Direction, depth: Gap, rise: Int) -> Space {
   Space {
     area: @footprint().beside(side, depth),
-    low: @at.lift_cm + @design.clear.from_cm,
-    high: @at.lift_cm + (@design.clear.to_cm else @design.height_cm),
+    low: rise + @design.clear.from_cm,
+    high: rise + (@design.clear.to_cm else @design.height_cm),
   }
 }
 
-pub fn Piece.intrudes_on(self, space: Space) -> Bool {
-  claim result == any x: Int, y: Int, z: Int { @fills(x, y, z) and space.has(x, y, z) }
+pub fn Piece.intrudes_on(self, space: Space, pieces: Pieces) -> Bool {
+  claim result == any x: Int, y: Int, z: Int { @fills(pieces, x, y, z) and space.has(x, y, z) }
 
-  @solids().any(solid => solid.overlaps(space))
+  @solids(pieces).any(solid => solid.overlaps(space))
 }
 
-pub fn Piece.collides_with(self, other: Piece) -> Bool {
-  claim result == any x: Int, y: Int, z: Int { @fills(x, y, z) and other.fills(x, y, z) }
+pub fn Piece.collides_with(self, other: Piece, pieces: Pieces) -> Bool {
+  claim result
+    == any x: Int, y: Int, z: Int { @fills(pieces, x, y, z) and other.fills(pieces, x, y, z) }
 
-  other.solids().any(solid => @intrudes_on(solid))
+  other.solids(pieces).any(solid => @intrudes_on(solid, pieces))
 }
 
 // Whether this piece stands in a space that the other needs kept clear.
-pub fn Piece.crowds(self, other: Piece) -> Bool {
-  claim result == any x: Int, y: Int, z: Int { @fills(x, y, z) and other.needs_clear(x, y, z) }
+pub fn Piece.crowds(self, other: Piece, pieces: Pieces) -> Bool {
+  claim result == any x: Int, y: Int, z: Int {
+    @fills(pieces, x, y, z) and other.needs_clear(pieces, x, y, z)
+  }
 
-  other.clear_spaces().any(space => @intrudes_on(space))
+  other.clear_spaces(pieces).any(space => @intrudes_on(space, pieces))
 }

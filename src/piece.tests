@@ -8,21 +8,23 @@ test "a quarter turn trades a piece's width for its depth" {
 }
 
 test "pieces may touch, but not share a cell" {
-  expect not placed(bed, 0, 0).collides_with(placed(bed, 9, 0))
-  expect placed(bed, 0, 0).collides_with(placed(bed, 8, 19))
+  expect not placed(bed, 0, 0).collides_with(placed(bed, 9, 0), Map())
+  expect placed(bed, 0, 0).collides_with(placed(bed, 8, 19), Map())
 }
 
 test "a desk fits beneath a raised bed, between its legs" {
   loft = placed(loft_bed, 0, 0)
-  expect not loft.collides_with(placed(desk, 1, 0)) and not loft.crowds(placed(desk, 1, 0))
-  expect loft.collides_with(placed(desk, each(0, 8), each(0, 3)))
-  expect not loft.collides_with(placed(Design { ..desk, height_cm: 150 }, 1, 0))
-  expect loft.collides_with(placed(Design { ..desk, height_cm: 151 }, 1, 0))
+  expect not loft.collides_with(placed(desk, 1, 0), Map())
+    and not loft.crowds(placed(desk, 1, 0), Map())
+  expect loft.collides_with(placed(desk, each(0, 8), each(0, 3)), Map())
+  expect not loft.collides_with(placed(Design { ..desk, height_cm: 150 }, 1, 0), Map())
+  expect loft.collides_with(placed(Design { ..desk, height_cm: 151 }, 1, 0), Map())
 }
 
 test "a bed that's too low to sit beneath crowds the desk" {
   low_loft = placed(Design { ..loft_bed, raised_cm: 100 }, 0, 0)
-  expect not low_loft.collides_with(placed(desk, 1, 0)) and low_loft.crowds(placed(desk, 1, 0))
+  expect not low_loft.collides_with(placed(desk, 1, 0), Map())
+    and low_loft.crowds(placed(desk, 1, 0), Map())
 }
 
 test "the clear spaces turn with the piece" {
@@ -34,7 +36,7 @@ test "the clear spaces turn with the piece" {
     (Direction.east, 4, 1, 2, 3),
   )
 
-  spaces = placed(Design { ..dresser, width: 5, clear }, 10, 10, facing).clear_spaces()
+  spaces = placed(Design { ..dresser, width: 5, clear }, 10, 10, facing).clear_spaces(Map())
   areas = spaces.map(space => space.area)
   expect areas.has(Area { west: 10, north: 10 - north, east: 15, south: 10 })
   expect areas.has(Area { west: 15, north: 10, east: 15 + east, south: 15 })
@@ -44,6 +46,6 @@ test "the clear spaces turn with the piece" {
 
 test "a shelf may hang over a drawer, but not just over a sleeper" {
   shelf = Design { ..dresser, height_cm: 230, raised_cm: 200, leg_width: 0 }
-  expect not placed(shelf, 0, 5).crowds(placed(dresser, 0, 0))
-  expect placed(shelf, 0, 5).crowds(placed(loft_bed, 0, 0))
+  expect not placed(shelf, 0, 5).crowds(placed(dresser, 0, 0), Map())
+  expect placed(shelf, 0, 5).crowds(placed(loft_bed, 0, 0), Map())
 }

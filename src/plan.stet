@@ -8,7 +8,7 @@ import ./piece { NewDesign, Pieces }
 import ./search
 import ./walk { Route }
 
-// `routes` is the evidence that each piece can be reached.
+// `routes` is the evidence that each piece on the floor can be reached.
 pub type Plan {
   pub readonly grid: Grid,
   pub readonly pieces: Pieces,
@@ -20,6 +20,9 @@ pub type Plan {
 
 pub Plan is store.Row
 pub Plan is Equal
+
+// A piece that's on another has its support's route.
+pub fn Plan.route_to(self, id: Int) -> Route? { @routes.get(@pieces.get(id)?.at.on else id) }
 
 pub type Verdict = usable(Plan) | clashing(List<Clash>)
 
@@ -35,18 +38,19 @@ pub fn judge(grid: Grid, pieces: Pieces) -> Verdict {
 
   proof fit.fitting_is_keeping_apart(grid, pieces)
   routes = search.routes(grid, pieces)
-  stranded =
-    pieces.keys().filter(id => pieces[id].design.kind is not :obstacle and not routes.has(id))
+  stranded = pieces.keys().filter(id => walk.needs_route(pieces[id]) and not routes.has(id))
   clashes = fit.clashes(grid, pieces) + search.explain(grid, pieces, stranded)
   if not clashes.is_empty() { return :clashing(clashes) }
   if not walk.all_reached(grid, pieces, routes) { panic("the search found a route that's no good") }
   :usable(Plan { grid, pieces, routes })
 }
 
-// Rules 1 to 3, in their own terms.
+// Rules 1 to 3, and that each piece is supported, in their own terms.
 pub spec fn is_usable(grid: Grid, pieces: Pieces) -> Bool {
   fit.keep_apart(grid, pieces) and every _, piece in pieces {
-    piece.design.kind is :obstacle or walk.is_reachable(grid, pieces, piece)
+    piece.design.kind is :obstacle
+      or piece.at.on is not none
+      or walk.is_reachable(grid, pieces, piece)
   }
 }
 
@@ -55,10 +59,31 @@ pub proof fn every_plan_is_usable(plan: Plan) {
   claim is_usable(plan.grid, plan.pieces)
   claim every id, piece in plan.pieces {
     piece.design.kind is :obstacle
-      or (plan.routes.get(id) is some(route) and walk.is_walk(plan.grid, plan.pieces, route, piece))
+      or (plan.route_to(id) is some(route)
+        and plan.pieces.get(piece.at.on else id) is some(goal)
+        and walk.is_walk(plan.grid, plan.pieces, route, goal))
   }
 
   fit.fitting_is_keeping_apart(plan.grid, plan.pieces)
+}
+
+// Rule 11. A piece that's on another is wholly on its top, and only a bed with legs is raised.
+pub proof fn nothing_is_in_midair(plan: Plan, id: Int) {
+  require plan.pieces.has(id)
+
+  spec piece = plan.pieces[id]
+  claim if piece.at.on is some(support_id) {
+    plan.pieces.get(support_id) is some(support)
+      and piece.lies_on(support)
+      and piece.at.lift_cm == 0
+      and support.at.lift_cm == 0
+      and piece.level(plan.pieces) == support.design.height_cm
+  }
+
+  claim piece.at.lift_cm <= piece.design.max_lift_cm
+  claim piece.at.lift_cm == 0 or (piece.design.kind is :bed and piece.design.leg_width > 0)
+
+  every_plan_is_usable(plan)
 }
 
 // Wherever new furniture and the other pieces are put, its route doesn't end behind one of them.
@@ -75,11 +100,11 @@ pub proof fn new_furniture_is_never_walled_in(plan: Plan, id: Int, design: NewDe
   spec piece = plan.pieces[id]
   prove every other_id, other in plan.pieces {
     every x: Int, y: Int {
-      if other_id != id and other.fills(x, y, design.clear.from_cm) {
-        not piece.needs_clear(x, y, design.clear.from_cm)
+      if other_id != id and other.fills(plan.pieces, x, y, design.clear.from_cm) {
+        not piece.needs_clear(plan.pieces, x, y, design.clear.from_cm)
       }
     }
   } by {
-    prove fit.keeps_out_of(other, piece)
+    prove fit.keeps_out_of(plan.pieces, other, piece)
   }
 }

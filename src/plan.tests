@@ -22,22 +22,25 @@ test "all of an arrangement's clashes are reported together" {
 test "a plan's clashes are the ones that a plain model finds" (seed: u32) {
   var rng = random.new(seed)
   grid = model.random_grid(edit rng)
-  pieces = numbered(List.filled_by(1 + rng.below(7), i => {
+  var pieces = numbered(List.filled_by(1 + rng.below(7), i => {
     model.random_piece(edit rng, if i == 1 { :building } else { :housing })
   }))
 
+  for _ in 0..rng.below(4) {
+    pieces[pieces.size + 1] = model.random_load(edit rng, pieces, :housing)
+  }
+
   clashes: List<Clash> = if judge(grid, pieces) is :clashing(found) { found } else { [] }
   expect clashes.filter(clash => clash.problem is not :unreachable) == model.misfits(grid, pieces)
-  for id, piece in pieces {
+  for id, _ in pieces {
     reported = clashes.first_where(clash => clash.problem is :unreachable and clash.piece == id)
-    expect (reported is none)
-      == (piece.design.kind is :obstacle or model.can_reach(grid, pieces, id))
+    expect (reported is not none) == model.is_stranded(grid, pieces, id)
     if reported is some(clash) { check_blame(grid, pieces, id, clash.obstructed_by) }
   }
 }
 
 fn check_blame(grid: Grid, pieces: Pieces, id: Int, blamed: [Int]) {
-  others = pieces.keys().filter(other => other != id)
+  others = pieces.keys().filter(other => other != id and pieces[other].at.on is none)
   movable = others.filter(other => pieces[other].owner is not :building)
   enough_alone = movable.filter(other => model.can_reach(grid, pieces, id, [other]))
   if enough_alone != [] {

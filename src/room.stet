@@ -121,11 +121,15 @@ fn Room.has_moved_since(self, id: Int, version: Int) -> Bool {
   @moved_in.get(id) is some(moved_in) and moved_in > version
 }
 
+spec fn Room.has_had(self, id: Int) -> Bool { 1 <= id <= @last_piece_id }
+
 spec fn Room.knows_of(self, batch: Batch) -> Bool {
   1 <= batch.base_version <= @version and every move in batch.moves {
     match move {
-      :add(id, _) | :place(id, _) | :remove(id) => 1 <= id <= @last_piece_id
-      :swap(a, b) => 1 <= a <= @last_piece_id and 1 <= b <= @last_piece_id
+      :add(id, piece) => @has_had(id) and @has_had(piece.at.on else id)
+      :place(id, to) => @has_had(id) and @has_had(to.on else id)
+      :remove(id) => @has_had(id)
+      :swap(a, b) => @has_had(a) and @has_had(b)
     }
   }
 }
@@ -218,9 +222,14 @@ fn Room.check_references(self, batch: Batch) {
   claim succeeds == @knows_of(batch)
 
   if not (1 <= batch.base_version <= @version) { fail BadBatch.no_such_version }
-  for id in batch.moves.flat_map(move => move.ids()) {
-    if not (1 <= id <= @last_piece_id) { fail BadBatch.no_such_piece(id) }
+  for move in batch.moves {
+    for id in move.ids() { @check_piece_id(id) }
+    if move.support() is some(id) { @check_piece_id(id) }
   }
+}
+
+fn Room.check_piece_id(self, id: Int) {
+  if not (1 <= id <= @last_piece_id) { fail BadBatch.no_such_piece(id) }
 }
 
 // The pieces that `wanted` moves or removes, though they've been moved since `base_version`.

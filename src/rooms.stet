@@ -34,7 +34,9 @@ data NewRoom {
   furniture: List<Movable> = [],
 }
   where built_in.size + furniture.size <= search.max_pieces, "a room holds at most 64 pieces",
-    grid.door_clears_walls(), "the door would hit the opposite wall"
+    grid.door_clears_walls(), "the door would hit the opposite wall",
+    built_in.all(each => each.at.on is none) and furniture.all(each => each.at.on is none),
+    "in a new room, no piece can be on another"
 
 NewRoom is Json
 

@@ -45,6 +45,15 @@ pub const dresser = Design {
   clear: Clearance { front: 4 },
 }
 
+pub const microwave = Design {
+  name: "microwave",
+  kind: :furniture,
+  width: 5,
+  depth: 3,
+  height_cm: 30,
+  clear: Clearance { front: 3 },
+}
+
 pub fn partition(width: Length) -> Design {
   Design { name: "partition", kind: :obstacle, width, depth: 1, height_cm: 260 }
 }
@@ -52,6 +61,10 @@ pub fn partition(width: Length) -> Design {
 pub fn placed(design: Design, x: Offset, y: Offset, facing: Direction = :south) -> Piece {
   owner: Owner = if design.kind is :obstacle { :building } else { :housing }
   Piece { design, at: Position { x, y, facing }, owner }
+}
+
+pub fn on_top_of(support: Int, piece: Piece) -> Piece {
+  Piece { ..piece, at: Position { ..piece.at, on: support } }
 }
 
 pub fn owned_by(student: Str, piece: Piece) -> Piece { Piece { ..piece, owner: :student(student) } }

@@ -37,7 +37,9 @@ fn Floor.new(grid: Grid, pieces: Pieces) -> Floor {
   for index, piece in pieces.values() {
     invariant blocks_no_free_spot(blockers, columns, grid, pieces)
 
-    for solid in piece.solids() {
+    // A piece that's on another is only in the way where its support is, and goes when that does.
+    if piece.at.on is not none { continue }
+    for solid in piece.solids(pieces) {
       if solid.is_empty() or solid.low >= grid.headroom_cm { continue }
       for y in max(solid.area.north - grid.path_width + 1, 0)..min(solid.area.south, rows) {
         for x in max(solid.area.west - grid.path_width + 1, 0)..min(solid.area.east, columns) {
@@ -200,7 +202,7 @@ pub fn explain(grid: Grid, pieces: Pieces, stranded: [Int]) -> List<Clash> {
   (floor, ids) = (Floor(grid, pieces), pieces.keys())
   var movable: PieceSet = 0, without_one = List<(PieceSet, Distances)>()
   for index, piece in pieces.values() {
-    if piece.owner is :building { continue }
+    if piece.owner is :building or piece.at.on is not none { continue }
     movable |= only(index)
     without_one.push((only(index), floor.explore(only(index))))
   }

@@ -69,7 +69,7 @@ proof fn numbering(columns: Int, rows: Int, x: Int, y: Int) {
 
 proof fn solid_blocks(grid: Grid, pieces: Pieces, piece: Piece, solid: Space, x: Int, y: Int) {
   require any _, each in pieces { each == piece }
-  require piece.solids().has(solid), not solid.is_empty(), solid.low < grid.headroom_cm
+  require piece.solids(pieces).has(solid), not solid.is_empty(), solid.low < grid.headroom_cm
   require solid.area.west - grid.path_width < x < solid.area.east
   require solid.area.north - grid.path_width < y < solid.area.south
 

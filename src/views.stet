@@ -37,7 +37,7 @@ pub fn room_view(id: Str, room: Room) -> RoomView {
     roommates: room.roommates.values(),
     version: room.version,
     grid: room.plan.grid,
-    pieces: piece_views(room, room.plan.pieces, room.plan.routes),
+    pieces: piece_views(room, room.plan.pieces, piece_id => room.plan.route_to(piece_id)),
   }
 }
 
@@ -57,7 +57,7 @@ pub fn alternative_view(id: Str, kept: Alternative, room: Room) -> AlternativeVi
     author: author_name(kept, room),
     version: kept.version,
     clashes: clash_views(kept.clashes, kept.pieces),
-    pieces: piece_views(room, kept.pieces, Map()),
+    pieces: piece_views(room, kept.pieces, _ => none),
   }
 }
 
@@ -65,7 +65,7 @@ pub fn author_name(kept: Alternative, room: Room) -> Text {
   room.roommates.get(kept.author) else panic("an alternative leaves with its author")
 }
 
-fn piece_views(room: Room, pieces: Pieces, routes: Map<Int, Route>) -> List<PieceView> {
+fn piece_views(room: Room, pieces: Pieces, route_to: fn(Int) -> Route?) -> List<PieceView> {
   pieces.map((id, piece) => {
     roommate: Text? = if piece.owner is :student(member_id) {
       room.roommates.get(member_id)
@@ -79,7 +79,7 @@ fn piece_views(room: Room, pieces: Pieces, routes: Map<Int, Route>) -> List<Piec
       :student(_) => if roommate is none { :left_behind } else { :roommate }
     }
 
-    PieceView { id, owner, roommate, design: piece.design, at: piece.at, route: routes.get(id) }
+    PieceView { id, owner, roommate, design: piece.design, at: piece.at, route: route_to(id) }
   })
 }
 

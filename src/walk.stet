@@ -66,7 +66,7 @@ fn can_go_straight(grid: Grid, pieces: Pieces, from: Spot, to: Spot) -> Bool {
   path = Space { area: swept(grid, from, to), low: 0, high: grid.headroom_cm }
   prove every x: Int, y: Int, z: Int {
     if is_clear_line(grid, pieces, from, to) and path.has(x, y, z) {
-      grid.has(x, y, z) and every _, piece in pieces { not piece.fills(x, y, z) }
+      grid.has(x, y, z) and every _, piece in pieces { not piece.fills(pieces, x, y, z) }
     }
   } by {
     prove can_stand(grid, pieces, min(x, max(from.x, to.x)), min(y, max(from.y, to.y)))
@@ -75,7 +75,7 @@ fn can_go_straight(grid: Grid, pieces: Pieces, from: Spot, to: Spot) -> Bool {
   prove path.has(path.area.east - 1, path.area.south - 1, 0)
   (from.x == to.x or from.y == to.y)
     and grid.floor().contains(path.area)
-    and every _, piece in pieces { not piece.intrudes_on(path) }
+    and every _, piece in pieces { not piece.intrudes_on(path, pieces) }
 }
 
 pub fn leads_to(grid: Grid, pieces: Pieces, route: [Spot], piece: Piece) -> Bool {
@@ -89,10 +89,15 @@ pub fn leads_to(grid: Grid, pieces: Pieces, route: [Spot], piece: Piece) -> Bool
     }
 }
 
+// A piece that's on another is reached when its support is.
+pub fn needs_route(piece: Piece) -> Bool {
+  piece.design.kind is not :obstacle and piece.at.on is none
+}
+
 // Whether `routes` has a walk to each piece that needs one.
 pub fn all_reached(grid: Grid, pieces: Pieces, routes: Map<Int, Route>) -> Bool {
   every id, piece in pieces {
-    piece.design.kind is :obstacle
+    not needs_route(piece)
       or (routes.get(id) is some(route) and leads_to(grid, pieces, route, piece))
   }
 }
@@ -125,7 +130,7 @@ pub spec fn is_at_door(grid: Grid, west: Int, north: Int) -> Bool {
 pub spec fn can_stand(grid: Grid, pieces: Pieces, west: Int, north: Int) -> Bool {
   every x: Int, y: Int, z: Int {
     if stands_on(grid, west, north, x, y) and 0 <= z < grid.headroom_cm {
-      grid.has(x, y, z) and every _, piece in pieces { not piece.fills(x, y, z) }
+      grid.has(x, y, z) and every _, piece in pieces { not piece.fills(pieces, x, y, z) }
     }
   }
 }
@@ -194,6 +199,7 @@ pub spec fn is_reached_through(grid: Grid, spot: Spot, piece: Piece, other: Piec
   nearest = min(piece.forward(spot.x, spot.y), piece.forward(spot.x + last, spot.y + last))
   other.design.raised_cm == 0
     and other.at.lift_cm == 0
+    and other.at.on is none
     and other.design.height_cm >= piece.design.height_cm
     and any x: Int, y: Int {
       other.covers(x, y)
