@@ -37,7 +37,7 @@ fn SentMove.to_move(self, edit room: Room, author: Str) -> Move {
   match self {
     :add(new) =>
       :add(room.new_piece_id(), Piece { design: new.design, at: new.at, owner: :student(author) })
-    :place(placing) => :place(placing.piece, placing.at)
+    :place(placing) => :carry(placing.piece, placing.at)
     :swap(swapping) => :swap(swapping.piece, swapping.other)
     :remove(removing) => :remove(removing.piece)
   }
@@ -192,6 +192,8 @@ fn merge_or_refuse(edit room: Room, author: Str, batch: Batch) -> Outcome {
         error.forbidden("piece {id} isn't yours to add or remove", code: "not_yours")
       Forbidden(:built_in(id)) => error.forbidden("piece {id} is built in", code: "built_in")
       Forbidden(:too_high(id)) => rooms.too_high(id)
+      Forbidden(:carried_too_far(id)) =>
+        error.new(422, "piece {id} would be carried past cell 99", code: "carried_too_far")
       BadBatch(:no_such_version) =>
         error.new(422, "the plan has never had that version", code: "no_such_version")
       BadBatch(:no_such_piece(id)) =>

@@ -123,14 +123,27 @@ fn Model.make(self, move: Move, author: Str, edit now: Pieces, edit missing: Set
       :student(owner) = piece.owner else fail Refused { code: "not_yours" }
       if owner != author and @roommates.has(owner) { fail Refused { code: "not_yours" } }
     }
-    :place(id, at) => if can_move([id], now, edit missing) {
+    :place(id, at) | :carry(id, at) => if can_move([id], now, edit missing) {
       if at.lift_cm > now[id].design.max_lift_cm { fail Refused { code: "too_high" } }
+      if move is :carry(_, _) { carry_loads([(id, at)], edit now) }
       now[id].at = at
     }
     :swap(a, b) => if can_move([a, b], now, edit missing) {
       (at_a, at_b) = (now[a].at, now[b].at)
+      carry_loads([(a, at_b), (b, at_a)], edit now)
       now[a].at = Position { ..at_b, lift_cm: at_a.lift_cm }
       now[b].at = Position { ..at_a, lift_cm: at_b.lift_cm }
+    }
+  }
+}
+
+// Moves what's supported by the pieces that are going somewhere, other than those pieces.
+fn carry_loads(going: [(Int, Position)], edit now: Pieces) {
+  before = copy now
+  for id, piece in before {
+    if going.any(((moved, _)) => moved == id) or not model.is_supported(before, piece) { continue }
+    for (support, to) in going {
+      if piece.at.on == support { now[id].at = model.carried(piece, before[support], to) }
     }
   }
 }
@@ -221,7 +234,7 @@ fn random_undoing(edit rng: random.Rng, kept: Kept) -> List<Move> {
   var chosen = List<Move>()
   for id, was in kept.before {
     was_moved = kept.after.get(id) is some(shown) and shown.at != was.at
-    if was_moved and rng.below(3) == 0 { chosen.push(:place(id, was.at)) }
+    if was_moved and rng.below(3) == 0 { chosen.push(:carry(id, was.at)) }
   }
 
   chosen
@@ -231,11 +244,19 @@ fn Model.random_moves(self, edit rng: random.Rng, author: Str, count: Int) -> Li
   var chosen = List<Move>(), last_id = @last_piece_id
   for _ in 0..count {
     ids = if rng.below(4) == 0 { List.filled_by(last_id, i => i + 1) } else { @latest().keys() }
+    supports = @latest().values().filter_map(piece => piece.at.on)
+    if rng.below(2) == 0 and rng.choice(supports) is some(id) and rng.choice(ids) is some(other) {
+      chosen.push(
+        if rng.below(3) == 0 { :swap(id, other) } else { :carry(id, @random_place(edit rng, id)) }
+      )
+      continue
+    }
+
     chosen.push(match (rng.below(10), rng.choice(ids), rng.choice(ids)) {
-      (0..=2, some(id), _) => :place(id, @random_place(edit rng, id))
+      (0..=2, some(id), _) => :carry(id, @random_place(edit rng, id))
       (3, some(a), some(b)) => :swap(a, b)
       (4, some(a), some(b)) => :remove(max(a, b))  // Students' pieces have the higher ids.
-      (5, some(a), some(b)) => :place(max(a, b), model.random_perch(edit rng, @latest()))
+      (5, some(a), some(b)) => :carry(max(a, b), model.random_perch(edit rng, @latest()))
       (6 | 7, _, _) => {
         last_id += 1
         :add(last_id, model.random_load(edit rng, @latest(), :student(author)))

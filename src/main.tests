@@ -836,6 +836,72 @@ test "removing a support removes nothing else" with scenarios {
   })
 }
 
+test "a microwave comes along when its dresser is turned or swapped" with scenarios {
+  with_server(() => {
+    dorm = set_up_microwave()
+    turned = dorm.send(dorm.bo, 2, [place(3, 0, 14, :east)])
+    expect turned.status() == 200 and shown_at(turned, 5) == on(3, 0, 16, :east)
+
+    swapped = dorm.send(dorm.bo, 3, [swap_of(3, 4)])
+    expect swapped.status() == 200 and shown_at(swapped, 3) == Position { x: 35, y: 20 }
+    expect shown_at(swapped, 5) == on(3, 36, 20)
+    expect swapped.text_at("room.pieces.4.roommate") == "ann"
+
+    kill()
+    start([])
+    expect_unprocessable(dorm.send(dorm.bo, 4, [place(3, 99, 20)]), "carried_too_far")
+    expect dorm.ann.get(dorm.path).body == swapped.json_at("room") and dorm.authors() == []
+  })
+}
+
+test "a microwave has to fit beneath a raised bed along with its dresser" with scenarios {
+  with_server(() => {
+    dorm = set_up_microwave()
+    low = dorm.send(dorm.bo, 2, [place_at(1, lifted(0, 0, 109)), place(3, 4, 0)])
+    expect clashes_in(low) == ["overlap 5 [1]", "clear_space_blocked 5 [1]"]
+    expect shown_at(low, 5) == on(3, 5, 0)
+    expect dorm.send(dorm.bo, 2, [place_at(1, lifted(0, 0, 110)), place(3, 4, 0)]).status() == 200
+  })
+}
+
+test "carrying a piece that I hadn't seen is a clash" with scenarios {
+  with_server(() => {
+    dorm = set_up_microwave()
+    unseen = dorm.send(dorm.bo, 1, [place(3, 10, 20)])
+    expect clashes_in(unseen) == ["moved_meanwhile 5 []"] and shown_at(unseen, 5) == on(3, 11, 20)
+
+    alternative = "{dorm.path}/alternatives/{unseen.text_at("alternative.id")}"
+    adopted = dorm.bo.post("{alternative}/adopt", batch(2, [place(3, 12, 20)]))
+    expect adopted.status() == 200 and shown_at(adopted, 5) == on(3, 13, 20)
+
+    // Being carried was a move too.
+    expect clashes_in(dorm.send(dorm.ann, 2, [remove(5)])) == ["moved_meanwhile 5 []"]
+  })
+}
+
+test "adopting an alternative carries nothing" with scenarios {
+  with_server(() => {
+    dorm = set_up_bedroom()
+    alternative = dorm.clash(dorm.bo, 1, [place(3, 35, 20)])
+    expect dorm.send(dorm.ann, 1, [add_at(microwave, on(3, 1, 20))]).status() == 200
+    adopted = dorm.bo.post("{alternative}/adopt", batch(2, [place(4, 20, 14)]))
+    expect clashes_in(adopted) == ["unsupported 5 [3]"] and shown_at(adopted, 5) == on(3, 1, 20)
+  })
+}
+
+test "when one roommate moves a dresser as the other puts something on it, one gets an alternative"
+    with scenarios {
+  with_server(() => {
+    dorm = set_up_bedroom()
+    sendings = [(dorm.ann, add_at(microwave, on(3, 1, 20))), (dorm.bo, place(3, 10, 20))]
+    statuses = simulate(only: [], () => {
+      tasks.map_index(2, i => dorm.send(sendings[i].0, 1, [sendings[i].1]).status())
+    })
+
+    expect statuses.sorted() == [200, 201] and dorm.ann.get(dorm.path).int_at("version") == 2
+  })
+}
+
 test "an old session needs the password to delete the account" with scenarios {
   with_server(() => {
     ann = sign_up("ann")
@@ -989,7 +1055,7 @@ fn supplied_by(owner: Owner, pieces: Pieces) -> List<Supplied> {
 fn move_json(move: Move) -> Text {
   match move {
     :add(_, piece) => add_at(piece.design, piece.at)
-    :place(id, at) => place_at(id, at)
+    :place(id, at) | :carry(id, at) => place_at(id, at)
     :swap(a, b) => swap_of(a, b)
     :remove(id) => remove(id)
   }
@@ -1123,6 +1189,8 @@ fn set_up_around(name: Str, ann: TestClient) -> Customer {
   _ = dorm.clash(bo, 1, [swap_of(2, 3)])
   expect dorm.send(bo, 3, [add(dresser, 0, 22, :east)]).status() == 200
   expect dorm.send(bo, 4, [remove(6)]).status() == 200
+  overhanging = dorm.clash(ann, 5, [add_at(microwave, on(4, 20, 0))])
+  expect ann.post("{overhanging}/adopt", batch(5, [place_at(7, on(4, 17, 0))])).status() == 200
   Customer {
     people: [ann, bo],
     staff: [staff],
@@ -1161,7 +1229,7 @@ fn set_up_in_used_room(name: Str) -> Customer {
   set_up_around(name, ann)
 }
 
-// It notes that no batch worked with an obstacle, and none should.
+// It notes that no batch worked with an obstacle, nor a new room with `on`, and none should.
 test "each route keeps rooms apart" with scenarios {
   set_time_limit(5m)
   access_test.run(with_used_rooms, set_up_in_used_room)

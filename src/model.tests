@@ -33,6 +33,24 @@ pub fn is_supported(pieces: Pieces, piece: Piece) -> Bool {
     and cells(support).has_all(cells(piece))
 }
 
+// Where a supported piece is once its support has gone to `to`. Each of its cells stays over the
+// same cell of the top, and it turns as much.
+pub fn carried(load: Piece, support: Piece, to: Position) -> Position {
+  moved = Piece { ..support, at: to }
+  var new_cells = Map<Cell, Cell>()
+  for right in 0..support.design.width {
+    for forward in 0..support.design.depth {
+      new_cells[cell_of(support, right, forward)] = cell_of(moved, right, forward)
+    }
+  }
+
+  covered = cells(load).keys().map(cell => new_cells[cell])
+  x = covered.map(cell => cell.0).min() else panic("a piece has a cell")
+  y = covered.map(cell => cell.1).min() else panic("a piece has a cell")
+  quarter_turns = Int(to.facing) - Int(support.at.facing)
+  Position { ..load.at, x, y, facing: Direction.all[(Int(load.at.facing) + quarter_turns + 4) % 4] }
+}
+
 // Takes points that are measured from the piece's feet to where they are in the room. An
 // unsupported piece has none.
 fn in_room(pieces: Pieces, piece: Piece, points: Set<Point>) -> Set<Point> {

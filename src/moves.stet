@@ -1,12 +1,19 @@
 // Carries out a roommate's moves on a draft of the plan, and refuses those that they may not make.
-// Nothing here looks at geometry, so a piece may pass through another on the way.
+// Nothing here looks for clashes, so a piece may pass through another on the way.
 import ./piece { Owner, Piece, Pieces, Position }
 
-pub type Move = add(Int, Piece) | place(Int, Position) | swap(Int, Int) | remove(Int)
+// A roommate's "place" is a `carry`, which takes along what the piece supports. A `place` moves
+// that piece alone, and is how an alternative says where each piece goes.
+pub type Move =
+  | add(Int, Piece)
+  | place(Int, Position)
+  | carry(Int, Position)
+  | swap(Int, Int)
+  | remove(Int)
 
 pub fn Move.ids(self) -> List<Int> {
   match self {
-    :add(id, _) | :place(id, _) | :remove(id) => [id]
+    :add(id, _) | :place(id, _) | :carry(id, _) | :remove(id) => [id]
     :swap(first, second) => [first, second]
   }
 }
@@ -15,7 +22,7 @@ pub fn Move.ids(self) -> List<Int> {
 pub fn Move.support(self) -> Int? {
   match self {
     :add(_, piece) => piece.at.on
-    :place(_, to) => to.on
+    :place(_, to) | :carry(_, to) => to.on
     :swap(_, _) | :remove(_) => none
   }
 }
@@ -32,7 +39,7 @@ fn Mover.may_remove(self, owner: Owner) -> Bool {
 }
 
 // These say which piece the move was for.
-pub type Forbidden = not_yours(Int) | built_in(Int) | too_high(Int)
+pub type Forbidden = not_yours(Int) | built_in(Int) | too_high(Int) | carried_too_far(Int)
 
 // `missing` has the pieces that couldn't be moved because they aren't there.
 pub data Draft { pieces: Pieces, missing: List<Int> = [] }
@@ -70,13 +77,47 @@ pub spec fn piece_after(pieces: Pieces, moves: [Move], count: Int, id: Int) -> P
   match moves[count - 1] {
     :add(new, piece) if new == id => piece
     :remove(gone) if gone == id => none
-    :place(moved, to) if moved == id => Piece { ..try was, at: to }
+    :place(moved, to) | :carry(moved, to) if moved == id => Piece { ..try was, at: to }
     :swap(a, b) if a == id or b == id => {
       other = piece_after(pieces, moves, count - 1, if a == id { b } else { a }) else return was
       traded(try was, other)
     }
-    else => was
+    else => {
+      load = try was
+      support_id = load.at.on else return was
+      support = piece_after(pieces, moves, count - 1, support_id) else return was
+      other = piece_after(pieces, moves, count - 1, partner(moves[count - 1], support_id))
+      to = carries_to(moves[count - 1], support_id, other) else return was
+      if not load.lies_on(support) { return was }
+      Piece { ..load, at: load.carried_with(support, to) else load.at }
+    }
   }
+}
+
+// The piece that the move swaps this one with, or else this one.
+spec fn partner(move: Move, id: Int) -> Int {
+  match move {
+    :swap(a, b) if a == id => b
+    :swap(a, b) if b == id => a
+    else => id
+  }
+}
+
+// Where the move takes this piece along with what it supports, if it does. `other` is its partner.
+spec fn carries_to(move: Move, id: Int, other: Piece?) -> Position? {
+  if move is :carry(moved, to) and moved == id { return to }
+  if partner(move, id) == id { none } else { other?.at }
+}
+
+// Whether the move at this index would carry this piece past the last cell that a room can have.
+pub spec fn carries_too_far(pieces: Pieces, moves: [Move], index: Int, id: Int) -> Bool {
+  move = moves.get(index) else return false
+  load = piece_after(pieces, moves, index, id) else return false
+  support_id = load.at.on else return false
+  support = piece_after(pieces, moves, index, support_id) else return false
+  other = piece_after(pieces, moves, index, partner(move, support_id))
+  to = carries_to(move, support_id, other) else return false
+  not move.ids().has(id) and load.lies_on(support) and load.carried_with(support, to) is none
 }
 
 // A piece that has taken the other's place, and kept its own lift.
@@ -87,10 +128,11 @@ spec fn traded(piece: Piece, other: Piece) -> Piece {
 // Whether the move at this index is the mover's to make, once those before it have been made.
 pub spec fn is_allowed(pieces: Pieces, mover: Mover, moves: [Move], index: Int) -> Bool {
   move = moves.get(index) else return true
+  if any id: Int { carries_too_far(pieces, moves, index, id) } { return false }
   match move {
     :add(_, piece) =>
       piece.owner == :student(mover.id) and piece.at.lift_cm <= piece.design.max_lift_cm
-    :place(id, to) => {
+    :place(id, to) | :carry(id, to) => {
       piece = piece_after(pieces, moves, index, id) else return true
       piece.owner != :building and to.lift_cm <= piece.design.max_lift_cm
     }
@@ -107,12 +149,17 @@ pub spec fn is_allowed(pieces: Pieces, mover: Mover, moves: [Move], index: Int) 
 pub spec fn misses(pieces: Pieces, moves: [Move], index: Int, id: Int) -> Bool {
   move = moves.get(index) else return false
   is_named = match move {
-    :place(moved, _) => moved == id
+    :place(moved, _) | :carry(moved, _) => moved == id
     :swap(a, b) => a == id or b == id
     :add(_, _) | :remove(_) => false
   }
 
   is_named and piece_after(pieces, moves, index, id) is none
+}
+
+// Whether the move names this piece, or the one that it's on.
+pub spec fn touches(move: Move, id: Int, piece: Piece?) -> Bool {
+  move.ids().has(id) or (piece?.at.on is some(support) and move.ids().has(support))
 }
 
 pub fn draft(pieces: Pieces, mover: Mover, moves: [Move]) -> Draft {
@@ -132,10 +179,11 @@ pub fn draft(pieces: Pieces, mover: Mover, moves: [Move]) -> Draft {
   claim if succeeds { respects_others(pieces, result.pieces, mover) }
   claim if succeeds { is_made_from(pieces, result.pieces, mover) }
 
-  // A piece that no move names is left alone.
+  // A piece is left alone if no move names it or its support.
   claim if succeeds {
     every id: Int {
-      moves.any(move => move.ids().has(id)) or result.pieces.get(id) == pieces.get(id)
+      moves.any(move => touches(move, id, pieces.get(id)))
+        or result.pieces.get(id) == pieces.get(id)
     }
   }
 
@@ -163,7 +211,7 @@ pub fn draft(pieces: Pieces, mover: Mover, moves: [Move]) -> Draft {
 fn Draft.apply(edit self, mover: Mover, move: Move) {
   claim respects_others(old @pieces, @pieces, mover)
   claim every id: Int {
-    move.ids().has(id) or @pieces.get(id) == (old @pieces).get(id)
+    touches(move, id, (old @pieces).get(id)) or @pieces.get(id) == (old @pieces).get(id)
   }
 
   // A swap moves both of its pieces or neither.
@@ -183,13 +231,19 @@ fn Draft.apply(edit self, mover: Mover, move: Move) {
       if @pieces.has(id) { panic("a new piece's id is in use") }
       @pieces[id] = piece
     }
-    :place(id, to) => if @find_movable(id) is some(piece) {
+    :place(id, to) | :carry(id, to) => if @find_movable(id) is some(piece) {
       moved = Piece { ..piece, at: to }
       if moved.is_too_high() { fail Forbidden.too_high(id) }
+      if move is :carry(_, _) { @set_down(@loads(id, piece, to, except: id)) }
       @pieces[id] = moved
     }
     :swap(a, b) => {
       (some(first), some(second)) = (@find_movable(a), @find_movable(b)) else return
+      if a == b { return }
+      on_first = @loads(a, first, second.at, except: b)
+      on_second = @loads(b, second, first.at, except: a)
+      @set_down(on_first)
+      @set_down(on_second)
       @pieces[a] = Piece { ..first, at: Position { ..second.at, lift_cm: first.at.lift_cm } }
       @pieces[b] = Piece { ..second, at: Position { ..first.at, lift_cm: second.at.lift_cm } }
     }
@@ -199,6 +253,22 @@ fn Draft.apply(edit self, mover: Mover, move: Move) {
       @pieces.retain((other_id, _) => other_id != id)
     }
   }
+}
+
+// The pieces that `support`, which has this id, takes along to `to`, as they'll be there.
+fn Draft.loads(self, id: Int, support: Piece, to: Position, except: Int) -> Pieces {
+  var loads = Map<Int, Piece>()
+  for load_id, load in @pieces {
+    if load_id == except or load.at.on != id or not load.fits_on(support) { continue }
+    at = load.carried_with(support, to) else fail Forbidden.carried_too_far(load_id)
+    loads[load_id] = Piece { ..load, at }
+  }
+
+  loads
+}
+
+fn Draft.set_down(edit self, loads: Pieces) {
+  for id, load in loads { @pieces[id] = load }
 }
 
 // Returns none, and makes a note of that, if the piece isn't there.
@@ -212,7 +282,7 @@ fn Draft.find_movable(edit self, id: Int) -> Piece? {
   piece
 }
 
-// Moves that make `after` from `before`. They name exact positions and have no swaps, so when
+// Moves that make `after` from `before`. They name exact positions and carry nothing, so when
 // they're made on a later plan, they still put each piece where `after` shows it.
 pub fn between(before: Pieces, after: Pieces) -> List<Move> {
   claim is_difference(before, after, result)
@@ -258,7 +328,7 @@ spec fn is_change(before: Pieces, after: Pieces, move: Move) -> Bool {
     :add(id, piece) => not before.has(id) and after.get(id) == piece
     :place(id, to) => before.get(id) is some(was) and was.at != to and after.get(id)?.at == to
     :remove(id) => before.has(id) and not after.has(id)
-    :swap(_, _) => false
+    :carry(_, _) | :swap(_, _) => false
   }
 }
 
@@ -345,12 +415,13 @@ proof fn adopts_so_far(
 }
 
 // At the end of a batch, a swap's pieces are each where the other was, unless a later move names
-// one.
+// one, or what it's on.
 pub proof fn swap_stands(pieces: Pieces, moves: [Move], index: Int, a: Int, b: Int) {
   require moves.get(index) == :swap(a, b)
   require not misses(pieces, moves, index, a), not misses(pieces, moves, index, b)
   require every i in index + 1..moves.size {
-    not moves[i].ids().has(a) and not moves[i].ids().has(b)
+    not touches(moves[i], a, piece_after(pieces, moves, index + 1, a))
+      and not touches(moves[i], b, piece_after(pieces, moves, index + 1, b))
   }
 
   claim piece_after(pieces, moves, index, a) is some(first)
@@ -362,10 +433,13 @@ pub proof fn swap_stands(pieces: Pieces, moves: [Move], index: Int, a: Int, b: I
   stays_put(pieces, moves, index + 1, moves.size, b)
 }
 
-// So every move stands until a later one names its piece.
+// So every move stands until a later one names its piece, or what that's on.
 pub proof fn stays_put(pieces: Pieces, moves: [Move], from: Int, to: Int, id: Int) {
   require 0 <= from <= to <= moves.size
-  require every i in from..to { not moves[i].ids().has(id) }
+  require every i in from..to {
+    not touches(moves[i], id, piece_after(pieces, moves, from, id))
+  }
+
   decreases to
 
   claim piece_after(pieces, moves, to, id) == piece_after(pieces, moves, from, id)

@@ -1,4 +1,6 @@
-import ./samples { bed, desk, dresser, numbered, owned_by, partition, placed }
+import ./geometry { Direction }
+import ./model
+import ./samples { bed, desk, dresser, microwave, numbered, on_top_of, owned_by, partition, placed }
 
 fn ann() -> Mover { Mover { id: "ann", roommates: ["ann", "bo"] } }
 
@@ -55,4 +57,56 @@ test "the moves between two drafts lead from one to the other" {
   net = between(furnished(), after)
   expect net == [:remove(3), :place(2, lamp.at), :add(6, after[6])]
   expect draft(furnished(), ann(), net).pieces == after
+}
+
+// Piece 2 is on 1, and 4 is on 3.
+fn stacked() -> Pieces {
+  numbered([
+    placed(dresser, 0, 0),
+    on_top_of(1, placed(microwave, 1, 0)),
+    placed(desk, 20, 0, :east),
+    on_top_of(3, placed(microwave, 21, 2, :north)),
+  ])
+}
+
+test "a carried piece keeps its spot, however it and its support are turned" {
+  support = placed(desk, 10, 10, each(Direction.all))
+  load = on_top_of(1, placed(microwave, 11, 10, each(Direction.all)))
+  to = Position { x: 3, y: 4, facing: each(Direction.all) }
+  expect draft(numbered([support, load]), ann(), [:carry(1, to)]).pieces[2].at
+    == model.carried(load, support, to)
+}
+
+test "a swap carries what's on both of its pieces" {
+  swapped = draft(stacked(), ann(), [each(Move.swap(1, 3), Move.swap(3, 1))]).pieces
+  expect swapped[2].at == Position { x: 20, y: 2, facing: :east, on: 1 }
+  expect swapped[4].at == Position { x: 7, y: 1, facing: :east, on: 3 }
+  expect draft(stacked(), ann(), [:swap(1, 1)]).pieces == stacked()
+}
+
+test "a swap's own two pieces aren't carried" {
+  swapped = draft(stacked(), ann(), [each(Move.swap(1, 2), Move.swap(2, 1))]).pieces
+  expect swapped[1].at == stacked()[2].at and swapped[2].at == stacked()[1].at
+}
+
+test "only what's supported at that point in the batch is carried" {
+  overhanging = Position { x: 4, y: 0, on: 1 }
+  left = draft(stacked(), ann(), [:carry(2, overhanging), :carry(1, corner)]).pieces
+  expect left[2].at == overhanging
+
+  on_desk = Position { x: 20, y: 0, facing: :east, on: 3 }
+  dropped = draft(stacked(), ann(), [:carry(1, on_desk), :carry(1, corner)]).pieces
+  expect dropped[2].at == Position { x: 20, y: 2, facing: :east, on: 1 }
+
+  joined = Position { x: 0, y: 0, on: 1 }
+  taken = draft(stacked(), ann(), [:carry(4, joined), :carry(1, Position { x: 5, y: 6 })]).pieces
+  expect taken[4].at == Position { x: 5, y: 6, on: 1 }
+}
+
+test "nothing is carried past cell 99" {
+  expect draft(stacked(), ann(), [:carry(1, Position { x: 98, y: 99 })]).pieces[2].at
+    == Position { x: 99, y: 99, on: 1 }
+  edge = each(Position { x: 99, y: 0 }, Position { x: 0, y: 98, facing: :east })
+  moves: List<Move> = each([Move.carry(1, edge)], [Move.place(3, edge), Move.swap(3, 1)])
+  expect draft(stacked(), ann(), moves) fails Forbidden.carried_too_far(2)
 }

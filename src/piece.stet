@@ -112,6 +112,18 @@ pub spec fn Piece.lies_on(self, support: Piece) -> Bool {
     }
 }
 
+// Whether `now` is to its support what this piece was to its own: over the same cells of the top,
+// and the same way around.
+pub spec fn Piece.has_same_spot(self, support: Piece, now: Piece, support_now: Piece) -> Bool {
+  every x: Int, y: Int, x_now: Int, y_now: Int {
+    if support.rightward(x, y) == support_now.rightward(x_now, y_now)
+        and support.forward(x, y) == support_now.forward(x_now, y_now) {
+      @rightward(x, y) == now.rightward(x_now, y_now)
+        and @forward(x, y) == now.forward(x_now, y_now)
+    }
+  }
+}
+
 // The height of what the piece stands on, or none if it's unsupported.
 pub spec fn Piece.level(self, pieces: Pieces) -> Rise? {
   opaque
@@ -179,6 +191,32 @@ pub fn Piece.base_cm(self, pieces: Pieces) -> Rise? {
   id = @at.on else return 0
   support = try pieces.get(id)
   if @fits_on(support) { support.design.height_cm } else { none }
+}
+
+// Where this piece ends up when its support goes to `to`, or none if that's off the largest grid.
+pub fn Piece.carried_with(self, support: Piece, to: Position) -> Position? {
+  claim if result is some(at) {
+    at.on == @at.on
+      and at.lift_cm == @at.lift_cm
+      and @has_same_spot(support, Piece { ..self, at }, Piece { ..support, at: to })
+  }
+
+  // Turning the top brings another pair of its margins to the west and the north.
+  (area, top) = (@footprint(), support.footprint())
+  (west, north) = (area.west - top.west, area.north - top.north)
+  (east, south) = (top.east - area.east, top.south - area.south)
+  (from, facing) = (support.at.facing, @at.facing)
+  (x, y, turned) = if to.facing == from {
+    (west, north, facing)
+  } else if to.facing == from.clockwise() {
+    (south, west, facing.clockwise())
+  } else if to.facing == from.clockwise().clockwise() {
+    (east, south, facing.clockwise().clockwise())
+  } else {
+    (north, east, facing.clockwise().clockwise().clockwise())
+  }
+
+  Position { ..@at, x: try Offset.of(to.x + x), y: try Offset.of(to.y + y), facing: turned }
 }
 
 const nowhere = Space { area: Area { west: 0, north: 0, east: 0, south: 0 }, low: 0, high: 0 }

@@ -13,7 +13,7 @@ fn shared_room() -> Room {
 }
 
 fn place(id: Int, x: Offset, y: Offset, facing: Direction = :south) -> Move {
-  :place(id, Position { x, y, facing })
+  :carry(id, Position { x, y, facing })
 }
 
 // Returns the batch's clashes, which are none if it was merged.
@@ -120,12 +120,14 @@ test "a room holds 64 pieces" {
 }
 
 // Whether an adoption is merged or set aside again, it has every change that the alternative shows,
-// unless the adopter's own moves name that piece. So no run of adoptions drops part of a batch.
+// unless the adopter's own moves name that piece or its support. So no run of adoptions drops part
+// of a batch.
 fn expect_whole(sending: Sending, made: Pieces) {
   kept = sending.adopting else return
   mended = sending.moves.flat_map(move => move.ids())
   for id in kept.before.keys() + kept.after.keys() {
-    if kept.after.get(id) != kept.before.get(id) and not mended.has(id) {
+    is_mended = mended.has(id) or mended.has(kept.after.get(id)?.at.on else id)
+    if kept.after.get(id) != kept.before.get(id) and not is_mended {
       expect made.get(id) == kept.after.get(id)
     }
   }
@@ -150,6 +152,7 @@ fn Room.send_modeled(edit self, sending: Sending) -> Ending {
       :not_yours(_) => "not_yours"
       :built_in(_) => "built_in"
       :too_high(_) => "too_high"
+      :carried_too_far(_) => "carried_too_far"
     })
   }
 
