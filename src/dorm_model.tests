@@ -75,17 +75,9 @@ fn has_every_change(merged: Pieces, kept: Kept) -> Bool {
   })
 }
 
-fn is_accepted(design: Design) -> Bool {
-  if design.kind is :furniture and design.clear.front > 0 {
-    design.clear.from_cm < design.height_cm
-  } else {
-    true
-  }
-}
-
 // The pieces after the batch, and those that weren't there to move.
 fn Model.drafted(self, sending: Sending) -> (Pieces, Set<Int>) {
-  if sending.moves.any(move => move is :add(_, piece) and not is_accepted(piece.design)) {
+  if sending.moves.any(move => move is :add(_, piece) and not model.is_accepted(piece.design)) {
     fail Refused { code: "bad_request" }
   }
 
@@ -199,7 +191,7 @@ pub fn random_model(edit rng: random.Rng) -> Model {
     for _ in 0..50 {
       var more = copy pieces
       more[pieces.size + 1] = model.random_piece(edit rng, owner)
-      if is_accepted(more[more.size].design) and is_promising(grid, more) {
+      if model.is_accepted(more[more.size].design) and is_promising(grid, more) {
         pieces = more
         break
       }

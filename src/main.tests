@@ -444,6 +444,8 @@ test "a stored room and alternative with an overhead clear space still work" wit
 
     shown = dorm.bo.get(dorm.path)
     expect shown.int_at("pieces.size") == 2 and shown.int_at("pieces.0.design.clear.from_cm") == 200
+    box = Design { ..microwave, clear: Clearance {} }
+    expect clashes_in(dorm.send(dorm.bo, 2, [add_at(box, on(1, 0, 0))])) == ["unreachable 1 [2]"]
     expect dorm.send(dorm.bo, 2, [place(1, 20, 0)]).status() == 200
 
     adopted = dorm.ann.post("{dorm.path}/alternatives/older/adopt", batch(3, [place(3, 20, 0)]))

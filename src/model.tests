@@ -167,6 +167,36 @@ fn approaches(piece: Piece) -> List<List<List<Cell>>> {
   ]
 }
 
+pub fn is_accepted(design: Design) -> Bool {
+  if design.kind is :furniture and design.clear.front > 0 {
+    design.clear.from_cm < design.height_cm
+  } else {
+    true
+  }
+}
+
+// The cells of the pieces that would wall in new furniture that's on this one, if this is older.
+fn walls_for(pieces: Pieces, id: Int) -> Set<Cell> {
+  var walls = Set<Cell>()
+  for _, load in pieces {
+    if load.at.on != id or not is_supported(pieces, load) { continue }
+    if is_accepted(pieces[id].design) or not is_accepted(load.design) { continue }
+    for _, other in pieces {
+      is_solid = other.at.on is none and other.at.lift_cm == 0 and other.design.raised_cm == 0
+      top = pieces[id].design.height_cm + load.design.height_cm
+      if is_solid and other.design.height_cm >= top { walls.add_all(cells(other)) }
+    }
+  }
+
+  walls
+}
+
+// Whether any of these lines meets a wall before the first of them gets to the person.
+fn is_behind(walls: Set<Cell>, lines: [List<Cell>], person: [Cell]) -> Bool {
+  gap = lines.filter_map(line => line.find_where(cell => person.has(cell))).min() else 0
+  lines.any(line => line[..gap].any(cell => walls.has(cell)))
+}
+
 // Whether a person can walk to the piece, once those in `lifted` are out of the way with whatever
 // is on them.
 pub fn can_reach(grid: Grid, pieces: Pieces, id: Int, lifted: [Int] = []) -> Bool {
@@ -185,7 +215,7 @@ pub fn can_reach(grid: Grid, pieces: Pieces, id: Int, lifted: [Int] = []) -> Boo
     }
   }
 
-  sides = approaches(pieces[id])
+  (sides, walls) = (approaches(pieces[id]), walls_for(pieces, id))
   while to_try.pop() is some((x, y)) {
     person = square(grid, (x, y))
     can_stand = person.all(
@@ -195,7 +225,9 @@ pub fn can_reach(grid: Grid, pieces: Pieces, id: Int, lifted: [Int] = []) -> Boo
     seen.add((x, y))
     for lines in sides {
       faced = lines.count(line => line.any(cell => person.has(cell)))
-      if faced == min(lines.size, grid.path_width) { return true }
+      if faced == min(lines.size, grid.path_width) and not is_behind(walls, lines, person) {
+        return true
+      }
     }
 
     to_try.append([(x - 1, y), (x + 1, y), (x, y - 1), (x, y + 1)])

@@ -47,10 +47,10 @@ pub fn judge(grid: Grid, pieces: Pieces) -> Verdict {
 
 // Rules 1 to 3, and that each piece is supported, in their own terms.
 pub spec fn is_usable(grid: Grid, pieces: Pieces) -> Bool {
-  fit.keep_apart(grid, pieces) and every _, piece in pieces {
+  fit.keep_apart(grid, pieces) and every id, piece in pieces {
     piece.design.kind is :obstacle
       or piece.at.on is not none
-      or walk.is_reachable(grid, pieces, piece)
+      or walk.is_reachable(grid, pieces, id, piece)
   }
 }
 
@@ -86,22 +86,28 @@ pub proof fn nothing_is_in_midair(plan: Plan, id: Int) {
   every_plan_is_usable(plan)
 }
 
-// Wherever new furniture and the other pieces are put, its route doesn't end behind one of them.
+// Wherever new furniture and the other pieces are put, its route doesn't end behind one of them. If
+// it's on another piece, the route leads to that, and it's as tall as the two together.
 pub proof fn new_furniture_is_never_walled_in(plan: Plan, id: Int, design: NewDesign) {
   require plan.pieces.get(id)?.design == design, design.kind is :furniture
 
-  claim plan.routes.get(id) is some(route)
+  claim plan.route_to(id) is some(route)
     and route.last() is some(end)
+    and plan.pieces.get(plan.pieces[id].at.on else id) is some(goal)
+    and plan.pieces[id].level(plan.pieces) is some(level)
     and every _, other in plan.pieces {
-      not walk.is_reached_through(plan.grid, end, plan.pieces[id], other)
+      not walk.is_reached_through(plan.grid, end, goal, level + design.height_cm, other)
     }
 
   every_plan_is_usable(plan)
-  spec piece = plan.pieces[id]
+  nothing_is_in_midair(plan, id)
+  spec goal_id = plan.pieces[id].at.on else id
+  spec piece = plan.pieces[goal_id]
+  spec z = piece.design.clear.from_cm
   prove every other_id, other in plan.pieces {
     every x: Int, y: Int {
-      if other_id != id and other.fills(plan.pieces, x, y, design.clear.from_cm) {
-        not piece.needs_clear(plan.pieces, x, y, design.clear.from_cm)
+      if other_id != goal_id and other.fills(plan.pieces, x, y, z) {
+        not piece.needs_clear(plan.pieces, x, y, z)
       }
     }
   } by {

@@ -119,12 +119,17 @@ fn Floor.explore(self, lifted: PieceSet = 0) -> Distances {
 }
 
 // The spots from which a person could use the piece, if they got there.
-fn Floor.goals(self, piece: Piece) -> List<Int> {
+fn Floor.goals(self, pieces: Pieces, id: Int, piece: Piece) -> List<Int> {
   claim every y in 0..@blockers.size / @columns, x in 0..@columns {
-    if walk.is_at_piece(@grid, x, y, piece) { result.has(y * @columns + x) }
+    if walk.is_at_piece(@grid, x, y, piece)
+        and not walk.walls_in_load(@grid, pieces, Spot { x, y }, id) {
+      result.has(y * @columns + x)
+    }
   }
 
-  @spots_where(spot => walk.can_use(@grid, spot, piece))
+  @spots_where(
+    spot => walk.can_use(@grid, spot, piece) and not walk.walls_in_load(@grid, pieces, spot, id)
+  )
 }
 
 // The nearest of the goals that can be reached, and its distance.
@@ -167,16 +172,19 @@ pub fn routes(grid: Grid, pieces: Pieces) -> Map<Int, Route> {
   require pieces.size <= max_pieces
 
   claim every id, piece in pieces {
-    if walk.is_reachable(grid, pieces, piece) { result.has(id) }
+    if walk.is_reachable(grid, pieces, id, piece) { result.has(id) }
   }
 
   floor = Floor(grid, pieces)
   distances = floor.explore()
   var found = Map<Int, Route>()
   for id, piece in pieces {
-    goals = floor.goals(piece)
+    goals = floor.goals(pieces, id, piece)
     prove every route: Route {
-      if walk.is_walk(grid, pieces, route, piece) { goals.any(goal => is_reached(distances, goal)) }
+      if walk.is_walk(grid, pieces, route, piece)
+          and not walk.walls_in_load(grid, pieces, route[route.size - 1], id) {
+        goals.any(goal => is_reached(distances, goal))
+      }
     } by {
       walk_is_explored(floor, pieces, distances, route, piece, route.size - 1)
       spec end = route[route.size - 1]
@@ -209,7 +217,7 @@ pub fn explain(grid: Grid, pieces: Pieces, stranded: [Int]) -> List<Clash> {
 
   stranded.map(id => {
     others = ~only(ids.find(id) else panic("a stranded piece is one of the pieces"))
-    goals = floor.goals(pieces[id])
+    goals = floor.goals(pieces, id, pieces[id])
     var culprits: PieceSet = 0
     for (one, distances) in without_one {
       if nearest(distances, goals) is not none { culprits |= one & others }

@@ -98,7 +98,9 @@ pub fn needs_route(piece: Piece) -> Bool {
 pub fn all_reached(grid: Grid, pieces: Pieces, routes: Map<Int, Route>) -> Bool {
   every id, piece in pieces {
     not needs_route(piece)
-      or (routes.get(id) is some(route) and leads_to(grid, pieces, route, piece))
+      or (routes.get(id) is some(route)
+        and leads_to(grid, pieces, route, piece)
+        and not walls_in_load(grid, pieces, route[route.size - 1], id))
   }
 }
 
@@ -111,8 +113,11 @@ pub spec fn is_walk(grid: Grid, pieces: Pieces, route: [Spot], piece: Piece) -> 
     and every i in 0..route.size { is_clear_line(grid, pieces, route[max(i - 1, 0)], route[i]) }
 }
 
-pub spec fn is_reachable(grid: Grid, pieces: Pieces, piece: Piece) -> Bool {
-  any route: Route { is_walk(grid, pieces, route, piece) }
+pub spec fn is_reachable(grid: Grid, pieces: Pieces, id: Int, piece: Piece) -> Bool {
+  any route: Route {
+    is_walk(grid, pieces, route, piece)
+      and not walls_in_load(grid, pieces, route[route.size - 1], id)
+  }
 }
 
 spec fn stands_on(grid: Grid, west: Int, north: Int, x: Int, y: Int) -> Bool {
@@ -192,18 +197,62 @@ spec fn is_alongside(piece: Piece, x: Int, y: Int) -> Bool {
       or piece.covers(x, y + 1))
 }
 
-// Whether `other` is solid from the floor up, is at least as tall as the piece, and has a cell
-// between the piece's front and a person who stands here.
-pub spec fn is_reached_through(grid: Grid, spot: Spot, piece: Piece, other: Piece) -> Bool {
+// Whether `other` is solid from the floor up to `top_cm`, and has a cell between the piece's front
+// and a person who stands here.
+pub spec fn is_reached_through(
+  grid: Grid,
+  spot: Spot,
+  piece: Piece,
+  top_cm: Int,
+  other: Piece,
+) -> Bool {
   last = grid.path_width - 1
   nearest = min(piece.forward(spot.x, spot.y), piece.forward(spot.x + last, spot.y + last))
   other.design.raised_cm == 0
     and other.at.lift_cm == 0
     and other.at.on is none
-    and other.design.height_cm >= piece.design.height_cm
+    and other.design.height_cm >= top_cm
     and any x: Int, y: Int {
       other.covers(x, y)
         and 0 <= piece.rightward(x, y) < piece.design.width
         and piece.design.depth <= piece.forward(x, y) < nearest
     }
+}
+
+fn is_wall_between(grid: Grid, spot: Spot, piece: Piece, top_cm: Int, other: Piece) -> Bool {
+  claim result == is_reached_through(grid, spot, piece, top_cm, other)
+
+  (area, person) = (piece.footprint(), swept(grid, spot, spot))
+  between = match piece.at.facing {
+    :north => Area { ..area, north: person.south, south: area.north }
+    :east => Area { ..area, west: area.east, east: person.west }
+    :south => Area { ..area, north: area.south, south: person.north }
+    :west => Area { ..area, west: person.east, east: area.west }
+  }
+
+  wall = Space { area: other.footprint(), low: 0, high: 1 }
+  other.design.raised_cm + other.at.lift_cm == 0
+    and other.at.on is none
+    and other.design.height_cm >= top_cm
+    and wall.overlaps(Space { ..wall, area: between })
+}
+
+// An older piece may count as reached through a wall, but new furniture may not, even by standing
+// on one. So a walk to piece `id` can't end where that would happen.
+pub fn walls_in_load(grid: Grid, pieces: Pieces, spot: Spot, id: Int) -> Bool {
+  support = pieces.get(id) else return false
+  support.design.can_be_walled_in() and any _, load in pieces {
+    load.at.on == id
+      and load.fits_on(support)
+      and not load.design.can_be_walled_in()
+      and any _, other in pieces {
+        is_wall_between(
+          grid,
+          spot,
+          support,
+          support.design.height_cm + load.design.height_cm,
+          other,
+        )
+      }
+  }
 }
