@@ -257,8 +257,31 @@ fn Draft.apply(edit self, mover: Mover, move: Move) {
 
 // The pieces that `support`, which has this id, takes along to `to`, as they'll be there.
 fn Draft.loads(self, id: Int, support: Piece, to: Position, except: Int) -> Pieces {
+  claim fails == any load_id, load in @pieces {
+    load_id != except
+      and load.at.on == id
+      and load.lies_on(support)
+      and load.carried_with(support, to) is none
+  }
+
+  claim if succeeds {
+    every load_id: Int {
+      result.get(load_id)
+        == if load_id == except { none } else { as_carried(@pieces.get(load_id), id, support, to) }
+    }
+  }
+
   var loads = Map<Int, Piece>()
   for load_id, load in @pieces {
+    invariant every each_id: Int {
+      loads.get(each_id)
+        == if each_id == except or _rest.has(each_id) {
+          none
+        } else {
+          as_carried(@pieces.get(each_id), id, support, to)
+        }
+    }
+
     if load_id == except or load.at.on != id or not load.fits_on(support) { continue }
     at = load.carried_with(support, to) else fail Forbidden.carried_too_far(load_id)
     loads[load_id] = Piece { ..load, at }
@@ -267,8 +290,37 @@ fn Draft.loads(self, id: Int, support: Piece, to: Position, except: Int) -> Piec
   loads
 }
 
+spec fn as_carried(piece: Piece?, id: Int, support: Piece, to: Position) -> Piece? {
+  claim if result is some(now) {
+    piece is some(was)
+      and was.owner is not :building
+      and now.owner == was.owner
+      and now.design == was.design
+  }
+
+  load = try piece
+  if load.at.on != id or not load.lies_on(support) { return none }
+  at = try load.carried_with(support, to)
+  Piece { ..load, at }
+}
+
 fn Draft.set_down(edit self, loads: Pieces) {
-  for id, load in loads { @pieces[id] = load }
+  claim every id: Int {
+    @pieces.get(id) == (loads.get(id) else (old @pieces).get(id))
+  }
+
+  for id, load in loads {
+    invariant every each_id: Int {
+      @pieces.get(each_id)
+        == if loads.has(each_id) and not _rest.has(each_id) {
+          loads.get(each_id)
+        } else {
+          (old @pieces).get(each_id)
+        }
+    }
+
+    @pieces[id] = load
+  }
 }
 
 // Returns none, and makes a note of that, if the piece isn't there.
@@ -431,6 +483,34 @@ pub proof fn swap_stands(pieces: Pieces, moves: [Move], index: Int, a: Int, b: I
 
   stays_put(pieces, moves, index + 1, moves.size, a)
   stays_put(pieces, moves, index + 1, moves.size, b)
+}
+
+// Rule 12. When a move places or swaps a piece, what that supports is then in the same spot on it.
+pub proof fn load_comes_along(
+  pieces: Pieces,
+  mover: Mover,
+  moves: [Move],
+  index: Int,
+  load_id: Int,
+  support_id: Int,
+) {
+  require is_allowed(pieces, mover, moves, index)
+  require moves.get(index) is some(move)
+    and (move is :carry(_, _) or move is :swap(_, _))
+    and move.ids().has(support_id)
+    and not move.ids().has(load_id)
+
+  claim if piece_after(pieces, moves, index, load_id) is some(load)
+      and piece_after(pieces, moves, index, support_id) is some(support)
+      and load.at.on == support_id
+      and load.lies_on(support) {
+    piece_after(pieces, moves, index + 1, load_id) is some(now)
+      and piece_after(pieces, moves, index + 1, support_id) is some(support_now)
+      and now.at.on == support_id
+      and load.has_same_spot(support, now, support_now)
+  }
+
+  prove not carries_too_far(pieces, moves, index, load_id)
 }
 
 // So every move stands until a later one names its piece, or what that's on.

@@ -108,6 +108,7 @@ pub spec fn Piece.covers(self, x: Int, y: Int) -> Bool {
 
 // Whether this piece lies wholly on the top of one that can hold it.
 pub spec fn Piece.lies_on(self, support: Piece) -> Bool {
+  opaque
   @design.kind is :furniture
     and @owner is not :building
     and support.design.kind is :furniture
@@ -295,4 +296,39 @@ pub fn Piece.crowds(self, other: Piece, pieces: Pieces) -> Bool {
   }
 
   other.clear_spaces(pieces).any(space => @intrudes_on(space, pieces))
+}
+
+// A piece can't be carried only if no position would keep its spot.
+pub proof fn carrying_fails_only_off_the_grid(
+  load: Piece,
+  support: Piece,
+  to: Position,
+  at: Position,
+) {
+  require load.has_same_spot(support, Piece { ..load, at }, Piece { ..support, at: to })
+
+  claim load.carried_with(support, to) is not none
+
+  spec moved = Piece { ..support, at: to }
+  spec now = Piece { ..load, at }
+  spec a = support.cell(0, 0)
+  spec a_now = moved.cell(0, 0)
+  spec b = support.cell(1, 0)
+  spec b_now = moved.cell(1, 0)
+  prove load.rightward(a.0, a.1) == now.rightward(a_now.0, a_now.1)
+    and load.forward(a.0, a.1) == now.forward(a_now.0, a_now.1)
+  prove load.rightward(b.0, b.1) == now.rightward(b_now.0, b_now.1)
+    and load.forward(b.0, b.1) == now.forward(b_now.0, b_now.1)
+}
+
+spec fn Piece.cell(self, right: Int, forward: Int) -> (Int, Int) {
+  claim @rightward(result.0, result.1) == right and @forward(result.0, result.1) == forward
+
+  (left, backward) = (@design.width - 1 - right, @design.depth - 1 - forward)
+  match @at.facing {
+    :south => (@at.x + right, @at.y + forward)
+    :north => (@at.x + left, @at.y + backward)
+    :east => (@at.x + forward, @at.y + left)
+    :west => (@at.x + backward, @at.y + right)
+  }
 }

@@ -113,4 +113,16 @@ pub proof fn new_furniture_is_never_walled_in(plan: Plan, id: Int, design: NewDe
   } by {
     prove fit.keeps_out_of(plan.pieces, other, piece)
   }
+
+  spec route = plan.routes[goal_id]
+  spec end = route[route.size - 1]
+  prove piece.level(plan.pieces) == 0 and piece.at.lift_cm == 0
+  prove walk.is_at_piece(plan.grid, end.x, end.y, piece)
+  if piece.design.can_be_walled_in() {
+    prove not walk.walls_in_load(plan.grid, plan.pieces, end, goal_id)
+  } else {
+    prove every _, other in plan.pieces {
+      not walk.is_reached_through(plan.grid, end, piece, piece.design.height_cm, other)
+    }
+  }
 }

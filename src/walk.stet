@@ -230,11 +230,14 @@ fn is_wall_between(grid: Grid, spot: Spot, piece: Piece, top_cm: Int, other: Pie
     :west => Area { ..area, west: person.east, east: area.west }
   }
 
-  wall = Space { area: other.footprint(), low: 0, high: 1 }
+  wall = other.footprint()
+  spec x0 = max(wall.west, between.west)
+  spec y0 = max(wall.north, between.north)
+  prove if wall.overlaps(between) { other.covers(x0, y0) and between.has(x0, y0) }
   other.design.raised_cm + other.at.lift_cm == 0
     and other.at.on is none
     and other.design.height_cm >= top_cm
-    and wall.overlaps(Space { ..wall, area: between })
+    and wall.overlaps(between)
 }
 
 // An older piece may count as reached through a wall, but new furniture may not, even by standing
