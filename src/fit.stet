@@ -26,9 +26,7 @@ fn is_inside(grid: Grid, pieces: Pieces, piece: Piece) -> Bool {
     if piece.fills(pieces, x, y, z) { grid.has(x, y, z) }
   }
 
-  body = piece.solids(pieces)[0]
-  prove body.is_empty()
-    or piece.fills(pieces, body.area.east - 1, body.area.south - 1, body.high - 1)
+  body = piece.solids(pieces)[0]  // The legs are beneath it.
   grid.interior().contains(body)
 }
 

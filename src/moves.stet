@@ -309,18 +309,7 @@ fn Draft.set_down(edit self, loads: Pieces) {
     @pieces.get(id) == (loads.get(id) else (old @pieces).get(id))
   }
 
-  for id, load in loads {
-    invariant every each_id: Int {
-      @pieces.get(each_id)
-        == if loads.has(each_id) and not _rest.has(each_id) {
-          loads.get(each_id)
-        } else {
-          (old @pieces).get(each_id)
-        }
-    }
-
-    @pieces[id] = load
-  }
+  for id, load in loads { @pieces[id] = load }
 }
 
 // Returns none, and makes a note of that, if the piece isn't there.

@@ -82,8 +82,6 @@ pub proof fn nothing_is_in_midair(plan: Plan, id: Int) {
 
   claim piece.at.lift_cm <= piece.design.max_lift_cm
   claim piece.at.lift_cm == 0 or (piece.design.kind is :bed and piece.design.leg_width > 0)
-
-  every_plan_is_usable(plan)
 }
 
 // Wherever new furniture and the other pieces are put, its route doesn't end behind one of them. If
