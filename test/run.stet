@@ -1,5 +1,6 @@
 // Sends the built server the largest room and the costliest batch that its limits allow, and then
-// kills it to see that they were saved. Then one student tries to fill its memory.
+// kills it to see that they were saved. Then one student tries to fill its memory, and carries
+// the most that a batch can.
 import exec
 import json { Json }
 import settings
@@ -57,7 +58,7 @@ data Design {
   height_cm: Int = 50,
 }
 
-data Position { x: Int, y: Int, facing: Text }
+data Position { x: Int, y: Int, facing: Text, on: Int? = none }
 data Piece { design: Design, at: Position }
 data NewRoom is Json { name: Text, grid: Grid, built_in: List<Piece>, furniture: List<Piece> }
 data Place { type: Text = "place", piece: Int, at: Position }
@@ -68,7 +69,7 @@ data Label { id: Int }
 data Clash { obstructed_by: List<Label> }
 data Alternative is Json { id: Text, clashes: List<Clash> }
 data SetAside is Json { alternative: Alternative }
-data Room is Json { version: Int }
+data Room is Json { version: Int, pieces: List<Piece> }
 data Merged is Json { room: Room }
 
 // A built-in wall makes a corridor, one cell wide, along the north wall.
@@ -131,6 +132,47 @@ fn flood_with_keys(staff: web.Client, ann: web.Client, room: Str) {
   }
 }
 
+// Ann puts 63 boxes on one table, and then turns it with each of a batch's moves.
+fn carry_the_most(staff: web.Client, ann: web.Client) {
+  long_table = Piece {
+    design: Design { kind: "furniture", width: 63 },
+    at: Position { x: 0, y: 1, facing: "south" },
+  }
+
+  new = NewRoom {
+    ..largest_room(),
+    built_in: [],
+    furniture: [long_table] + largest_room().furniture,
+  }
+
+  room = staff.post_json<Known>("/rooms", json.encode(new)).id
+  _ = staff.request("/rooms/{room}/roommates/ann", web.Request { method: "PUT" })
+  loading = Batch {
+    base_version: 1,
+    moves: List.filled_by(63, i => Place {
+      piece: 2 + i,
+      at: Position { x: i, y: 1, facing: "south", on: 1 },
+    }),
+  }
+
+  _ = ann.post_json<Merged>("/rooms/{room}/batches", json.encode(loading))
+  turning = Batch {
+    base_version: 2,
+    moves: List.filled_by(256, i => Place {
+      piece: 1,
+      at: Position { x: 30, y: 20, facing: ["south", "west", "north", "east"][i % 4] },
+    }),
+  }
+
+  began = Clock.monotonic()
+  pieces = ann.post_json<Merged>("/rooms/{room}/batches", json.encode(turning)).room.pieces
+  Console.print("carrying 63 boxes 256 times took {Clock.monotonic() - began}")
+  if pieces[1..].map(box => box.at)
+      != List.filled_by(63, i => Position { x: 30, y: 82 - i, facing: "east", on: 1 }) {
+    panic("the boxes didn't keep their spots")
+  }
+}
+
 fn main() {
   var server = start()
   (staff, ann) = (signed_in("/login", "housing"), signed_in("/join", "ann"))
@@ -163,6 +205,7 @@ fn main() {
   if merged.room.version != 2 { panic("the mended alternative wasn't merged") }
 
   flood_with_keys(staff, ann, room)
+  carry_the_most(staff, ann)
 
   // On Windows, :term is a kill.
   stopped = exec.stop(server, :term, 10s)
