@@ -42,6 +42,24 @@ curl -s $ALTERNATIVE -H "$ANN" | field "['clashes']"
 curl -s $ALTERNATIVE/adopt -H "$ANN" --json '{
   "base_version": 1, "moves": [{"type": "place", "piece": 2, "at": {"x": 4, "y": 0}}]
 }' | field "['outcome']"
+
+# She brings a bed that can be raised, and a fridge with a microwave on top. Those are 3, 4 and 5.
+curl -s $ROOM/batches -H "$ANN" --json '{
+  "base_version": 2,
+  "moves": [{"type": "add", "at": {"x": 31, "y": 0}, "design": {"name": "bed", "kind": "bed",
+             "width": 9, "depth": 20, "height_cm": 50, "max_lift_cm": 150}},
+            {"type": "add", "at": {"x": 0, "y": 15}, "design": {"name": "fridge",
+             "kind": "furniture", "width": 5, "depth": 5, "height_cm": 85, "clear": {"front": 5}}},
+            {"type": "add", "at": {"x": 0, "y": 15, "on": 4}, "design": {"name": "microwave",
+             "kind": "furniture", "width": 5, "depth": 3, "height_cm": 30}}]
+}' | field "['added']"
+
+# She raises the bed and moves the fridge beneath it. The microwave comes along, and turns with it.
+curl -s $ROOM/batches -H "$ANN" --json '{
+  "base_version": 3,
+  "moves": [{"type": "place", "piece": 3, "at": {"x": 31, "y": 0, "lift_cm": 120}},
+            {"type": "place", "piece": 4, "at": {"x": 35, "y": 12, "facing": "west"}}]
+}' | field "['room']['pieces'][4]['at']"
 ```
 
 ## Routes
@@ -72,7 +90,8 @@ in the doorway. The door's `offset` counts from the west or north end of its `wa
 wider than the room is across.
 
 **A piece** is a `design` and a position, `at`. That's its north-west cell once it's turned, and
-where its front is `facing`: `south` (the default), `west`, `north` or `east`.
+where its front is `facing`: `south` (the default), `west`, `north` or `east`. It may also have a
+`lift_cm` or be `on` another piece, as below.
 
 | In a design | Means |
 |-|-|
@@ -81,13 +100,31 @@ where its front is `facing`: `south` (the default), `west`, `north` or `east`.
 | `raised_cm` (0), `leg_width` (1) | It's open below that height, but for a leg in each corner. With legs of 0 it hangs, as on a wall, and nothing checks what holds it up |
 | `clear.front`, `back`, `left`, `right` | Cells to keep clear, as seen from in front, between `clear.from_cm` (0) and `clear.to_cm` (its own height) |
 | `clear.above_cm` | Space to keep clear above it |
+| `max_lift_cm` (0) | How far it can be raised, up to 1000. Above 0, it has to be a `bed` with legs |
 
 New `furniture` with a `clear.front` has to have `clear.from_cm` below its `height_cm`, or the
 request is 400. Across a clear space, a person still reaches over what's below it and under what's
 above it, however far that is.
 
+**Raising a bed.** With `lift_cm` (0) in its `at`, a bed's body and clear spaces rise by that much,
+and its legs grow to reach the floor. More than its `max_lift_cm` is 422 `too_high`.
+
+**Standing on another piece.** In a move, `at.on` is the id of the piece beneath, its support,
+whoever owns it. `x`, `y` and `facing` are still the room's. Both have to be `furniture`, the
+support can't itself be `on` anything, and all of the piece's cells have to lie within the
+support's. The piece then rises by the support's `height_cm`, with its legs and clear spaces, and
+has the support's `route`. An id that never existed is 422 `no_such_piece`. In a new room, `on` is
+400.
+
 **A move** has a `type`: `add` (`design`, `at`), `place` (`piece`, `at`), `swap` (`piece`, `other`)
 or `remove` (`piece`). `base_version` is the version of the plan that you were looking at.
+- A `place` sets all of `at`, so without `lift_cm` or `on` it puts the piece down on the floor. A
+  `swap` trades all but the lifts.
+- Both carry whatever the piece supports at that point, which keeps its spot on the top and turns
+  with it. A swap's own two pieces aren't carried. Carrying a piece to an `x` or `y` over 99 is 422
+  `carried_too_far`.
+- Removing a support removes nothing else. Adopting an alternative puts its pieces just where it
+  shows them, and only the adoption's own moves carry anything.
 
 **A clash** has a `problem`, the `piece` that has it, and the pieces that it's `obstructed_by`.
 
@@ -97,7 +134,8 @@ or `remove` (`piece`). `base_version` is the version of the plan that you were l
 | `clear_space_blocked`, `no_room_to_use` | Other pieces are in its clear space, or a wall or the ceiling is |
 | `door_blocked` | Pieces are in the door's way. It has no `piece` |
 | `unreachable` | Moving any one of the named pieces would open a way. If no single piece would, they all have to go |
-| `moved_meanwhile`, `missing` | The piece has been moved since `base_version`, or isn't in the plan |
+| `unsupported` | It's `on` a piece that doesn't hold it, or that's gone. It's left out of the checks above |
+| `moved_meanwhile`, `missing` | The piece has been moved, raised, lowered or carried since `base_version`, or isn't in the plan |
 
 **Limits.** A room has up to 100 by 100 cells, 64 pieces and 16 roommates, who may each keep 50
 alternatives. A batch has up to 256 moves.
@@ -110,17 +148,19 @@ point, and share no geometry with the code.
 **Proved**
 - **1 and 2.** In a shared plan, no two pieces occupy the same space, and none sticks out of the
   room. No piece stands in a clear space or in the door's space, and no piece's clear space goes
-  through a wall or the ceiling. That includes working out where those lie for each way of facing.
+  through a wall or the ceiling. That includes working out where those lie for each way of facing,
+  and how high they are when a piece is raised or on another.
 - **3.** A route in a shared plan starts in the door's opening, and a person on it hits nothing. It
   ends squarely against a side of a bed, and never just at its corner. For other furniture it ends
   squarely in front, on the clear space there or right next to it, however high up that space is.
-  The search finds a route whenever there is one. That what it finds is such a route is checked on
-  every call, by a proved judge.
+  A piece that's on another has its support's route. The search finds a route whenever there's one
+  that keeps rule 9. That what it finds is such a route is checked on every call, by a proved judge.
 - **4.** A merge makes the shared plan just what the moves ask for, or leaves it as it was. A swap
-  still stands at the end, unless a later move names one of its pieces or one was missing, which
-  holds back the whole batch. A batch that's allowed and within the limits is merged just when no
-  piece is missing, it undoes no unseen move, and the result keeps rules 1 to 3. Otherwise the
-  merge gives the plan that was asked for, with at least one clash.
+  still stands at the end, unless a later move names one of its pieces or what that's on, or one
+  was missing, which holds back the whole batch. A batch that's allowed and within the limits is
+  merged just when no piece is missing or unsupported, it undoes no unseen move, and the result
+  keeps rules 1 to 3 and 9. Otherwise the merge gives the plan that was asked for, with at least one
+  clash.
 - **4, on adoption.** The moves that are stored with an alternative put each piece that it changed
   where it shows it, on any later plan, and leave the others alone. If a piece that they move has
   been removed, the adoption is refused.
@@ -136,8 +176,14 @@ point, and share no geometry with the code.
   in the plan is checked on every call.
 - **9.** If furniture has a design that's accepted today, then in any shared plan no piece that's
   solid from the floor up and at least as tall stands between its front and the end of its route.
+  If it's on another piece, that goes for the support's front, and their two heights together.
 - **10.** No route changes an alternative of someone else who still lives in the room, or removes it
   unless the plan then has each piece that it moved where it shows it, and none that it removed.
+- **11.** In a shared plan, a piece that's on another has all of its cells on that one's top, and
+  both are furniture. Only a bed with legs is raised, and by no more than its design allows.
+- **12.** Right after a batch's place or swap, each other piece that the moved one supported is over
+  the same cells of its top, and the same way around. It stays there until a later move names it or
+  its support. Carrying refuses a batch only if that spot would be past cell 99.
 
 Each of those about what no route does is also checked at every save, as is who changes the pieces.
 
@@ -151,8 +197,10 @@ design that's accepted today, and that an alternative is by whoever sent it.
   adopted alternative's, keeping alternatives, dropping those that are withdrawn or used up, and
   writing the JSON. The whole server is compared with a plain model of a room, in which students
   send and adopt batches and move out and back in, and the server crashes.
+- That a request's `place` is the kind of move that carries, and that a new room refuses `on` and
+  answers `too_high`.
 - That a design is refused just when it should be, and that stored ones like it still work.
 - That an outsider can't tell from any route's reply, including the list of rooms, what someone has
   brought.
 - That the replies which are kept for one student's retries are limited in number and size.
-- Races, disk faults, retries, strangers' requests and the largest room.
+- Races, disk faults, retries, strangers' requests the largest room and the largest load.
