@@ -1,10 +1,11 @@
 # Notes
 
 ## Open questions
-- **May new furniture stand on an older piece that's walled in?** No. It would count as reached when
-  its support is, through the wall, and rule 9 forbids that. So such a support is `unreachable`
-  unless a person can get to it with no piece in between that's solid from the floor up to the top
-  of the new one. The other choice is to exempt it from rule 9.
+- **What if a wider path would cut off a bed or other furniture where it stands now?** The width is
+  refused with 422 `unusable_room` and the `clashes`, as a new room is, since rule 3 has to hold and
+  no piece may move. The roommates make way first, and then staff send it again. That goes for a
+  room that nobody lives in too. The other choice is to set it anyway, and let the plan break rule 3
+  until a batch mends it.
 
 ## Rules that must always hold
 1. No two pieces in our plan occupy the same space, and none sticks through a wall or the ceiling.
@@ -17,8 +18,8 @@
 5. Nobody else can remove my belongings.
 6. A move of mine is never undone by a roommate who hadn't seen it.
 7. Only my roommates and housing staff can see our room, and only roommates can rearrange it.
-8. Housing's furniture can be moved but not removed, and what's built in can't be moved. A room's
-   grid, and a piece's design and owner, never change.
+8. Housing's furniture can be moved but not removed, and what's built in can't be moved. A piece's design
+   and owner never change, and nor does a room's grid, apart from its path width.
 9. New furniture never counts as reached through a piece that's solid from the floor up and at least
    as tall as it. A piece that's on another is as tall as its top is high.
 10. While I live in the room, nobody else can make my alternative disappear, except by putting all
@@ -26,6 +27,8 @@
 11. In our plan, a piece that's on another lies wholly on its top, and no bed is raised more than
     its design allows.
 12. When I place or swap a piece, what it supports comes along in the same spot, or neither moves.
+13. Only housing staff can change our room's path width.
+14. Changing the path width never moves, adds or removes a piece.
 
 ## Other rules that a user would notice
 - Only the end of a batch has to be usable. Its moves are made in order, on the latest plan.
@@ -47,7 +50,8 @@
 - Clear spaces may overlap each other, the door's space and the paths.
 - A door that opens inward keeps a whole square clear, and one that opens outward a strip one cell
   deep. A closet's or a bathroom's door is a built-in piece of furniture with a clear space.
-- A stored room whose door swings through the opposite wall stays in use.
+- A stored room whose door swings through the opposite wall stays in use, and its path width can
+  be changed.
 - A person can't step over anything, so rugs are left out of a plan.
 - A person has to stand right against any side of a bed. For other furniture they stand at its
   front, or at the clear space in front of it, which is how they get to a desk beneath a raised bed.
@@ -55,6 +59,9 @@
   whole request is 400. Stored rooms and alternatives that have such a piece still work as before.
 - An older alternative may still bring in furniture that would now be refused, and rule 9 doesn't
   cover that piece.
+- New furniture may not stand on an older piece that's walled in. That support is `unreachable`
+  unless a person can get to it with no piece in between that's solid from the floor up to the top
+  of the new one.
 - To reach a piece, a person faces as much of its side as they're wide, or all of a shorter side.
 - Built-in pieces are blamed for cutting off a walk only if moving the others wouldn't help. Nothing
   is blamed if the piece faces a wall, or itself cuts off the way to its front.
