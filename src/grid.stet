@@ -89,6 +89,12 @@ pub fn Grid.door_space(self) -> Space {
   Space { area: @doorway(depth), low: 0, high: @door.height_cm }
 }
 
+// The same grid with another path width, or none if that's wider than the door or the room.
+pub fn Grid.with_path_width(self, path_width: Length) -> Grid? {
+  if path_width > @door.width or path_width > @width or path_width > @depth { return none }
+  Grid { ..self, path_width }
+}
+
 // This isn't in Grid's `where`, which would make an older room that breaks it unreadable.
 pub fn Grid.door_clears_walls(self) -> Bool {
   claim result == every x: Int, y: Int, z: Int {

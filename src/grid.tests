@@ -11,3 +11,14 @@ test "the door's space lies against whichever wall it's on" {
   expect Grid { ..double, door: Door { ..double.door, wall } }.door_space()
     == Space { area, low: 0, high: 200 }
 }
+
+test "a path may be as wide as the door and the room, and no wider" {
+  (grid, widest) = each(
+    (double, 8),
+    (Grid { ..double, depth: 7 }, 7),
+    (Grid { ..double, width: 7, door: Door { ..double.door, wall: :west } }, 7),
+  )
+
+  expect grid.with_path_width(widest) == Grid { ..grid, path_width: widest }
+  expect grid.with_path_width(widest + 1) is none
+}

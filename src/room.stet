@@ -1,6 +1,7 @@
 // One dorm room: who lives in it, their shared plan, and how a batch of moves is merged into it.
 import server/store
 import ./clash { Clash }
+import ./grid { Length }
 import ./moves { Move, Mover }
 import ./piece { NewDesign, Pieces, Position }
 import ./plan { Plan }
@@ -14,7 +15,7 @@ pub type Room {
   pub readonly name: RoomName,
   pub readonly roommates: Map<Text, Text> = Map(),  // Each one's name, by their member id.
   pub readonly plan: Plan,
-  pub readonly version: Int = 1,    // Each merged batch adds 1.
+  pub readonly version: Int = 1,    // Each merged batch adds 1, as does a new path width.
   moved_in: Map<Int, Int> = Map(),  // The version in which a roommate last placed each piece.
   last_piece_id: Int,
 }
@@ -40,6 +41,22 @@ pub fn Room.move_out(edit self, member_id: Str) { @roommates.retain((id, _) => i
 pub fn Room.new_piece_id(edit self) -> Int {
   @last_piece_id += 1
   @last_piece_id
+}
+
+pub type WidthOutcome = set | too_wide | cuts_off(List<Clash>)
+
+// No piece moves, so a width that would leave one out of reach isn't set.
+pub fn Room.set_path_width(edit self, path_width: Length) -> WidthOutcome {
+  if path_width == @plan.grid.path_width { return :set }
+  grid = @plan.grid.with_path_width(path_width) else return :too_wide
+  match plan.judge(grid, @plan.pieces) {
+    :clashing(clashes) => :cuts_off(clashes)
+    :usable(rerouted) => {
+      @version += 1
+      @plan = rerouted
+      :set
+    }
+  }
 }
 
 // `base_version` is the plan that the batch's author was looking at.

@@ -1,6 +1,6 @@
 import random
 import ./geometry { Direction }
-import ./grid { Offset }
+import ./grid { Grid, Offset }
 import ./dorm_model { Ending, Sending }
 import ./piece { Clearance, Design, NewDesign, Position }
 import ./samples { bed, dresser, owned_by, placed }
@@ -117,6 +117,33 @@ test "a room holds 64 pieces" {
 
   expect room.send("ann", 1, additions) fails BadBatch.too_many_pieces
   expect room.send("ann", 1, additions[1..]) == []
+}
+
+test "a new path width is a new version, in which no piece has moved" {
+  var room = shared_room()
+  before = copy room
+  path_width = each(1, 8)
+  expect room.set_path_width(6) == :set and room.set_path_width(9) == :too_wide and room == before
+  expect room.set_path_width(path_width) == :set
+  expect room.version == 2 and room.plan.pieces == before.plan.pieces
+  expect room.plan.grid == Grid { ..samples.double, path_width }
+  expect room.send("bo", 1, [place(3, 14, 0)]) == []
+}
+
+test "a path width that would cut off a piece isn't set" {
+  // There are 7 cells between the partition and the east wall.
+  var room = samples.room_with([placed(bed, 0, 0, :east), placed(samples.partition(33), 0, 16)])
+  before = copy room
+  expect room.set_path_width(8)
+    == :cuts_off([Clash { problem: :unreachable, piece: 1, obstructed_by: [2] }])
+  expect room == before
+  expect room.set_path_width(7) == :set
+}
+
+test "an older room whose door hits the opposite wall can have another path width" {
+  :usable(cramped) = plan.judge(Grid { ..samples.double, depth: 7 }, Map()) else panic("it's empty")
+  var room = Room("Elm 12", cramped)
+  expect room.set_path_width(7) == :set and room.plan.grid.path_width == 7
 }
 
 // Whether an adoption is merged or set aside again, it has every change that the alternative shows,
