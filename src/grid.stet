@@ -95,6 +95,14 @@ pub fn Grid.with_path_width(self, path_width: Length) -> Grid? {
   Grid { ..self, path_width }
 }
 
+// Whether the grids differ in nothing but their path width.
+pub fn Grid.matches_but_for_path(self, other: Grid) -> Bool {
+  // A new field won't compile until it's listed here.
+  Grid { cell_cm, width, depth, ceiling_cm, headroom_cm, door, path_width: _ } = other
+  (@cell_cm, @width, @depth, @ceiling_cm, @headroom_cm, @door)
+    == (cell_cm, width, depth, ceiling_cm, headroom_cm, door)
+}
+
 // This isn't in Grid's `where`, which would make an older room that breaks it unreadable.
 pub fn Grid.door_clears_walls(self) -> Bool {
   claim result == every x: Int, y: Int, z: Int {

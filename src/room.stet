@@ -79,9 +79,10 @@ pub fn keeps_belongings(was: Room, now: Room, user: Str) -> Bool {
   }
 }
 
-// Whether the grid is the same, housing's furniture is all there, and what's built in hasn't moved.
+// Whether the grid is the same but for its path width, housing's furniture is all there, and what's
+// built in hasn't moved.
 pub fn keeps_fixtures(was: Room, now: Room) -> Bool {
-  now.plan.grid == was.plan.grid and every id, piece in was.plan.pieces {
+  now.plan.grid.matches_but_for_path(was.plan.grid) and every id, piece in was.plan.pieces {
     match piece.owner {
       :building => now.plan.pieces.get(id) == piece
       :housing => now.plan.pieces.has(id)
@@ -128,6 +129,7 @@ pub spec fn has_same_plan(was: Room, now: Room) -> Bool {
 pub spec fn is_fair_change(was: Room, now: Room, user: Str) -> Bool {
   keeps_belongings(was, now, user)
     and keeps_fixtures(was, now)
+    and now.plan.grid == was.plan.grid
     and keeps_designs(was, now, user)
     and remembers_moves(was, now)
 }

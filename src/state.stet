@@ -158,6 +158,13 @@ pub State is saved_state.Stored {
 
     tx.guard_rule("only staff move someone else in or out", assigned_by_staff)
 
+    pieces_stay = all_room_edits(before, after, (was, now) => {
+      now.plan.grid.path_width == was.plan.grid.path_width or now.plan.pieces == was.plan.pieces
+    })
+
+    kept_pieces = tx.keeps_rule("a new path width leaves the pieces alone", pieces_stay)
+    proved require kept_pieces
+
     arranged_by_roommates = all_room_edits(before, after, (was_room, now_room) => {
       was_room.roommates.has(user) or now_room.plan.pieces == was_room.plan.pieces
     })
@@ -179,6 +186,13 @@ pub State is saved_state.Stored {
     fixtures_stay = all_room_edits(before, after, (was, now) => room.keeps_fixtures(was, now))
     kept_fixtures = tx.keeps_rule("a room keeps what housing supplied", fixtures_stay)
     proved require kept_fixtures
+
+    widths_by_staff = is_staff or all_room_edits(before, after, (was, now) => {
+      now.plan.grid.path_width == was.plan.grid.path_width
+    })
+
+    kept_widths = tx.keeps_rule("only staff change a room's path width", widths_by_staff)
+    proved require kept_widths
 
     designs_stay = all_room_edits(before, after, (was, now) => room.keeps_designs(was, now, user))
     kept_designs =

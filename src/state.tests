@@ -1,6 +1,6 @@
 // These tests break each rule in `State.rules` on purpose. The routes never do, so nothing else
 // would notice if a rule were weakened or removed.
-import ./grid { Grid }
+import ./grid { Door, Grid }
 import ./moves { Move }
 import ./piece { Clearance, Design, Piece, Position }
 import ./plan
@@ -130,16 +130,55 @@ test "nobody removes, takes over or shrinks another roommate's belongings" {
   expect broken_by_saving("bo", changed) == "nobody removes another roommate's belongings"
 }
 
-test "the grid never changes, what's built in doesn't move, and housing's furniture stays" {
+test "a roommate can't change the grid, move what's built in or remove housing's furniture" {
   expect broken_by_saving("ann", after_batch([:place(2, Position { x: 31, y: 1 })])) is none
   changed = each(
-    room_of(["ann", "bo"], grid: Grid { ..samples.double, path_width: 5 }),
+    room_of(["ann", "bo"], grid: Grid { ..samples.double, ceiling_cm: 261 }),
     with_piece(1, placed(partition(2), 11, 0)),
     room_of(["ann", "bo"], []),
     room_of(["ann", "bo"], first_pieces()[..1]),
   )
 
   expect broken_by_saving("ann", changed) == "a room keeps what housing supplied"
+}
+
+fn narrowed(take room: Room) -> Room {
+  var changed = room
+  expect changed.set_path_width(5) == :set
+  changed
+}
+
+test "only staff change a room's path width" {
+  expect broken_by_saving("housing", narrowed(first_room())) is none
+  expect broken_by_saving(each("ann", "cy"), narrowed(first_room()))
+    == "only staff change a room's path width"
+}
+
+test "not even staff change anything else in a grid" {
+  grid = each(
+    Grid { ..samples.double, cell_cm: 11 },
+    Grid { ..samples.double, width: 41 },
+    Grid { ..samples.double, depth: 31 },
+    Grid { ..samples.double, ceiling_cm: 261 },
+    Grid { ..samples.double, headroom_cm: 191 },
+    Grid { ..samples.double, door: Door { ..samples.double.door, offset: 17 } },
+  )
+
+  expect broken_by_saving("housing", narrowed(room_of(["ann", "bo"], grid: grid)))
+    == "a room keeps what housing supplied"
+}
+
+test "a new path width moves, adds and removes no piece" {
+  changed = narrowed(
+    each(
+      after_batch([:place(2, Position { x: 31, y: 1 })]),
+      after_batch([:add(4, owned_by("ann", placed(dresser, 16, 0)))]),
+      after_batch([:remove(3)]),
+    )
+  )
+
+  expect broken_by_saving(each("ann", "housing"), changed)
+    == "a new path width leaves the pieces alone"
 }
 
 test "a piece keeps its design and its owner, and a new one belongs to whoever added it" {
