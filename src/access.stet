@@ -78,6 +78,12 @@ pub fn room_to_arrange(state: State, tx: Tx, room_id: Str) -> Room {
   found
 }
 
+// Only staff say how wide a room's paths have to be.
+pub fn room_to_set_path_width(state: State, tx: Tx, room_id: Str) -> Room {
+  if not is_staff(tx.role) { fail error.forbidden() }
+  room(state, writer_for(state, tx, room_id))
+}
+
 pub fn alternative(state: State, viewer: Viewer, id: Str) -> Alternative {
   stored = error.found(state.alternatives.get((viewer.reader.owner, id)))
   error.found(stored.read(viewer.reader))

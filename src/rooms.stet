@@ -5,7 +5,7 @@ import server/http { Created, Reply, Request, Response, SignedIn, Staff }
 import server/private_rows { Private }
 import server/verbs { Verbs }
 import ./access
-import ./grid { Grid }
+import ./grid { Grid, Length }
 import ./piece { NewDesign, Piece, Pieces, Position }
 import ./plan
 import ./room { Room, RoomName }
@@ -18,6 +18,7 @@ pub fn add_routes(edit router: http.Router<Text>) {
   router.read("GET /rooms", list)
   router.read("GET /rooms/:room_id", show)
   router.write("DELETE /rooms/:room_id", delete)
+  router.write("PUT /rooms/:room_id/path_width", set_path_width)
   router.write("PUT /rooms/:room_id/roommates/:name", move_in)
   router.write("DELETE /rooms/:room_id/roommates/:name", move_out)
 }
@@ -56,8 +57,7 @@ fn NewRoom.pieces(self) -> Pieces {
 
 data UnusableRoom is Json { error: Text, message: Text, clashes: List<ClashView> }
 
-fn refuse_room(clashes: List<ClashView>) -> Response {
-  message = "the room has to be usable as it's supplied"
+fn refuse_room(message: Str, clashes: List<ClashView>) -> Response {
   http.json(422, json.encode(UnusableRoom { error: "unusable_room", message, clashes }))
 }
 
@@ -73,7 +73,10 @@ fn create(staff: Staff<Text>, request: Request, new: NewRoom) -> Response {
 
   room = match plan.judge(new.grid, pieces) {
     :usable(first_plan) => Room(new.name, first_plan)
-    :clashing(clashes) => return refuse_room(views.clash_views(clashes, pieces))
+    :clashing(clashes) => {
+      shown = views.clash_views(clashes, pieces)
+      return refuse_room("the room has to be usable as it's supplied", shown)
+    }
   }
 
   database.write(request, staff, (state, tx) => {
@@ -115,6 +118,29 @@ fn delete(staff: Staff<Text>, request: Request, room_id: Str) -> Response {
 
     state.rooms.remove(room_id)
     http.empty(204)
+  })
+}
+
+data NewPathWidth is Json { path_width: Length }
+
+fn set_path_width(
+  staff: Staff<Text>,
+  request: Request,
+  room_id: Str,
+  new: NewPathWidth,
+) -> Response {
+  database.write(request, staff, (state, tx) => {
+    var room = access.room_to_set_path_width(state, tx, room_id)
+    match room.set_path_width(new.path_width) {
+      :set => state.save_room(room_id, room)
+      :too_wide => fail error.bad_request("the path can't be wider than the door or the room")
+      :cuts_off(clashes) => {
+        shown = views.clash_views(clashes, room.plan.pieces)
+        return refuse_room("a path of that width wouldn't reach every piece", shown)
+      }
+    }
+
+    http.json_of(200, views.room_view(room_id, room))
   })
 }
 
