@@ -2,7 +2,7 @@
 // It keeps every version of the plan, and an alternative is just the plans before and after.
 import random
 import ./clash { Clash }
-import ./grid { Grid }
+import ./grid { Grid, Length }
 import ./model
 import ./moves { Move }
 import ./piece { Design, Owner, Pieces, Position }
@@ -22,10 +22,12 @@ pub data Model {
 }
 
 pub data Sending { author: Text, base_version: Int, adopting: Kept?, moves: List<Move> }
-pub type Step = send(Sending) | move_out(Text) | move_in(Text)
+pub type Step = send(Sending) | move_out(Text) | move_in(Text) | set_path_width(Length)
 
 // A refusal has its error's code, and the clashes are as `summary` gives them.
 pub type Ending = merged | set_aside(Pieces, List<Text>) | refused(Text)
+
+pub type WidthEnding = set | too_wide | cuts_off(List<Text>)
 
 type Refused { code: Text }
 
@@ -36,6 +38,21 @@ pub fn Model.move_in(edit self, name: Str) { @roommates.push_unique(name) }
 pub fn Model.move_out(edit self, name: Str) {
   @roommates.retain(each => each != name)
   @alternatives.retain(kept => kept.author != name)
+}
+
+// A new width makes a version with the same pieces. Rule 3 has to hold in that one too.
+pub fn Model.set_path_width(edit self, path_width: Length) -> WidthEnding {
+  if [@grid.door.width, @grid.width, @grid.depth].any(most => path_width > most) {
+    return :too_wide
+  }
+
+  wanted = Model { ..self, grid: Grid { ..@grid, path_width } }
+  clashes = wanted.clashes_of(@latest(), @history.size)
+  if clashes != [] { return :cuts_off(summary(clashes)) }
+
+  if path_width != @grid.path_width { @history.push(@latest()) }
+  @grid = wanted.grid
+  :set
 }
 
 pub fn Model.send(edit self, sending: Sending) -> Ending {
@@ -202,6 +219,8 @@ pub fn random_model(edit rng: random.Rng) -> Model {
 }
 
 pub fn Model.random_step(self, edit rng: random.Rng) -> Step {
+  if rng.below(8) == 0 { return :set_path_width(1 + rng.below(@grid.door.width + 1)) }
+
   name = students[rng.below(students.size)]
   if not @roommates.has(name) and rng.below(4) == 0 { return :move_in(name) }
   author = rng.choice(@roommates) else return :move_in(name)

@@ -12,12 +12,12 @@ import ./alternative { Alternative }
 import ./clash { Clash }
 import ./dorm_model { Model, Sending }
 import ./geometry { Direction }
-import ./grid { Door, Grid, Offset, Swing }
+import ./grid { Door, Grid, Length, Offset, Swing }
 import ./moves { Move }
 import ./piece { Clearance, Design, Owner, Pieces, Position, Rise }
 import ./room { Batch, Clashed }
 import ./samples { bed, desk, dresser, loft_bed, microwave, partition }
-import ./views { AlternativeView, OwnerView, PieceView, RoomView }
+import ./views { AlternativeView, ClashView, OwnerView, PieceView, RoomView }
 
 const staff_account: [Str] = ["STAFF_NAME=housing", "STAFF_PASSWORD=housing password"]
 
@@ -1277,11 +1277,27 @@ fn Model.send_to_both(
       ids.push(shown.id)
       @expect_shown(shown.pieces, pieces)
       expect shown.version == @history.size
-      expect clashes == dorm_model.summary(shown.clashes.map(view => Clash {
-        problem: view.problem,
-        piece: view.piece?.id,
-        obstructed_by: view.obstructed_by.map(label => label.id),
-      }))
+      expect clashes == summary_of(shown.clashes)
+    }
+  }
+}
+
+fn summary_of(shown: [ClashView]) -> List<Text> {
+  dorm_model.summary(shown.map(view => Clash {
+    problem: view.problem,
+    piece: view.piece?.id,
+    obstructed_by: view.obstructed_by.map(label => label.id),
+  }))
+}
+
+fn Model.set_width_in_both(edit self, staff: TestClient, path: Str, path_width: Length) {
+  reply = staff.put("{path}/path_width", json.object().put("path_width", path_width).finish())
+  match @set_path_width(path_width) {
+    :set => expect reply.status() == 200 and reply.body == staff.get(path).body
+    :too_wide => expect reply.status() == 400
+    :cuts_off(clashes) => {
+      expect_unprocessable(reply, "unusable_room")
+      expect clashes == summary_of(json.decode<List<ClashView>>(reply.json_at("clashes")))
     }
   }
 }
@@ -1301,9 +1317,10 @@ test "the server agrees with a plain model of a room, across crashes" (seed: u32
       expect staff.put("{path}/roommates/{name}", "").status() == 204
     }
 
-    for _ in 0..40 {
+    for _ in 0..46 {
       match model.random_step(edit rng) {
         :send(sending) => model.send_to_both(clients[sending.author], path, sending, edit ids)
+        :set_path_width(path_width) => model.set_width_in_both(staff, path, path_width)
         :move_in(name) => {
           expect staff.put("{path}/roommates/{name}", "").status() == 204
           model.move_in(name)

@@ -199,9 +199,18 @@ test "batches are merged and adopted as by a plain model that keeps every versio
   var room = Room("Elm 12", first_plan)
   for name in model.roommates { expect room.move_in(name, name) }
 
-  for _ in 0..40 {
+  for _ in 0..46 {
     match model.random_step(edit rng) {
       :send(sending) => expect room.send_modeled(sending) == model.send(sending)
+      :set_path_width(path_width) => {
+        ending: dorm_model.WidthEnding = match room.set_path_width(path_width) {
+          :set => :set
+          :too_wide => :too_wide
+          :cuts_off(clashes) => :cuts_off(dorm_model.summary(clashes))
+        }
+
+        expect ending == model.set_path_width(path_width)
+      }
       :move_in(name) => {
         expect room.move_in(name, name)
         model.move_in(name)
@@ -213,5 +222,6 @@ test "batches are merged and adopted as by a plain model that keeps every versio
     }
 
     expect room.plan.pieces == model.latest() and room.version == model.history.size
+    expect room.plan.grid == model.grid
   }
 }
