@@ -1,6 +1,6 @@
 // Sends the built server the largest room and the costliest batch that its limits allow, and then
 // kills it to see that they were saved. Then one student tries to fill its memory, and carries
-// the most that a batch can.
+// the most that a batch can. Last, staff send the costliest path width.
 import exec
 import json { Json }
 import settings
@@ -71,6 +71,8 @@ data Alternative is Json { id: Text, clashes: List<Clash> }
 data SetAside is Json { alternative: Alternative }
 data Room is Json { version: Int, pieces: List<Piece> }
 data Merged is Json { room: Room }
+data PathWidth is Json { path_width: Int }
+data Unusable is Json { clashes: List<Clash> }
 
 // A built-in wall makes a corridor, one cell wide, along the north wall.
 fn largest_room() -> NewRoom {
@@ -173,6 +175,29 @@ fn carry_the_most(staff: web.Client, ann: web.Client) {
   }
 }
 
+// The boxes stand on alternate sides of a corridor that's three cells wide, so a person of that
+// width is cut off from each by all of those in front of it.
+fn widen_the_most(staff: web.Client) {
+  var new = largest_room()
+  new.grid.door.width = 3
+  new.built_in[0].at.y = 3
+  for i, edit box in new.furniture { box.at = Position { x: i, y: i % 2 * 2, facing: "east" } }
+
+  room = staff.post_json<Known>("/rooms", json.encode(new)).id
+  began = Clock.monotonic()
+  sent = staff.send("/rooms/{room}/path_width", web.Request {
+    method: "PUT",
+    body: :json(json.encode(PathWidth { path_width: 3 })),
+  })
+
+  Console.print("the costliest path width took {Clock.monotonic() - began}")
+  :response(refused) = sent else panic("the path width got no reply")
+  clashes = json.decode<Unusable>(refused.full_body()).clashes
+  if clashes.map(clash => clash.obstructed_by.size) != List.filled_by(62, i => 62 - i) {
+    panic("the wrong boxes are blamed for the path width")
+  }
+}
+
 fn main() {
   var server = start()
   (staff, ann) = (signed_in("/login", "housing"), signed_in("/join", "ann"))
@@ -206,6 +231,7 @@ fn main() {
 
   flood_with_keys(staff, ann, room)
   carry_the_most(staff, ann)
+  widen_the_most(staff)
 
   // On Windows, :term is a kill.
   stopped = exec.stop(server, :term, 10s)
