@@ -1,7 +1,7 @@
 // One dorm room: who lives in it, their shared plan, and how a batch of moves is merged into it.
 import server/store
 import ./clash { Clash }
-import ./grid { Length }
+import ./grid { Grid, Length }
 import ./moves { Move, Mover }
 import ./piece { NewDesign, Pieces, Position }
 import ./plan { Plan }
@@ -47,6 +47,26 @@ pub type WidthOutcome = set | too_wide | cuts_off(List<Clash>)
 
 // No piece moves, so a width that would leave one out of reach isn't set.
 pub fn Room.set_path_width(edit self, path_width: Length) -> WidthOutcome {
+  // The pieces stay where they are, and none counts as moved.
+  claim identical(@plan.pieces, old @plan.pieces) and identical(@moved_in, old @moved_in)
+  claim identical(@roommates, old @roommates) and @plan.grid.matches_but_for_path(old @plan.grid)
+
+  claim if result is :set and path_width != old @plan.grid.path_width {
+    @plan.grid.path_width == path_width and @version == old @version + 1
+  } else {
+    identical(self, old self)
+  }
+
+  // A width is refused just when there's cause.
+  spec was = old @plan
+  claim if path_width <= min(was.grid.door.width, min(was.grid.width, was.grid.depth)) {
+    result is not :too_wide
+      and (result is :set) == plan.is_usable(Grid { ..was.grid, path_width }, was.pieces)
+  } else {
+    result is :too_wide
+  }
+
+  proof plan.every_plan_is_usable(@plan)
   if path_width == @plan.grid.path_width { return :set }
   grid = @plan.grid.with_path_width(path_width) else return :too_wide
   match plan.judge(grid, @plan.pieces) {

@@ -209,6 +209,7 @@ test "batches are merged and adopted as by a plain model that keeps every versio
           :cuts_off(clashes) => :cuts_off(dorm_model.summary(clashes))
         }
 
+        if path_width <= model.grid.path_width { expect ending == :set }  // Narrowing always works.
         expect ending == model.set_path_width(path_width)
       }
       :move_in(name) => {
