@@ -60,6 +60,9 @@ curl -s $ROOM/batches -H "$ANN" --json '{
   "moves": [{"type": "place", "piece": 3, "at": {"x": 31, "y": 0, "lift_cm": 120}},
             {"type": "place", "piece": 4, "at": {"x": 35, "y": 12, "facing": "west"}}]
 }' | field "['room']['pieces'][4]['at']"
+
+# Staff learn that Ann uses crutches, and widen the paths to 70 cm.
+curl -s -X PUT $ROOM/path_width -H "$STAFF" --json '{"path_width": 7}' | field "['grid']['path_width']"
 ```
 
 ## Routes
@@ -70,6 +73,7 @@ curl -s $ROOM/batches -H "$ANN" --json '{
 | `POST /logout`, `DELETE /me` | signed in | Ends the session, or deletes the account. That takes `password` unless the login was recent |
 | `POST /rooms` | staff | Takes `name`, `grid`, and lists of `built_in` pieces and `furniture`. It's 422, with `clashes`, if the room isn't usable |
 | `DELETE /rooms/:room` | staff | Deletes a room that nobody lives in |
+| `PUT /rooms/:room/path_width` | staff | Takes `path_width`, and returns the room. It's 422, with `clashes`, if a path that wide wouldn't reach every piece |
 | `PUT`, `DELETE /rooms/:room/roommates/:name` | staff | Moves a student in or out |
 | `GET /rooms?from=&limit=` | signed in | Lists your rooms, or for staff all of them. Pass `next` as `from` |
 | `GET /rooms/:room` | roommates, staff | The shared plan: its `version`, and each piece with a `route` from the door |
@@ -88,6 +92,13 @@ north-west corner. A person is a square of `path_width` cells, `headroom_cm` tal
 in the doorway. The door's `offset` counts from the west or north end of its `wall`. It has a
 `height_cm` (200), and `opens` `inward` (the default) or `outward`. To open inward, it can't be
 wider than the room is across.
+
+**Changing the path width.** It's the one part of a grid that can change. As in a new room, it's at
+least 1 and no wider than the door or the room, or else the request is 400. A change adds 1 to the
+plan's `version` and finds each `route` afresh, and later batches and adoptions go by it. No piece
+moves or counts as moved, and alternatives show what they did before. Setting the width that the
+room already has changes nothing. Nor does a width that would leave a piece `unreachable`, which is
+422 `unusable_room`. Its `clashes` name what's in the way, for the roommates to move first.
 
 **A piece** is a `design` and a position, `at`. That's its north-west cell once it's turned, and
 where its front is `facing`: `south` (the default), `west`, `north` or `east`. It may also have a
@@ -170,10 +181,10 @@ point, and share no geometry with the code.
 - **7.** Only roommates change a room's pieces. A handler can only read a stored room for its
   roommates and for staff, and asking for anyone else gives the same 404 whether or not the room
   exists. That trusts sign-in and the store. Moving someone out leaves them no longer a roommate.
-- **8.** No route changes a room's grid, moves what's built in or removes
-  housing's furniture, short of deleting a room that nobody lives in. None changes a piece's design
-  or owner, or adds a piece to a room in another's name. That a new piece doesn't take the id of one
-  in the plan is checked on every call.
+- **8.** No route changes anything in a room's grid but its path width, moves what's built in or
+  removes housing's furniture, short of deleting a room that nobody lives in. None changes a piece's
+  design or owner, or adds a piece to a room in another's name. That a new piece doesn't take the id
+  of one in the plan is checked on every call.
 - **9.** If furniture has a design that's accepted today, then in any shared plan no piece that's
   solid from the floor up and at least as tall stands between its front and the end of its route.
   If it's on another piece, that goes for the support's front, and their two heights together.
@@ -184,6 +195,11 @@ point, and share no geometry with the code.
 - **12.** Right after a batch's place or swap, each other piece that the moved one supported is over
   the same cells of its top, and the same way around. It stays there until a later move names it or
   its support. Carrying refuses a batch only if that spot would be past cell 99.
+- **13 and 14.** No route changes a room's path width for anyone but staff, which trusts sign-in.
+  None moves, adds or removes a piece as it does so, or makes one count as moved.
+- **On a new path width.** It's set just when it's no wider than the door or the room, and the plan
+  keeps rules 1 to 3 and 9 with it. That adds 1 to the version. Any other width, or the one that the
+  room already has, leaves the room as it was.
 
 Each of those about what no route does is also checked at every save, as is who changes the pieces.
 
@@ -196,7 +212,10 @@ design that's accepted today, and that an alternative is by whoever sent it.
 - What the handlers do around a merge: passing it the request's moves and base version, after an
   adopted alternative's, keeping alternatives, dropping those that are withdrawn or used up, and
   writing the JSON. The whole server is compared with a plain model of a room, in which students
-  send and adopt batches and move out and back in, and the server crashes.
+  send and adopt batches and move out and back in, staff change the path width, and the server
+  crashes.
+- What the handler does around a new path width: passing on the request's, saving the room, leaving
+  its alternatives alone and choosing the status. Also that a narrower path is never refused.
 - That a request's `place` is the kind of move that carries, and that a new room refuses `on` and
   answers `too_high`.
 - That a design is refused just when it should be, and that stored ones like it still work.
