@@ -153,55 +153,62 @@ alternatives. A batch has up to 256 moves.
 
 ## How we know that it works
 
-The numbers are those of the rules in NOTES.md. The claims for 1 to 3 describe the room point by
-point, and share no geometry with the code.
+The numbers are those of the rules in NOTES.md. The proofs trust sign-in and the store.
 
 **Proved**
 - **1 and 2.** In a shared plan, no two pieces occupy the same space, and none sticks out of the
   room. No piece stands in a clear space or in the door's space, and no piece's clear space goes
-  through a wall or the ceiling. That includes working out where those lie for each way of facing,
-  and how high they are when a piece is raised or on another.
-- **3.** A route in a shared plan starts in the door's opening, and a person on it hits nothing. It
-  ends squarely against a side of a bed, and never just at its corner. For other furniture it ends
-  squarely in front, on the clear space there or right next to it, however high up that space is.
-  A piece that's on another has its support's route. The search finds a route whenever there's one
-  that keeps rule 9. That what it finds is such a route is checked on every call, by a proved judge.
+  through a wall or the ceiling. That holds for each way of facing, and for pieces that are raised
+  or on another.
+- **3.** In a shared plan, every bed and all other furniture has a route. It starts in the door's
+  opening, and a person on it hits nothing. It ends squarely against a side of a bed, and never just
+  at its corner. For other furniture it ends squarely in front, on the clear space there or right
+  next to it. It doesn't matter how high up the bed or that space is. A piece that's on another has
+  its support's route. Each route that the search finds is checked on every call, by a proved judge.
 - **4.** A merge makes the shared plan just what the moves ask for, or leaves it as it was. A swap
-  still stands at the end, unless a later move names one of its pieces or what that's on, or one
-  was missing, which holds back the whole batch. A batch that's allowed and within the limits is
-  merged just when no piece is missing or unsupported, it undoes no unseen move, and the result
-  keeps rules 1 to 3 and 9. Otherwise the merge gives the plan that was asked for, with at least one
-  clash.
-- **4, on adoption.** The moves that are stored with an alternative put each piece that it changed
-  where it shows it, on any later plan, and leave the others alone. If a piece that they move has
-  been removed, the adoption is refused.
-- **5.** No route removes, takes over or reshapes a piece that belongs to another current roommate.
+  moves both pieces or neither, and stands unless a later move names one of them or what it's on.
+  A batch is merged only if no piece is missing or unsupported, it undoes no unseen move, and the
+  result keeps rules 1 to 3. One that's set aside comes with the plan that it asked for, and at
+  least one clash.
+- **4, on adoption.** An alternative's moves put each piece that it changed where it shows it, on
+  any later plan, and leave the others alone. If a piece that they move has been removed, the
+  adoption is refused.
+- **5.** No request removes, takes over or reshapes a piece that belongs to another current
+  roommate.
 - **6.** A merge never moves or removes a piece that has been moved since the batch's base version,
-  and no route changes a plan without noting that. It takes the client's word for what they saw.
-- **7.** Only roommates change a room's pieces. A handler can only read a stored room for its
-  roommates and for staff, and asking for anyone else gives the same 404 whether or not the room
-  exists. That trusts sign-in and the store. Moving someone out leaves them no longer a roommate.
-- **8.** No route changes anything in a room's grid but its path width, moves what's built in or
+  and no request moves a piece without recording when. It takes the client's word for what they saw.
+- **7.** Only roommates change a room's pieces. A stored room is read only for its roommates and for
+  staff, and anyone else gets the same 404 whether or not it exists. Moving someone out leaves them
+  no longer a roommate.
+- **8.** No request changes anything in a room's grid but its path width, moves what's built in or
   removes housing's furniture, short of deleting a room that nobody lives in. None changes a piece's
   design or owner, or adds a piece to a room in another's name. That a new piece doesn't take the id
   of one in the plan is checked on every call.
-- **9.** If furniture has a design that's accepted today, then in any shared plan no piece that's
-  solid from the floor up and at least as tall stands between its front and the end of its route.
-  If it's on another piece, that goes for the support's front, and their two heights together.
-- **10.** No route changes an alternative of someone else who still lives in the room, or removes it
-  unless the plan then has each piece that it moved where it shows it, and none that it removed.
+- **9.** In a shared plan, furniture with a design that's accepted today is never reached through a
+  piece that's solid from the floor up and at least as tall. If it's on another piece, that goes for
+  the way to the support's front, and their two heights together. It may still be reached across a
+  lower piece, or through a taller one on legs, however short those are.
+- **10.** No request changes an alternative of someone else who still lives in the room. None removes
+  it, unless every change that it shows is then in the plan.
 - **11.** In a shared plan, a piece that's on another has all of its cells on that one's top, and
-  both are furniture. Only a bed with legs is raised, and by no more than its design allows.
-- **12.** Right after a batch's place or swap, each other piece that the moved one supported is over
-  the same cells of its top, and the same way around. It stays there until a later move names it or
-  its support. Carrying refuses a batch only if that spot would be past cell 99.
-- **13 and 14.** No route changes a room's path width for anyone but staff, which trusts sign-in.
-  None moves, adds or removes a piece as it does so, or makes one count as moved.
-- **On a new path width.** It's set just when it's no wider than the door or the room, and the plan
-  keeps rules 1 to 3 and 9 with it. That adds 1 to the version. Any other width, or the one that the
+  both are furniture. Only a bed with legs has a `lift_cm`, and no more than its design allows.
+- **12.** After a batch's place or swap, each other piece that the moved one supported is over the
+  same cells of its top, and the same way around. It stays there until a later move names it or its
+  support. Carrying refuses a batch only if that spot would be past cell 99. This doesn't cover an
+  adopted alternative's moves, which carry nothing.
+- **13 and 14.** No request changes a room's path width for anyone but staff. None moves, adds or
+  removes a piece as it does so, or makes one count as moved.
+- **On a new path width.** It's set only if it's no wider than the door or the room, and the plan
+  keeps rules 1 to 3 with it. That adds 1 to the version. A width that's refused, or the one that the
   room already has, leaves the room as it was.
 
-Each of those about what no route does is also checked at every save, as is who changes the pieces.
+Each of those about what no request does is also checked at every save, as is who changes the
+pieces.
+
+**Partly proved:** that nothing good is refused. It's proved that the search misses no route, and
+that an allowed batch or path width goes in if it's within the limits and meets the conditions
+above. But those proofs take one check on trust, the one that keeps new furniture off an older piece
+that's walled in. That it refuses nothing else is only tested.
 
 **Only checked at every save:** that only staff add or delete a room, or move someone else in or
 out, that a new room's door doesn't swing through the opposite wall, that a new piece has a
@@ -218,8 +225,10 @@ design that's accepted today, and that an alternative is by whoever sent it.
   its alternatives alone and choosing the status. Also that a narrower path is never refused.
 - That a request's `place` is the kind of move that carries, and that a new room refuses `on` and
   answers `too_high`.
+- Finding the student whom staff move in or out by name, and moving out someone who has deleted
+  their account.
 - That a design is refused just when it should be, and that stored ones like it still work.
-- That an outsider can't tell from any route's reply, including the list of rooms, what someone has
-  brought.
+- That an outsider can't tell from any reply, including the list of rooms, what someone has
+  brought, and that someone who has moved out can't see the room by repeating a request.
 - That the replies which are kept for one student's retries are limited in number and size.
-- Races, disk faults, retries, strangers' requests the largest room and the largest load.
+- Races, disk faults, retries, strangers' requests, the largest room and the largest load.
