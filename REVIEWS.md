@@ -53,3 +53,53 @@ Positions are in the room of the path width ticket's cases.
    only two other reasons for that answer.
 10. **One roommate can use up all 64 pieces.** The others then get 409 for anything that they add,
     and neither they nor staff can remove those pieces while she lives there.
+
+## 2027-01-07, at cc5a817
+
+The code is as it was at the review above, so this one looked elsewhere. Its bug with email
+addresses is still there.
+
+**Tried,** on the built server:
+- Rooms, alternatives and retries saved by the builds at d0806f7, c4bc51d and f4d134a, and then
+  stacking on the older pieces that only those first two accept.
+- 120 accounts deleted while their batches and moves in were under way, half of them with a kill.
+  Retries after a change of room, a new login and a restart.
+- About 160 names, with each ASCII punctuation mark and in several scripts, moved in and out.
+- 3,000 rooms with 18,000 alternatives (a restart takes 0.2 s), eight costly batches (0.2 s at most),
+  100 of one at once, full memory, SIGTERM while busy, and a data folder that's linked or replaced.
+
+### Bug: a clash blames a piece that needn't move, even one that's built in
+It's minor. It takes an older piece that's walled in, and the batch is rightly set aside.
+
+**Input.** With the build at c4bc51d, staff supply the grid of the path width ticket's cases, and:
+- piece 1, a built-in radiator (`obstacle`, 8 by 1, 40 cm) at (0, 9)
+- piece 2, a dresser (8 by 5, 80 cm, clear front 6 from 200 to 240 cm) at (0, 0)
+- piece 3, a wardrobe (3 by 8, 190 cm) at (0, 5), facing east
+
+Start today's build on that data. Ann adds a microwave (5 by 3, 30 cm) at (1, 0) on 2.
+
+**Right answer.** An alternative in which the dresser is `unreachable`, obstructed by the wardrobe
+alone. Moving just that opens a way: adopting the alternative with a move that places 3 at (30, 0)
+is merged. README.md names several pieces that all have to go only "if no single piece would", and
+NOTES.md says that built-in pieces are blamed "only if moving the others wouldn't help".
+
+**What it did.** The dresser is obstructed by the radiator and the wardrobe. That tells Ann that the
+radiator has to go, so that her plan can't be mended. With a movable chest (8 by 2, 40 cm) in the
+radiator's place, the chest is wrongly named too.
+
+### For the owner to decide
+I saw each of these, and don't count them as bugs. They're in an empty room with that same grid.
+
+1. **Furniture on a long support can be sealed in.** Add a bench (30 by 5, 40 cm) at (0, 0), and a
+   fridge (5 by 5, 85 cm, clear front 5) on it at (0, 0). Close that corner with wardrobes of 200 cm:
+   5 by 5 at (5, 5) facing east, and 10 by 5 at (0, 10). It's merged, and the fridge's route ends at
+   (18, 5), beyond them. On the floor it's `unreachable`. That follows rule 3, but isn't what a
+   reader of rule 9 would expect.
+2. **A loft's ladder can be sealed in.** Add a bed (9 by 20, 175 cm, `raised_cm` 150, clear front 5
+   for its ladder) at (0, 0), and wardrobes of 200 cm: 5 by 5 at (9, 20) facing east, and 14 by 5 at
+   (0, 25). It's merged, since any side of a bed will do, though nobody can get to the ladder.
+3. **A staff account can't be shut out.** A restart with a new `STAFF_PASSWORD` leaves the old one in
+   force, and logs no warning. After one with a new `STAFF_NAME`, the old account is still staff. No
+   route changes anyone's password, or removes someone else's account.
+4. **Moving a student out of the wrong room is 204,** so staff aren't told that she still lives in
+   her own. It also ends her kept replies, as in item 9 above.
