@@ -23,14 +23,13 @@ const staff_account: [Str] = ["STAFF_NAME=housing", "STAFF_PASSWORD=housing pass
 
 fn with_server(scenario: fn()) { scenarios.run(main, settings: staff_account, scenario) }
 
-fn sign_up(name: Str) -> TestClient {
-  as_user(name).with_login(anonymous().post("/join", "name={name}&password={name}+password", :form))
+fn send_password(path: Str, name: Str) -> Reply {
+  anonymous()
+    .post(path, json.object().put("name", name).put("password", "{name} password").finish())
 }
 
-fn log_in(name: Str) -> TestClient {
-  as_user(name)
-    .with_login(anonymous().post("/login", "name={name}&password={name}+password", :form))
-}
+fn sign_up(name: Str) -> TestClient { as_user(name).with_login(send_password("/join", name)) }
+fn log_in(name: Str) -> TestClient { as_user(name).with_login(send_password("/login", name)) }
 
 data Supplied is json.Json { design: Design, at: Position }
 
@@ -619,6 +618,7 @@ const adjustable_bed = Design {
 }
 
 const low_dresser = Design { ..dresser, height_cm: 80, clear: Clearance { front: 5 } }
+const fridge = Design { ..low_dresser, name: "fridge", width: 5, height_cm: 85 }
 
 // Housing supplies a bed that can be raised as piece 1, a desk as 2, and dressers as 3 and 4.
 fn set_up_bedroom() -> Dorm {
@@ -827,7 +827,6 @@ test "a swap trades supports" with scenarios {
 test "removing a support removes nothing else" with scenarios {
   with_server(() => {
     dorm = set_up_bedroom()
-    fridge = Design { ..low_dresser, name: "fridge", width: 5, height_cm: 85 }
     expect dorm.send(dorm.ann, 1, [add(fridge, 10, 20)]).status() == 200
     expect dorm.send(dorm.bo, 2, [add_at(microwave, on(5, 10, 20))]).status() == 200
     expect clashes_in(dorm.send(dorm.ann, 3, [remove(5)])) == ["unsupported 6 []"]
@@ -1068,6 +1067,36 @@ test "when staff widen the path as a roommate narrows a gap, only one goes in" w
     ending = (statuses, room.grid.path_width, room.pieces[2].at.x)
     expect ending == ([200, 201], 8, 0) or ending == ([422, 200], 6, 30)
     expect room.version == 2
+  })
+}
+
+test "a student who's named by an email address is moved in and out" with scenarios {
+  with_server(() => {
+    dorm = set_up_divided_room()
+    dee = sign_up("dee@x.edu")
+    start([])
+    expect dorm.staff.put("{dorm.path}/roommates/dee@x.edu", "").status() == 204
+    expect dee.get(dorm.path).json_at("roommates") == `["ann","bo","dee@x.edu"]`
+    expect dorm.send(dee, 1, [add(fridge, 35, 0)]).status() == 200
+    expect dorm.staff.delete("{dorm.path}/roommates/DEE%40X.EDU").status() == 204
+    expect dee.get(dorm.path).status() == 404
+    expect dorm.staff.put("{dorm.path}/roommates/nobody@x.edu", "").status() == 404
+  })
+}
+
+test "anyone who can sign up can be moved in and out" with scenarios {
+  with_server(() => {
+    dorm = set_up_divided_room()
+    marked = ` !"#$%&'()*+,-.:;<=>?@[\]^_{|}~`.char_list().map(mark => "a{mark}b@x.edu")
+    for name in marked + ["hal@", "@gus", "i@n", "Ève@Uni.edu", "%40", "...", "é".repeat(32)] {
+      student = sign_up(name)
+      roommate = "{dorm.path}/roommates/{name.percent_encode()}"
+      expect dorm.staff.put(roommate, "").status() == 204 and student.get(dorm.path).status() == 200
+      expect dorm.staff.delete(roommate).status() == 204 and student.get(dorm.path).status() == 404
+    }
+
+    // No path could name these.
+    for name in ["a/b@x.edu", ".", ".."] { expect send_password("/join", name).status() == 400 }
   })
 }
 
