@@ -85,6 +85,6 @@
   in owns again whatever of theirs is still there.
 - Those who remain may remove what someone left behind, however that person came to be moved out.
 - Students sign up under any free name, and staff assign that name to a room. Nothing checks who is
-  behind it.
+  behind it, even if it's an email address.
 - A staff account can't be a roommate. A student may be assigned to more than one room.
 - Someone else's room is 404, as if it didn't exist.

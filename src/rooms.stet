@@ -2,7 +2,9 @@
 import error
 import json { Json }
 import server/http { Created, Reply, Request, Response, SignedIn, Staff }
+import server/members { Member }
 import server/private_rows { Private }
+import server/saved_state { Tx }
 import server/verbs { Verbs }
 import ./access
 import ./grid { Grid, Length }
@@ -144,10 +146,15 @@ fn set_path_width(
   })
 }
 
+// Nothing checks who is behind a name, so an email address needn't have been confirmed.
+fn member_named(tx: Tx, name: Str) -> Member {
+  tx.members.any_by_name(name) else fail error.not_found("nobody has signed up by that name")
+}
+
 fn move_in(staff: Staff<Text>, request: Request, room_id: Str, name: Str) -> Response {
   database.write(request, staff, (state, tx) => {
     var room = access.room(state, access.writer_for(state, tx, room_id))
-    member = tx.members.by_name(name) else fail error.not_found("nobody has signed up by that name")
+    member = member_named(tx, name)
     if not access.may_move_in(member) {
       fail error.conflict("a staff account can't be a roommate", code: "is_staff")
     }
@@ -163,7 +170,7 @@ fn move_in(staff: Staff<Text>, request: Request, room_id: Str, name: Str) -> Res
 
 fn move_out(staff: Staff<Text>, request: Request, room_id: Str, name: Str) -> Response {
   database.write(request, staff, (state, tx) => {
-    member = tx.members.by_name(name) else fail error.not_found("nobody has signed up by that name")
+    member = member_named(tx, name)
     state.move_out(edit tx, room_id, member.id)
     http.empty(204)
   })
