@@ -1,11 +1,14 @@
 // These tests run the real server on a simulated network, disk and clock.
 import json
 import random
+import shlex
 import tasks
 import server/access_test { Customer }
 import server/private_rows { Private }
 import server/request_search
-import server/scenarios { Reply, TestClient, anonymous, as_user, day, kill, start, wait }
+import server/scenarios {
+  Reply, TestClient, anonymous, as_user, day, kill, start, start_command, wait,
+}
 import server/two_worlds
 import server/verbs { Verbs }
 import ./alternative { Alternative }
@@ -1097,6 +1100,74 @@ test "anyone who can sign up can be moved in and out" with scenarios {
 
     // No path could name these.
     for name in ["a/b@x.edu", ".", ".."] { expect send_password("/join", name).status() == 400 }
+  })
+}
+
+// Settings stay in force for later starts, so this gives all three. An empty one isn't set.
+fn staff_settings(name: Str, replaces: Str, password: Str? = none) -> List<Text> {
+  [
+    "STAFF_NAME={name}",
+    "STAFF_PASSWORD={password else "{name} password"}",
+    "STAFF_REPLACES={replaces}",
+  ]
+}
+
+// Returns what the service said as it gave up.
+fn refused_start(settings: [Text]) -> Text {
+  kill()
+  service = start_command(shlex.join(settings))
+  expect service.wait_for_exit(1m) == 2
+  service.stderr()
+}
+
+test "a staff account that's replaced is shut out for good" with scenarios {
+  with_server(() => {
+    dorm = set_up_divided_room()
+    keyed = Dorm { ..dorm, staff: dorm.staff.with_header("idempotency-key", "key") }
+    before = keyed.set_path_width(keyed.staff, 7).body
+    replacing = staff_settings("office@x.edu", replaces: "housing")
+    for i, settings in [replacing, replacing, staff_settings("housing", replaces: "")] {
+      start(settings)
+      expect dorm.staff.get(dorm.path).status() == 401
+      expect keyed.set_path_width(keyed.staff, 7).status() == 401
+      expect send_password("/login", "housing").status() == 403
+      expect send_password("/join", "housing").status() == 409
+
+      office = log_in("office@x.edu")
+      if i == 0 { expect office.get(dorm.path).body == before }
+      expect dorm.set_path_width(office, 8).status() == 200
+      for name in ["office@x.edu", "housing"] {
+        refused = office.put("{dorm.path}/roommates/{name}", "")
+        expect refused.status() == 409 and refused.text_at("error") == "is_staff"
+      }
+
+      expect dorm.ann.get(dorm.path).status() == 200
+    }
+  })
+}
+
+test "the service doesn't start if it can't replace a staff account as it's told" with scenarios {
+  with_server(() => {
+    dorm = set_up_divided_room()
+    for (settings, why) in [
+      (staff_settings("office", replaces: "ann"), "no staff account"),
+      (staff_settings("office", replaces: "nobody"), "no staff account"),
+      (staff_settings("office", replaces: "office"), "no staff account"),
+      (staff_settings("housing", replaces: "housing"), "is taken"),
+      (staff_settings("ann", replaces: "housing"), "is taken"),
+      (staff_settings("", replaces: "housing"), "has to be set"),
+      (staff_settings("office", replaces: "housing", password: "short"), "couldn't be added"),
+      (staff_settings("office", replaces: "housing", password: ""), "couldn't be added"),
+      (staff_settings("a/b", replaces: "housing"), "couldn't be added"),
+    ] {
+      expect refused_start(settings).contains(why)
+      start(staff_settings("housing", replaces: ""))
+      expect dorm.set_path_width(dorm.staff, 6).status() == 200
+      expect dorm.ann.get(dorm.path).status() == 200
+      expect dorm.set_path_width(dorm.ann, 6).status() == 403
+    }
+
+    expect send_password("/login", "office").status() == 401
   })
 }
 
