@@ -24,6 +24,10 @@ claim never uses private_rows.read_as except [
   state.State.rules,
 ]
 
+// A staff account that has been shut out stays so, and keeps its name.
+claim never uses members.enable
+claim never uses members.set_name
+
 fn add_routes(edit router: http.Router<Text>) {
   accounts.add_routes(edit router)
 

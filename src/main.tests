@@ -7,7 +7,7 @@ import server/access_test { Customer }
 import server/private_rows { Private }
 import server/request_search
 import server/scenarios {
-  Reply, TestClient, anonymous, as_user, day, kill, start, start_command, wait,
+  Reply, TestClient, anonymous, as_user, day, kill, power_loss, start, start_command, wait,
 }
 import server/two_worlds
 import server/verbs { Verbs }
@@ -1168,6 +1168,72 @@ test "the service doesn't start if it can't replace a staff account as it's told
     }
 
     expect send_password("/login", "office").status() == 401
+  })
+}
+
+type Standing = student | staff | shut_out
+
+test "after any starts, just the staff who haven't been replaced get in" (seed: u32)
+    with scenarios {
+  set_time_limit(5m)
+  with_server(() => {
+    var rng = random.new(seed)
+    Dorm { staff, ann, path, .. } = set_up_divided_room()
+    var accounts = Map<Text, (Standing, TestClient)>()
+    accounts["housing"] = (:staff, staff)
+    accounts["ann"] = (:student, ann)
+    names: List<Text> = ["", "housing", "ann", "office", "desk", "warden@x.edu", "dean@x.edu"]
+    for _ in 0..8 {
+      name = names[rng.below(names.size)]
+      replaces = rng.choice(if rng.below(2) == 0 { names } else { accounts.keys() }) else ""
+      has_password = rng.below(5) > 0
+      settings = staff_settings(
+        name,
+        if rng.below(2) == 0 { replaces } else { replaces.upper_ascii() },
+        if has_password { none } else { some("") },
+      )
+
+      can_add = name != "" and has_password and not accounts.has(name)
+      standing = accounts.get(replaces)?.0
+      if replaces == "" or standing == :shut_out or (standing == :staff and can_add) {
+        start(settings)
+        if can_add { accounts[name] = (:staff, log_in(name)) }
+        if standing == :staff { accounts[replaces].0 = :shut_out }
+      } else {
+        expect refused_start(settings).contains("STAFF_")
+        start(staff_settings("", replaces: ""))
+        if can_add { expect send_password("/login", name).status() == 401 }
+      }
+
+      for each_name, (each_standing, client) in accounts {
+        statuses = [
+          send_password("/login", each_name).status(),
+          client.get(path).status(),
+          client.put("{path}/roommates/bo", "").status(),
+        ]
+
+        expect statuses == match each_standing {
+          :student => [200, 200, 403]
+          :staff => [200, 200, 204]
+          :shut_out => [403, 401, 401]
+        }
+      }
+    }
+  })
+}
+
+test "whatever fails, a staff account is replaced wholly or not at all" with scenarios {
+  set_time_limit(5m)
+  with_server(() => {
+    dorm = set_up_divided_room()
+    simulate(() => start(staff_settings("office", replaces: "housing")))
+
+    // This would be refused if the new account had been added, and the old one left open.
+    start([])
+    power_loss()
+    start(staff_settings("housing", replaces: ""))
+    expect dorm.staff.get(dorm.path).status() == 401
+    expect log_in("office").get(dorm.path).status() == 200
   })
 }
 
