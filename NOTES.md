@@ -29,6 +29,7 @@
 12. When I place or swap a piece, what it supports comes along in the same spot, or neither moves.
 13. Only housing staff can change our room's path width.
 14. Changing the path width never moves, adds or removes a piece.
+15. A staff account that has been shut out can never again see or change anything.
 
 ## Other rules that a user would notice
 - Only the end of a batch has to be usable. Its moves are made in order, on the latest plan.
@@ -86,5 +87,7 @@
 - Those who remain may remove what someone left behind, however that person came to be moved out.
 - Students sign up under any free name, and staff assign that name to a room. Nothing checks who is
   behind it, even if it's an email address.
-- A staff account can't be a roommate. A student may be assigned to more than one room.
+- A staff account can't be a roommate, even once it's shut out. A student may be assigned to more
+  than one room.
+- A staff account that's already there can't replace another, and an empty `STAFF_REPLACES` isn't set.
 - Someone else's room is 404, as if it didn't exist.

@@ -11,7 +11,7 @@ the way. NOTES.md has the rules and the open questions.
     STAFF_NAME=housing STAFF_PASSWORD='a long password' tmp/main
 
 It listens on 127.0.0.1:8080 and keeps its data in data/. `HOST`, `PORT` and `DATA` change those.
-To add another staff account, start it with another name. Then try this:
+Then try this:
 
 ```sh
 URL=http://127.0.0.1:8080
@@ -64,6 +64,22 @@ curl -s $ROOM/batches -H "$ANN" --json '{
 # Staff learn that Ann uses crutches, and widen the paths to 70 cm.
 curl -s -X PUT $ROOM/path_width -H "$STAFF" --json '{"path_width": 7}' | field "['grid']['path_width']"
 ```
+
+## Staff accounts
+
+To add another staff account, start the service with another `STAFF_NAME`. `STAFF_PASSWORD` counts
+only when its account is first added, so changing it does nothing. If a password leaks, replace the
+account:
+
+    STAFF_NAME=office STAFF_PASSWORD='another long password' STAFF_REPLACES=housing tmp/main
+
+That adds `office`, and shuts `housing` out for good. Its tokens get 401, its login gets 403, and its
+name stays taken. Rooms and other accounts are unchanged. From then on the service starts as usual,
+with or without that setting.
+
+Otherwise, if `STAFF_REPLACES` names no staff account, or the new one can't be added, the service
+says why and exits with 2, and no account changes. The new one needs a valid password, and a free
+name that no staff account has ever had.
 
 ## Routes
 
@@ -227,6 +243,9 @@ design that's accepted today, and that an alternative is by whoever sent it.
   answers `too_high`.
 - Finding the student whom staff move in or out by name, and moving out someone who has deleted
   their account.
+- **15.** That replacing a staff account shuts out that one alone, whatever starts and faults come
+  before or after, and that a refused start changes no account. The compiler does check that no code
+  enables or renames an account.
 - That a design is refused just when it should be, and that stored ones like it still work.
 - That an outsider can't tell from any reply, including the list of rooms, what someone has
   brought, and that someone who has moved out can't see the room by repeating a request.

@@ -45,7 +45,6 @@ fn sign_in(request: http.SignInRequest) -> auth.SignIn<Text> {
 }
 
 // HOSTS lists the names that the server answers to, and DATA is the folder for its data.
-// STAFF_NAME and STAFF_PASSWORD add an account for a member of the housing staff.
 fn main() {
   system.private_file_modes()  // so that this machine's other users can't read what it saves
   host = settings.host("HOST") else "127.0.0.1"
@@ -61,7 +60,7 @@ fn main() {
   // Check the settings first, since opening the data may upgrade it, and that can't be undone.
   http_config.validate(host)
   with saved_state.Store = database.open() {
-    members.add_admin_from_env("STAFF_NAME", "STAFF_PASSWORD", database, access.staff_role)
+    accounts.set_up_staff()
     cores.each(config.core_count(port), _ => {
       http.serve(
         host,

@@ -1171,6 +1171,14 @@ test "the service doesn't start if it can't replace a staff account as it's told
   })
 }
 
+test "a staff account isn't replaced by one that has been deleted" with scenarios {
+  with_server(() => {
+    start(staff_settings("office", replaces: ""))
+    expect log_in("office").delete("/me").status() == 204
+    expect refused_start(staff_settings("office", replaces: "housing")).contains("never had")
+  })
+}
+
 type Standing = student | staff | shut_out
 
 test "after any starts, just the staff who haven't been replaced get in" (seed: u32)
