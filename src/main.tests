@@ -1337,6 +1337,21 @@ fn Keyed.is_kept(self) -> Bool {
   is_same
 }
 
+test "moving a student out of a room that she doesn't live in is refused" with scenarios {
+  with_server(() => {
+    dorm = set_up_divided_room()
+    sent = send_keyed(dorm.ann, "key", "{dorm.path}/batches", batch(1, [add(fridge, 35, 0)]))
+    other = "/rooms/{dorm.staff.post("/rooms", large_room_json()).text_at("id")}"
+    refused = dorm.staff.delete("{other}/roommates/ann")
+    expect refused.status() == 404 and refused.text_at("error") == "not_found"
+    expect refused.text_at("message").contains("doesn't live")
+    expect sent.reply.status() == 200 and sent.is_kept()
+
+    expect dorm.staff.delete("{dorm.path}/roommates/ann").status() == 204
+    expect dorm.staff.delete("{dorm.path}/roommates/ann").status() == 404
+  })
+}
+
 test "the replies to 500 of a student's batches are kept in a day, and none is done twice"
     with scenarios {
   set_time_limit(5m)
