@@ -35,9 +35,12 @@ pub fn Model.latest(self) -> Pieces { @history[@history.size - 1] }
 
 pub fn Model.move_in(edit self, name: Str) { @roommates.push_unique(name) }
 
-pub fn Model.move_out(edit self, name: Str) {
+// Returns false if they don't live here.
+pub fn Model.move_out(edit self, name: Str) -> Bool {
+  if not @roommates.has(name) { return false }
   @roommates.retain(each => each != name)
   @alternatives.retain(kept => kept.author != name)
+  true
 }
 
 // A new width makes a version with the same pieces. Rule 3 has to hold in that one too.
@@ -224,7 +227,7 @@ pub fn Model.random_step(self, edit rng: random.Rng) -> Step {
   name = students[rng.below(students.size)]
   if not @roommates.has(name) and rng.below(4) == 0 { return :move_in(name) }
   author = rng.choice(@roommates) else return :move_in(name)
-  if rng.below(10) == 0 { return :move_out(author) }
+  if rng.below(8) == 0 { return :move_out(name) }
 
   adopting: Kept? = if rng.below(3) == 0 { rng.choice(@alternatives) } else { none }
   base_version = max(1, @history.size - rng.below(2) * rng.below(4))

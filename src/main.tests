@@ -1352,6 +1352,17 @@ test "moving a student out of a room that she doesn't live in is refused" with s
   })
 }
 
+test "when staff move a student out twice at once, only one is told that it worked" with scenarios {
+  with_server(() => {
+    dorm = set_up_dorm()
+    statuses = simulate(only: [], () => {
+      tasks.map_index(2, _ => dorm.staff.delete("{dorm.path}/roommates/ann").status())
+    })
+
+    expect statuses.sorted() == [204, 404] and dorm.shown().roommates == ["bo"]
+  })
+}
+
 test "the replies to 500 of a student's batches are kept in a day, and none is done twice"
     with scenarios {
   set_time_limit(5m)
@@ -1515,8 +1526,8 @@ test "the server agrees with a plain model of a room, across crashes" (seed: u32
           model.move_in(name)
         }
         :move_out(name) => {
-          expect staff.delete("{path}/roommates/{name}").status() == 204
-          model.move_out(name)
+          expected = if model.move_out(name) { 204 } else { 404 }
+          expect staff.delete("{path}/roommates/{name}").status() == expected
           expect clients[name].get(path).status() == 404
         }
       }

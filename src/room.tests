@@ -218,7 +218,7 @@ test "batches are merged and adopted as by a plain model that keeps every versio
       }
       :move_out(name) => {
         room.move_out(name)
-        model.move_out(name)
+        _ = model.move_out(name)
       }
     }
 

@@ -50,6 +50,13 @@ pub fn State.move_out(edit self, edit tx: Tx, room_id: Str, member_id: Str) {
 
   claim withdraws_only(old self, self, room_id, member_id)
 
+  // It works just for someone who lives in a room that the caller may see, or else changes nothing.
+  claim succeeds
+    == (access.writer_for(old self, old tx, room_id) returns viewer
+      and access.room(old self, viewer) returns was
+      and was.roommates.has(member_id))
+  claim if fails { identical(self, old self) }
+
   var room = access.room(self, access.writer_for(self, tx, room_id))
   room.move_out(member_id)
   @save_room(room_id, room)
