@@ -30,6 +30,8 @@
 13. Only housing staff can change our room's path width.
 14. Changing the path width never moves, adds or removes a piece.
 15. A staff account that has been shut out can never again see or change anything.
+16. Staff can move any student who has signed up into a room that has space, and out again, and are
+    told that it worked only if it did.
 
 ## Other rules that a user would notice
 - Only the end of a batch has to be usable. Its moves are made in order, on the latest plan.

@@ -90,7 +90,7 @@ name that no staff account has ever had.
 | `POST /rooms` | staff | Takes `name`, `grid`, and lists of `built_in` pieces and `furniture`. It's 422, with `clashes`, if the room isn't usable |
 | `DELETE /rooms/:room` | staff | Deletes a room that nobody lives in |
 | `PUT /rooms/:room/path_width` | staff | Takes `path_width`, and returns the room. It's 422, with `clashes`, if a path that wide wouldn't reach every piece |
-| `PUT`, `DELETE /rooms/:room/roommates/:name` | staff | Moves a student in or out |
+| `PUT`, `DELETE /rooms/:room/roommates/:name` | staff | Moves a student in or out. Moving out someone who doesn't live there is 404, and changes nothing |
 | `GET /rooms?from=&limit=` | signed in | Lists your rooms, or for staff all of them. Pass `next` as `from` |
 | `GET /rooms/:room` | roommates, staff | The shared plan: its `version`, and each piece with a `route` from the door |
 | `POST /rooms/:room/batches` | roommates | Takes `base_version` and `moves`. It's 200 with the `room`, or 201 with an `alternative`, as `outcome` says. `added` has the new pieces' ids |
@@ -101,7 +101,8 @@ name that no staff account has ever had.
 
 An error is `{"error": code, "message": …}`. To retry a batch safely, send an `idempotency-key`
 header. A repeat within a day isn't done again, and gets the first reply. It gets 409 `already_done`
-instead if that was over 64 KiB, or if you'd already sent 500 batches in the day before it.
+instead if that was over 64 KiB, or if you'd already sent 500 batches in the day before it. Being
+moved out of any room does the same to your earlier replies, for all of your rooms.
 
 **The grid.** Lengths along the floor are in cells, and heights in centimeters. Cell (0, 0) is the
 north-west corner. A person is a square of `path_width` cells, `headroom_cm` tall (190), who starts
@@ -214,6 +215,8 @@ The numbers are those of the rules in NOTES.md. The proofs trust sign-in and the
   adopted alternative's moves, which carry nothing.
 - **13 and 14.** No request changes a room's path width for anyone but staff. None moves, adds or
   removes a piece as it does so, or makes one count as moved.
+- **16, on moving out.** Moving someone out of a room that the caller may see works just when they
+  live there. Otherwise it changes no room or alternative.
 - **On a new path width.** It's set only if it's no wider than the door or the room, and the plan
   keeps rules 1 to 3 with it. That adds 1 to the version. A width that's refused, or the one that the
   room already has, leaves the room as it was.
@@ -241,8 +244,9 @@ design that's accepted today, and that an alternative is by whoever sent it.
   its alternatives alone and choosing the status. Also that a narrower path is never refused.
 - That a request's `place` is the kind of move that carries, and that a new room refuses `on` and
   answers `too_high`.
-- Finding the student whom staff move in or out by name, and moving out someone who has deleted
-  their account.
+- **The rest of 16.** Finding the student whom staff name, moving them in, choosing the status, and
+  keeping their replies if they weren't moved out. Also moving out someone who has deleted their
+  account.
 - **15.** That replacing a staff account shuts out that one alone, whatever starts and faults come
   before or after, and that a refused start changes no account. The compiler does check that no code
   enables or renames an account.

@@ -35,7 +35,12 @@ pub fn Room.move_in(edit self, member_id: Str, name: Str) -> Bool {
   true
 }
 
-pub fn Room.move_out(edit self, member_id: Str) { @roommates.retain((id, _) => id != member_id) }
+// Returns false if they don't live here.
+pub fn Room.move_out(edit self, member_id: Str) -> Bool {
+  if not @roommates.has(member_id) { return false }
+  @roommates.retain((id, _) => id != member_id)
+  true
+}
 
 // No id is given out twice, so a late move can't land on a different piece.
 pub fn Room.new_piece_id(edit self) -> Int {

@@ -216,10 +216,7 @@ test "batches are merged and adopted as by a plain model that keeps every versio
         expect room.move_in(name, name)
         model.move_in(name)
       }
-      :move_out(name) => {
-        room.move_out(name)
-        _ = model.move_out(name)
-      }
+      :move_out(name) => expect room.move_out(name) == model.move_out(name)
     }
 
     expect room.plan.pieces == model.latest() and room.version == model.history.size

@@ -1,4 +1,5 @@
 // The stored data, and the rules that every change to it has to pass.
+import error
 import server/private_rows { Private }
 import server/saved_state { Tx }
 import server/store
@@ -58,7 +59,10 @@ pub fn State.move_out(edit self, edit tx: Tx, room_id: Str, member_id: Str) {
   claim if fails { identical(self, old self) }
 
   var room = access.room(self, access.writer_for(self, tx, room_id))
-  room.move_out(member_id)
+  if not room.move_out(member_id) {
+    fail error.not_found("that student doesn't live in this room")
+  }
+
   @save_room(room_id, room)
   theirs = @alternatives.all_with_key(it => it.author, (room_id, member_id)).keys()
   prove every key in theirs { is_by(old self, key, room_id, member_id) }
