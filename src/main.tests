@@ -303,6 +303,7 @@ test "a batch that makes no sense is refused" with scenarios {
 }
 
 const wardrobe = Design { name: "wardrobe", kind: :furniture, width: 8, depth: 6, height_cm: 190 }
+const plain_microwave = Design { ..microwave, clear: Clearance {} }
 
 // A dresser that's 80 cm high.
 fn dresser_clear_from(from_cm: Rise) -> Design {
@@ -446,8 +447,8 @@ test "a stored room and alternative with an overhead clear space still work" wit
 
     shown = dorm.bo.get(dorm.path)
     expect shown.int_at("pieces.size") == 2 and shown.int_at("pieces.0.design.clear.from_cm") == 200
-    box = Design { ..microwave, clear: Clearance {} }
-    expect clashes_in(dorm.send(dorm.bo, 2, [add_at(box, on(1, 0, 0))])) == ["unreachable 1 [2]"]
+    expect clashes_in(dorm.send(dorm.bo, 2, [add_at(plain_microwave, on(1, 0, 0))]))
+      == ["unreachable 1 [2]"]
     expect dorm.send(dorm.bo, 2, [place(1, 20, 0)]).status() == 200
 
     adopted = dorm.ann.post("{dorm.path}/alternatives/older/adopt", batch(3, [place(3, 20, 0)]))
@@ -986,8 +987,7 @@ test "a new path width doesn't make the room forget when a piece moved" with sce
 test "a microwave keeps its owner and its support under a new path width" with scenarios {
   with_server(() => {
     dorm = set_up_divided_room()
-    plain = Design { ..microwave, clear: Clearance {} }
-    expect dorm.send(dorm.ann, 1, [add_at(plain, on(3, 1, 20))]).status() == 200
+    expect dorm.send(dorm.ann, 1, [add_at(plain_microwave, on(3, 1, 20))]).status() == 200
     changed = dorm.set_path_width(dorm.staff, 9)
     expect changed.int_at("version") == 3 and changed.text_at("pieces.3.roommate") == "ann"
     expect dorm.shown().pieces[3].at == on(3, 1, 20)
@@ -1242,6 +1242,82 @@ test "whatever fails, a staff account is replaced wholly or not at all" with sce
     start(staff_settings("housing", replaces: ""))
     expect dorm.staff.get(dorm.path).status() == 401
     expect log_in("office").get(dorm.path).status() == 200
+  })
+}
+
+// Adds `on_new` to each `at` in this JSON.
+fn on_new(number: Int, sent: Str) -> Text {
+  sent.replace(`"at":{`, "\"at\":\{\"on_new\":{number},")
+}
+
+test "two new pieces are stacked, whichever ids a roommate has used up" with scenarios {
+  with_server(() => {
+    dorm = set_up_divided_room()
+    expect dorm.send(dorm.bo, 1, [add(fridge, 0, 0)]).json_at("added") == "[4]"
+    stacked = dorm.send(dorm.ann, 1, [add(fridge, 35, 0), on_new(1, add(plain_microwave, 35, 0))])
+    expect stacked.status() == 200 and stacked.json_at("added") == "[5,6]"
+    expect stacked.json_at("room.pieces.4.at")
+      == `{"x":35,"y":0,"facing":"south","lift_cm":0,"on":5}`
+
+    // Only adds are counted, and a place may have it too.
+    moved = dorm.send(dorm.bo, 2, [on_new(1, place(6, 25, 0)), swap_of(3, 3), add(fridge, 25, 0)])
+    expect moved.status() == 200 and shown_at(moved, 6) == on(7, 25, 0)
+  })
+}
+
+test "on_new may name a later add, or its own" with scenarios {
+  with_server(() => {
+    dorm = set_up_divided_room()
+    stacked = dorm.send(dorm.ann, 1, [on_new(2, add(plain_microwave, 35, 0)), add(fridge, 35, 0)])
+    expect stacked.status() == 200 and shown_at(stacked, 4) == on(5, 35, 0)
+    expect clashes_in(dorm.send(dorm.ann, 2, [on_new(1, add(fridge, 25, 0))]))
+      == ["unsupported 6 [6]"]
+  })
+}
+
+test "an on_new that makes no sense is refused" with scenarios {
+  with_server(() => {
+    dorm = set_up_divided_room()
+    (first, second) = (add(fridge, 35, 0), add(plain_microwave, 35, 0))
+    for moves in [
+      [first, on_new(3, second)],
+      [first, on_new(Int.max_value(), second)],
+      [swap_of(3, 3), on_new(1, place(3, 35, 0))],
+    ] {
+      expect_unprocessable(dorm.send(dorm.ann, 1, moves), "no_such_piece")
+    }
+
+    for move in [
+      on_new(0, second),
+      on_new(-1, second),
+      on_new(1, add_at(plain_microwave, on(3, 35, 0))),
+      on_new(1, place_at(3, on(3, 35, 0))),
+    ] {
+      expect dorm.send(dorm.ann, 1, [first, move]).status() == 400
+    }
+
+    expect dorm.shown().version == 1 and dorm.authors() == []
+    expect dorm.send(dorm.ann, 1, [first]).json_at("added") == "[4]"
+
+    piece = Supplied { design: fridge, at: Position { x: 35, y: 0 } }
+    for room in [large_room_json(furniture: [piece]), large_room_json(built_in: [piece])] {
+      expect dorm.staff.post("/rooms", on_new(1, room)).status() == 400
+    }
+  })
+}
+
+test "on_new doesn't count an adopted alternative's pieces" with scenarios {
+  with_server(() => {
+    dorm = set_up_divided_room()
+    alternative = dorm.clash(dorm.ann, 1, [add(fridge, 0, 0)])
+    chest = Design { name: "chest", kind: :furniture, width: 5, depth: 5, height_cm: 50 }
+    mend = [place(4, 35, 0), add(chest, 40, 0), on_new(1, add(plain_microwave, 40, 0))]
+    past = batch(1, [mend[0], on_new(2, mend[1])])
+    expect_unprocessable(dorm.ann.post("{alternative}/adopt", past), "no_such_piece")
+
+    adopted = dorm.ann.post("{alternative}/adopt", batch(1, mend))
+    expect adopted.status() == 200 and adopted.text_at("room.pieces.4.design.name") == "chest"
+    expect shown_at(adopted, 6) == on(5, 40, 0)
   })
 }
 
