@@ -266,6 +266,12 @@ fn Model.random_moves(self, edit rng: random.Rng, author: Str, count: Int) -> Li
       continue
     }
 
+    if rng.below(6) == 0 {
+      chosen.append(random_stack(edit rng, author, last_id + 1))
+      last_id += 2
+      continue
+    }
+
     chosen.push(match (rng.below(10), rng.choice(ids), rng.choice(ids)) {
       (0..=2, some(id), _) => :carry(id, @random_place(edit rng, id))
       (3, some(a), some(b)) => :swap(a, b)
@@ -285,6 +291,17 @@ fn Model.random_moves(self, edit rng: random.Rng, author: Str, count: Int) -> Li
   }
 
   chosen
+}
+
+// Adds two pieces, of which either may be on the other.
+fn random_stack(edit rng: random.Rng, author: Str, first_id: Int) -> List<Move> {
+  support_id = first_id + rng.below(2)
+  support = model.random_piece(edit rng, :student(author))
+  load = model.random_load(edit rng, Map.of_pairs([(support_id, support)]), :student(author))
+  List.filled_by(
+    2,
+    i => :add(first_id + i, if first_id + i == support_id { support } else { load }),
+  )
 }
 
 // Now and then its lift may be too high.

@@ -1506,6 +1506,16 @@ fn move_json(move: Move) -> Text {
   }
 }
 
+// A student can't know the ids that their new pieces will get, so those go by `on_new`.
+fn moves_json(moves: [Move]) -> List<Text> {
+  added = moves.filter_map(move => if move is :add(id, _) { some(id) } else { none })
+  moves.map(move => {
+    support = move.support() else return move_json(move)
+    index = added.find(support) else return move_json(move)
+    move_json(move).replace("\"on\":{support}", "\"on_new\":{index + 1}")
+  })
+}
+
 fn Model.expect_shown(self, shown: [PieceView], pieces: Pieces) {
   expect shown.map(view => view.id).sorted() == pieces.keys().sorted()
   for view in shown {
@@ -1534,7 +1544,7 @@ fn Model.send_to_both(
     some(kept) => "{path}/alternatives/{ids[kept.number - 1]}/adopt"
   }
 
-  reply = client.post(target, batch(sending.base_version, sending.moves.map(move_json)))
+  reply = client.post(target, batch(sending.base_version, moves_json(sending.moves)))
   match @send(sending) {
     :refused(code) => {
       expect reply.status() == match code {
