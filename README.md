@@ -43,14 +43,15 @@ curl -s $ALTERNATIVE/adopt -H "$ANN" --json '{
   "base_version": 1, "moves": [{"type": "place", "piece": 2, "at": {"x": 4, "y": 0}}]
 }' | field "['outcome']"
 
-# She brings a bed that can be raised, and a fridge with a microwave on top. Those are 3, 4 and 5.
+# She brings a bed that can be raised, and a fridge with a microwave on top. The fridge is her
+# second add. The reply gives their ids, which are 3, 4 and 5.
 curl -s $ROOM/batches -H "$ANN" --json '{
   "base_version": 2,
   "moves": [{"type": "add", "at": {"x": 31, "y": 0}, "design": {"name": "bed", "kind": "bed",
              "width": 9, "depth": 20, "height_cm": 50, "max_lift_cm": 150}},
             {"type": "add", "at": {"x": 0, "y": 15}, "design": {"name": "fridge",
              "kind": "furniture", "width": 5, "depth": 5, "height_cm": 85, "clear": {"front": 5}}},
-            {"type": "add", "at": {"x": 0, "y": 15, "on": 4}, "design": {"name": "microwave",
+            {"type": "add", "at": {"x": 0, "y": 15, "on_new": 2}, "design": {"name": "microwave",
              "kind": "furniture", "width": 5, "depth": 3, "height_cm": 30}}]
 }' | field "['added']"
 
@@ -141,8 +142,12 @@ and its legs grow to reach the floor. More than its `max_lift_cm` is 422 `too_hi
 whoever owns it. `x`, `y` and `facing` are still the room's. Both have to be `furniture`, the
 support can't itself be `on` anything, and all of the piece's cells have to lie within the
 support's. The piece then rises by the support's `height_cm`, with its legs and clear spaces, and
-has the support's `route`. An id that never existed is 422 `no_such_piece`. In a new room, `on` is
-400.
+has the support's `route`. An id that never existed is 422 `no_such_piece`.
+
+You can't tell which id a new piece will get, so to stand on one, give `at.on_new` in place of `on`.
+It counts the request's own `add` moves from 1, earlier or later, but not an adopted alternative's
+pieces. It acts as `on` with that piece's id, which is what replies show. Past the last `add`, it's
+422 `no_such_piece`. Below 1 or together with `on`, it's 400, and so is either one in a new room.
 
 **A move** has a `type`: `add` (`design`, `at`), `place` (`piece`, `at`), `swap` (`piece`, `other`)
 or `remove` (`piece`). `base_version` is the version of the plan that you were looking at.
@@ -236,10 +241,10 @@ design that's accepted today, and that an alternative is by whoever sent it.
 **Only tested**
 - That a clash names the right pieces, against a plain model on random rooms.
 - What the handlers do around a merge: passing it the request's moves and base version, after an
-  adopted alternative's, keeping alternatives, dropping those that are withdrawn or used up, and
-  writing the JSON. The whole server is compared with a plain model of a room, in which students
-  send and adopt batches and move out and back in, staff change the path width, and the server
-  crashes.
+  adopted alternative's, turning `on_new` into `on`, keeping alternatives, dropping those that are
+  withdrawn or used up, and writing the JSON. The whole server is compared with a plain model of a
+  room, in which students send and adopt batches and move out and back in, staff change the path
+  width, and the server crashes.
 - What the handler does around a new path width: passing on the request's, saving the room, leaving
   its alternatives alone and choosing the status. Also that a narrower path is never refused.
 - That a request's `place` is the kind of move that carries, and that a new room refuses `on` and

@@ -1,5 +1,6 @@
 // The routes for batches of moves, and for the alternative plans that clashing ones become.
 import error
+import format
 import json { Json }
 import server/http { Request, Response, SignedIn }
 import server/private_rows { Private }
@@ -23,24 +24,45 @@ pub fn add_routes(edit router: http.Router<Text>) {
   router.write("DELETE /rooms/:room_id/alternatives/:id", withdraw)
 }
 
-data Placing { piece: Int, at: Position }
+// Which of a request's `add` moves.
+type AddNumber = Int where it >= 1
+
+data SentPosition { position: format.Flat<Position>, on_new: AddNumber? = none }
+  where position.value.on is none or on_new is none, "a piece can't have both on and on_new"
+
+data Placing { piece: Int, at: SentPosition }
 data Swapping { piece: Int, other: Int }
 data Removing { piece: Int }
-type SentMove = add(Movable) | place(Placing) | swap(Swapping) | remove(Removing)
+type SentMove = add(Movable<SentPosition>) | place(Placing) | swap(Swapping) | remove(Removing)
 SentMove is Json { tag = :member("type") }
 
 data SentBatch is Json { base_version: Int, moves: List<SentMove> = [] }
   where moves.size <= 256, "a batch has at most 256 moves"
 
-// Gives each new piece its id and its owner.
-fn SentMove.to_move(self, edit room: Room, author: Str) -> Move {
-  match self {
-    :add(new) =>
-      :add(room.new_piece_id(), Piece { design: new.design, at: new.at, owner: :student(author) })
-    :place(placing) => :carry(placing.piece, placing.at)
-    :swap(swapping) => :swap(swapping.piece, swapping.other)
-    :remove(removing) => :remove(removing.piece)
+fn SentPosition.to_position(self, new_ids: [Int]) -> Position {
+  number = @on_new else return @position.value
+  id = new_ids.get(number - 1)
+    else fail error.new(422, "this request adds fewer than {number} pieces", code: "no_such_piece")
+  Position { ..@position.value, on: id }
+}
+
+// Gives each new piece its owner, and the next of `new_ids`.
+fn SentBatch.to_moves(self, new_ids: [Int], author: Str) -> List<Move> {
+  var made = List<Move>(), add_count = 0
+  for move in @moves {
+    made.push(match move {
+      :add(new) => {
+        at = new.at.to_position(new_ids)
+        add_count += 1
+        :add(new_ids[add_count - 1], Piece { design: new.design, at, owner: :student(author) })
+      }
+      :place(placing) => :carry(placing.piece, placing.at.to_position(new_ids))
+      :swap(swapping) => :swap(swapping.piece, swapping.other)
+      :remove(removing) => :remove(removing.piece)
+    })
   }
+
+  made
 }
 
 // `added` has the ids of the new pieces, in the order of their moves.
@@ -129,10 +151,15 @@ fn send_batch(
     fail error.conflict("this moves piece {id}, which has been removed", code: "piece_removed")
   }
 
-  var batch = Batch { base_version: sent.base_version, moves: copy adopted }
+  // The ids are given out first, since `on_new` may name a later move.
   spec found = room
-  for move in sent.moves { batch.moves.push(move.to_move(edit room, tx.user_id)) }
+  var new_ids = List<Int>()
+  for move in sent.moves {
+    if move is :add(_) { new_ids.push(room.new_piece_id()) }
+  }
 
+  own_moves = sent.to_moves(new_ids, tx.user_id)
+  batch = Batch { base_version: sent.base_version, moves: adopted + own_moves }
   added = batch.moves.filter_map(move => if move is :add(id, _) { some(id) } else { none })
 
   // Even a batch that clashes changes the room, which reserves the ids of its new pieces.

@@ -1260,8 +1260,8 @@ test "two new pieces are stacked, whichever ids a roommate has used up" with sce
       == `{"x":35,"y":0,"facing":"south","lift_cm":0,"on":5}`
 
     // Only adds are counted, and a place may have it too.
-    moved = dorm.send(dorm.bo, 2, [on_new(1, place(6, 25, 0)), swap_of(3, 3), add(fridge, 25, 0)])
-    expect moved.status() == 200 and shown_at(moved, 6) == on(7, 25, 0)
+    moved = dorm.send(dorm.bo, 2, [on_new(1, place(6, 28, 0)), swap_of(3, 3), add(fridge, 28, 0)])
+    expect moved.status() == 200 and shown_at(moved, 6) == on(7, 28, 0)
   })
 }
 
@@ -1270,7 +1270,7 @@ test "on_new may name a later add, or its own" with scenarios {
     dorm = set_up_divided_room()
     stacked = dorm.send(dorm.ann, 1, [on_new(2, add(plain_microwave, 35, 0)), add(fridge, 35, 0)])
     expect stacked.status() == 200 and shown_at(stacked, 4) == on(5, 35, 0)
-    expect clashes_in(dorm.send(dorm.ann, 2, [on_new(1, add(fridge, 25, 0))]))
+    expect clashes_in(dorm.send(dorm.ann, 2, [on_new(1, add(fridge, 28, 0))]))
       == ["unsupported 6 [6]"]
   })
 }
@@ -1662,7 +1662,12 @@ fn set_up_around(name: Str, ann: TestClient) -> Customer {
   expect dorm.send(bo, 3, [add(dresser, 0, 22, :east)]).status() == 200
   expect dorm.send(bo, 4, [remove(6)]).status() == 200
   overhanging = dorm.clash(ann, 5, [add_at(microwave, on(4, 20, 0))])
-  expect ann.post("{overhanging}/adopt", batch(5, [place_at(7, on(4, 17, 0))])).status() == 200
+  mend = batch(5, [
+    place_at(7, on(4, 17, 0)),
+    add(fridge, 0, 22, :east),
+    on_new(1, add(microwave, 0, 22, :east)),
+  ])
+  expect ann.post("{overhanging}/adopt", mend).status() == 200
   expect dorm.set_path_width(staff, 5).status() == 200
   Customer {
     people: [ann, bo],

@@ -27,14 +27,14 @@ pub fn add_routes(edit router: http.Router<Text>) {
 
 data BuiltIn { design: NewDesign, at: Position }
 
-pub data Movable { design: NewDesign, at: Position }
+pub data Movable<At> { design: NewDesign, at: At }
   where design.kind is not :obstacle, "only a built-in piece can be an obstacle"
 
 data NewRoom {
   name: RoomName,
   grid: Grid,
   built_in: List<BuiltIn> = [],
-  furniture: List<Movable> = [],
+  furniture: List<Movable<Position>> = [],
 }
   where built_in.size + furniture.size <= search.max_pieces, "a room holds at most 64 pieces",
     grid.door_clears_walls(), "the door would hit the opposite wall",
