@@ -387,16 +387,19 @@ test "other clear spaces may be overhead" with scenarios {
   })
 }
 
-// Stores what an earlier version accepted: Ann's walled-in dresser, and her alternative that adds
-// another in the same place. The store's rules take them for older pieces, since their ids are
-// given out in a change before.
-fn store_overhead_dressers(ann: http.SignedIn<Text>, room_id: Str) {
+// The store's rules take a piece for an older one if its id was given out in a change before.
+fn reserve_ids(ann: http.SignedIn<Text>, room_id: Str, count: Int) {
   database.change(ann, (stored, tx) => {
     var room = access.room_to_arrange(stored, tx, room_id)
-    for _ in 0..3 { _ = room.new_piece_id() }
+    for _ in 0..count { _ = room.new_piece_id() }
     stored.save_room(room_id, room)
   })
+}
 
+// Stores what an earlier version accepted: Ann's walled-in dresser, and her alternative that adds
+// another in the same place.
+fn store_overhead_dressers(ann: http.SignedIn<Text>, room_id: Str) {
+  reserve_ids(ann, room_id, 3)
   overhead = samples.owned_by(ann.id, samples.placed(dresser_clear_from(200), 0, 0))
   wall = samples.owned_by(ann.id, samples.placed(wardrobe, 0, 5))
   database.change(ann, (stored, tx) => {
@@ -414,8 +417,23 @@ fn store_overhead_dressers(ann: http.SignedIn<Text>, room_id: Str) {
   })
 }
 
+// In a room that has one piece, stores a dresser as 2, and as 3 a wardrobe that walls it in.
+fn store_walled_in_dresser(ann: http.SignedIn<Text>, room_id: Str) {
+  reserve_ids(ann, room_id, 2)
+  overhead = samples.owned_by(ann.id, samples.placed(dresser_clear_from(200), 0, 0))
+  narrow = Design { ..wardrobe, width: 3, depth: 8 }
+  wall = samples.owned_by(ann.id, samples.placed(narrow, 0, 5, :east))
+  database.change(ann, (stored, tx) => {
+    var room = access.room_to_arrange(stored, tx, room_id)
+    walling_in = Batch { base_version: 1, moves: [:add(2, overhead), :add(3, wall)] }
+    _ = room.merge(ann.id, walling_in) catch _ { panic("it's allowed") }
+    stored.save_room(room_id, room)
+  })
+}
+
 fn add_older_route(edit router: http.Router<Text>) {
   router.write("POST /rooms/:room_id/older", store_overhead_dressers)
+  router.write("POST /rooms/:room_id/walled_in", store_walled_in_dresser)
 }
 
 fn serve_older_route() {
@@ -455,6 +473,29 @@ test "a stored room and alternative with an overhead clear space still work" wit
     again = "{dorm.path}/alternatives/{adopted.text_at("alternative.id")}"
     expect dorm.ann.post("{again}/adopt", batch(3, [place(3, 0, 0)])).int_at("room.pieces.size")
       == 3
+  })
+}
+
+test "just the wardrobe that walls in a dresser is blamed, if moving it is enough" with scenarios {
+  scenarios.run(either_build, settings: staff_account, () => {
+    at = Position { x: 0, y: 9 }
+    radiator = Design { ..partition(8), name: "radiator", height_cm: 40 }
+    chest = Design { name: "chest", kind: :furniture, width: 8, depth: 2, height_cm: 40 }
+    dorm = set_up_dorm(
+      each(
+        large_room_json(built_in: [Supplied { design: radiator, at }]),
+        large_room_json(furniture: [Supplied { design: chest, at }]),
+      )
+    )
+
+    start(["BUILD=old"])
+    expect dorm.ann.post("{dorm.path}/walled_in", "").status() == 204
+    start(["BUILD=new"])
+
+    clashed = dorm.send(dorm.ann, 2, [add_at(plain_microwave, on(2, 1, 0))])
+    expect clashes_in(clashed) == ["unreachable 2 [3]"]
+    alternative = "{dorm.path}/alternatives/{clashed.text_at("alternative.id")}"
+    expect dorm.ann.post("{alternative}/adopt", batch(2, [place(3, 30, 0)])).status() == 200
   })
 }
 
