@@ -197,13 +197,14 @@ fn is_behind(walls: Set<Cell>, lines: [List<Cell>], person: [Cell]) -> Bool {
   lines.any(line => line[..gap].any(cell => walls.has(cell)))
 }
 
-// Whether a person can walk to the piece, once those in `lifted` are out of the way with whatever
+// Whether a person can walk to the piece, once those in `lifted` have left the room with whatever
 // is on them.
-pub fn can_reach(grid: Grid, pieces: Pieces, id: Int, lifted: [Int] = []) -> Bool {
-  var blocked = Set<Cell>()
-  for other, piece in pieces {
+pub fn can_reach(grid: Grid, all_pieces: Pieces, id: Int, lifted: [Int] = []) -> Bool {
+  var pieces = copy all_pieces, blocked = Set<Cell>()
+  pieces.retain((other, piece) => not lifted.has(piece.at.on else other))
+  for _, piece in pieces {
     for (x, y, z) in filled(pieces, piece) {
-      if z < grid.headroom_cm and not lifted.has(piece.at.on else other) { blocked.add((x, y)) }
+      if z < grid.headroom_cm { blocked.add((x, y)) }
     }
   }
 
@@ -336,4 +337,30 @@ pub fn random_load(edit rng: random.Rng, pieces: Pieces, owner: Owner) -> Piece 
   }
 
   Piece { design, at: random_perch(edit rng, pieces), owner }
+}
+
+// Piece 1 is older furniture with something on it, and the rest are mostly solid, and in front of it.
+pub fn random_walling_in(edit rng: random.Rng) -> Pieces {
+  design = Design {
+    name: "older",
+    kind: :furniture,
+    width: 1 + rng.below(4),
+    depth: 1,
+    height_cm: 1,
+    clear: Clearance { front: 1 + rng.below(4), from_cm: 5, to_cm: 6 },
+  }
+
+  older = Piece { design, at: random_position(edit rng), owner: :housing }
+  var pieces: Pieces = Map.of_pairs([(1, older)])
+  loads = List.filled_by(1 + rng.below(2), _ => random_load(edit rng, pieces, :housing))
+  for load in loads { pieces[pieces.size + 1] = load }
+  for _ in 0..1 + rng.below(4) {
+    var other = random_piece(edit rng, if rng.below(3) == 0 { :building } else { :housing })
+    if rng.below(4) > 0 { other.design.raised_cm = 0 }
+    (x, y) = cell_of(older, rng.below(design.width), 1 + rng.below(design.clear.front + 1))
+    other.at = Position { ..other.at, x: max(x - rng.below(2), 0), y: max(y - rng.below(2), 0) }
+    pieces[pieces.size + 1] = other
+  }
+
+  pieces
 }

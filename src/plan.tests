@@ -32,6 +32,17 @@ test "a plan's clashes are the ones that a plain model finds" (seed: u32) {
     pieces[pieces.size + 1] = model.random_load(edit rng, pieces, :housing)
   }
 
+  check_clashes(grid, pieces)
+}
+
+test "the model also agrees on what walls in new furniture that's on an older piece" (seed: u32) {
+  var rng = random.new(seed)
+  for _ in 0..10 {
+    check_clashes(model.random_grid(edit rng), model.random_walling_in(edit rng))
+  }
+}
+
+fn check_clashes(grid: Grid, pieces: Pieces) {
   clashes: List<Clash> = if judge(grid, pieces) is :clashing(found) { found } else { [] }
   expect clashes.filter(clash => clash.problem is not :unreachable) == model.misfits(grid, pieces)
   for id, _ in pieces {
