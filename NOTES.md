@@ -32,6 +32,8 @@
 15. A staff account that has been shut out can never again see or change anything.
 16. Staff can move any student who has signed up into a room that has space, and out again, and are
     told that it worked only if it did.
+17. If moving one piece that isn't built in would open a way, an `unreachable` clash names just the
+    pieces that would.
 
 ## Other rules that a user would notice
 - Only the end of a batch has to be usable. Its moves are made in order, on the latest plan.
@@ -67,7 +69,8 @@
   of the new one.
 - To reach a piece, a person faces as much of its side as they're wide, or all of a shorter side.
 - Built-in pieces are blamed for cutting off a walk only if moving the others wouldn't help. Nothing
-  is blamed if the piece faces a wall, or itself cuts off the way to its front.
+  is blamed if the piece faces a wall, or itself cuts off the way to its front. A piece that's on
+  another is never blamed, even if its support could be reached without it.
 - Of two pieces that overlap, the one with the higher id has the clash and the other obstructs it,
   whichever of them the batch moved.
 - An alternative shows the plan and the clashes as they were when it was made. Adopting it puts its

@@ -239,7 +239,7 @@ out, that a new room's door doesn't swing through the opposite wall, that a new 
 design that's accepted today, and that an alternative is by whoever sent it.
 
 **Only tested**
-- That a clash names the right pieces, against a plain model on random rooms.
+- **17.** That a clash names the right pieces, against a plain model on random rooms.
 - What the handlers do around a merge: passing it the request's moves and base version, after an
   adopted alternative's, turning `on_new` into `on`, keeping alternatives, dropping those that are
   withdrawn or used up, and writing the JSON. The whole server is compared with a plain model of a

@@ -339,7 +339,8 @@ pub fn random_load(edit rng: random.Rng, pieces: Pieces, owner: Owner) -> Piece 
   Piece { design, at: random_perch(edit rng, pieces), owner }
 }
 
-// Piece 1 is older furniture with something on it, and the rest are mostly solid, and in front of it.
+// Piece 1 is older furniture with something on it, and the rest are mostly solid, and in front of
+// it.
 pub fn random_walling_in(edit rng: random.Rng) -> Pieces {
   design = Design {
     name: "older",

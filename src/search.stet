@@ -198,6 +198,31 @@ pub fn routes(grid: Grid, pieces: Pieces) -> Map<Int, Route> {
   found
 }
 
+// A spot from which a person could use a piece, once the `walls` between the two have gone.
+type Approach { number: Int, walls: PieceSet }
+
+fn Floor.approaches(self, pieces: Pieces, id: Int) -> List<Approach> {
+  (piece, all, load_top_cm) = (pieces[id], pieces.values(), walk.load_top_cm(pieces, id))
+  @spots_where(spot => walk.can_use(@grid, spot, piece)).map(number => {
+    var walls: PieceSet = 0
+    if load_top_cm is some(top_cm) {
+      spot = @spot(number)
+      for index, other in all {
+        if walk.is_wall_between(@grid, spot, piece, top_cm, other) { walls |= only(index) }
+      }
+    }
+
+    Approach { number, walls }
+  })
+}
+
+fn Approach.is_open(self, lifted: PieceSet) -> Bool { (@walls & ~lifted) == 0 }
+
+// `distances` has to be what `explore` found without those same pieces.
+fn opens_a_way(lifted: PieceSet, distances: Distances, approaches: [Approach]) -> Bool {
+  approaches.any(each => each.is_open(lifted) and distances[each.number] is not none)
+}
+
 // Says what's in the way of each `stranded` piece. That's every movable piece whose absence alone
 // would open a way, so both sides of a narrow gap are named. If there's no such piece, it's a set
 // that would open one together, and of which none can be spared.
@@ -217,16 +242,17 @@ pub fn explain(grid: Grid, pieces: Pieces, stranded: [Int]) -> List<Clash> {
 
   stranded.map(id => {
     others = ~only(ids.find(id) else panic("a stranded piece is one of the pieces"))
-    goals = floor.goals(pieces, id, pieces[id])
+    approaches = floor.approaches(pieces, id)
     var culprits: PieceSet = 0
     for (one, distances) in without_one {
-      if nearest(distances, goals) is not none { culprits |= one & others }
+      if opens_a_way(one, distances, approaches) { culprits |= one & others }
     }
 
     // Built-in pieces are only blamed if moving the others wouldn't help, and nothing is if the
     // walls are in the way.
     if culprits == 0 {
-      culprits = floor.barrier(goals, movable & others) else floor.barrier(goals, others) else 0
+      culprits =
+        floor.barrier(approaches, movable & others) else floor.barrier(approaches, others) else 0
     }
 
     var obstructed_by = List<Int>()
@@ -239,14 +265,17 @@ pub fn explain(grid: Grid, pieces: Pieces, stranded: [Int]) -> List<Clash> {
 }
 
 // Some of `liftable` that have to go to reach a goal, or none if lifting them all isn't enough.
-fn Floor.barrier(self, goals: [Int], liftable: PieceSet) -> PieceSet? {
-  var lifted: PieceSet = 0
-  for number in try @trail(@explore(liftable), goals) { lifted |= @blockers[number] }
+fn Floor.barrier(self, approaches: [Approach], liftable: PieceSet) -> PieceSet? {
+  goals = approaches.filter(each => each.is_open(liftable))
+  trail = try @trail(@explore(liftable), goals.map(goal => goal.number))
+  end = goals.first_where(goal => goal.number == trail[0]) else panic("a trail starts at a goal")
+  var lifted = end.walls
+  for number in trail { lifted |= @blockers[number] }
 
   // Put back each piece that a person could walk around.
   for index in 0..max_pieces {
     fewer = lifted & ~only(index)
-    if fewer != lifted and nearest(@explore(fewer), goals) is not none { lifted = fewer }
+    if fewer != lifted and opens_a_way(fewer, @explore(fewer), approaches) { lifted = fewer }
   }
 
   lifted

@@ -219,7 +219,7 @@ pub spec fn is_reached_through(
     }
 }
 
-fn is_wall_between(grid: Grid, spot: Spot, piece: Piece, top_cm: Int, other: Piece) -> Bool {
+pub fn is_wall_between(grid: Grid, spot: Spot, piece: Piece, top_cm: Int, other: Piece) -> Bool {
   claim result == is_reached_through(grid, spot, piece, top_cm, other)
 
   (area, person) = (piece.footprint(), swept(grid, spot, spot))
@@ -258,4 +258,22 @@ pub fn walls_in_load(grid: Grid, pieces: Pieces, spot: Spot, id: Int) -> Bool {
         )
       }
   }
+}
+
+// How tall a wall has to be to do that, if any can. That's the top of the lowest such load.
+pub fn load_top_cm(pieces: Pieces, id: Int) -> Int? {
+  claim every grid: Grid, spot: Spot {
+    walls_in_load(grid, pieces, spot, id)
+      == (result is some(top_cm)
+        and any _, other in pieces { is_wall_between(grid, spot, pieces[id], top_cm, other) })
+  }
+
+  support = try pieces.get(id)
+  if not support.design.can_be_walled_in() { return none }
+  loads = pieces.values().filter(load => {
+    load.at.on == id and load.fits_on(support) and not load.design.can_be_walled_in()
+  })
+
+  lowest = try loads.min_by(load => load.design.height_cm)
+  support.design.height_cm + lowest.design.height_cm
 }
