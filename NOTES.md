@@ -1,11 +1,7 @@
 # Notes
 
 ## Open questions
-- **What if a wider path would cut off a bed or other furniture where it stands now?** The width is
-  refused with 422 `unusable_room` and the `clashes`, as a new room is, since rule 3 has to hold and
-  no piece may move. The roommates make way first, and then staff send it again. That goes for a
-  room that nobody lives in too. The other choice is to set it anyway, and let the plan break rule 3
-  until a batch mends it.
+None.
 
 ## Rules that must always hold
 1. No two pieces in our plan occupy the same space, and none sticks through a wall or the ceiling.
@@ -28,7 +24,8 @@
     its design allows.
 12. When I place or swap a piece, what it supports comes along in the same spot, or neither moves.
 13. Only housing staff can change our room's path width.
-14. Changing the path width never moves, adds or removes a piece.
+14. Changing the path width never moves, adds or removes a piece. A width that would cut one off is
+    refused, even in a room that nobody lives in.
 15. A staff account that has been shut out can never again see or change anything.
 16. Staff can move any student who has signed up into a room that has space, and out again, and are
     told that it worked only if it did.
@@ -94,5 +91,5 @@
   behind it, even if it's an email address.
 - A staff account can't be a roommate, even once it's shut out. A student may be assigned to more
   than one room.
-- A staff account that's already there can't replace another, and an empty `STAFF_REPLACES` isn't set.
+- An empty `STAFF_REPLACES` counts as not set.
 - Someone else's room is 404, as if it didn't exist.

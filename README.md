@@ -3,7 +3,7 @@
 An HTTP service where incoming roommates arrange their dorm room. Housing staff supply the grid and
 assign the students, who send batches of moves. A batch is merged into the shared plan if everything
 still fits and can be walked to. Otherwise it's kept as an alternative plan that names the pieces in
-the way. NOTES.md has the rules and the open questions.
+the way. NOTES.md has the rules.
 
 ## Running it
 
@@ -172,6 +172,10 @@ or `remove` (`piece`). `base_version` is the version of the plan that you were l
 
 **Limits.** A room has up to 100 by 100 cells, 64 pieces and 16 roommates, who may each keep 50
 alternatives. A batch has up to 256 moves.
+- The service knows nothing of a loft's ladder. Any side of a bed will do, so a plan may seal the
+  ladder in.
+- It doesn't check which part of a long support a person gets to. A fridge at one end of a bench
+  counts as reached even if only the other end can be.
 
 ## How we know that it works
 
@@ -220,11 +224,11 @@ The numbers are those of the rules in NOTES.md. The proofs trust sign-in and the
   adopted alternative's moves, which carry nothing.
 - **13 and 14.** No request changes a room's path width for anyone but staff. None moves, adds or
   removes a piece as it does so, or makes one count as moved.
-- **16, on moving out.** Moving someone out of a room that the caller may see works just when they
-  live there. Otherwise it changes no room or alternative.
-- **On a new path width.** It's set only if it's no wider than the door or the room, and the plan
+- **14, on a new path width.** It's set only if it's no wider than the door or the room, and the plan
   keeps rules 1 to 3 with it. That adds 1 to the version. A width that's refused, or the one that the
   room already has, leaves the room as it was.
+- **16, on moving out.** Moving someone out of a room that the caller may see works just when they
+  live there. Otherwise it changes no room or alternative.
 
 Each of those about what no request does is also checked at every save, as is who changes the
 pieces.
