@@ -258,7 +258,7 @@ design that's accepted today, and that an alternative is by whoever sent it.
   account.
 - **15.** That replacing a staff account shuts out that one alone, whatever starts and faults come
   before or after, and that a refused start changes no account. The compiler does check that no code
-  enables or renames an account.
+  calls the library to enable an account again.
 - That a design is refused just when it should be, and that stored ones like it still work.
 - That an outsider can't tell from any reply, including the list of rooms, what someone has
   brought, and that someone who has moved out can't see the room by repeating a request.
