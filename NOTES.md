@@ -67,7 +67,7 @@ None.
 - To reach a piece, a person faces as much of its side as they're wide, or all of a shorter side.
 - Built-in pieces are blamed for cutting off a walk only if moving the others wouldn't help. Nothing
   is blamed if the piece faces a wall, or itself cuts off the way to its front. A piece that's on
-  another is never blamed, even if its support could be reached without it.
+  another is never blamed for that, even if its support could be reached without it.
 - Of two pieces that overlap, the one with the higher id has the clash and the other obstructs it,
   whichever of them the batch moved.
 - An alternative shows the plan and the clashes as they were when it was made. Adopting it puts its

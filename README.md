@@ -74,9 +74,9 @@ account:
 
     STAFF_NAME=office STAFF_PASSWORD='another long password' STAFF_REPLACES=housing tmp/main
 
-That adds `office`, and shuts `housing` out for good. Its tokens get 401, its login gets 403, and its
-name stays taken. Rooms and other accounts are unchanged. From then on the service starts as usual,
-with or without that setting.
+That adds `office`, and shuts `housing` out for good. Its tokens get 401, its login gets 403, and
+its name stays taken. Rooms and other accounts are unchanged. From then on the service starts as
+usual, with or without that setting.
 
 Otherwise, if `STAFF_REPLACES` names no staff account, or the new one can't be added, the service
 says why and exits with 2, and no account changes. The new one needs a valid password, and a free
@@ -224,9 +224,9 @@ The numbers are those of the rules in NOTES.md. The proofs trust sign-in and the
   adopted alternative's moves, which carry nothing.
 - **13 and 14.** No request changes a room's path width for anyone but staff. None moves, adds or
   removes a piece as it does so, or makes one count as moved.
-- **14, on a new path width.** It's set only if it's no wider than the door or the room, and the plan
-  keeps rules 1 to 3 with it. That adds 1 to the version. A width that's refused, or the one that the
-  room already has, leaves the room as it was.
+- **14, on a new path width.** It's set only if it's no wider than the door or the room, and the
+  plan keeps rules 1 to 3 with it. That adds 1 to the version. A width that's refused, or the one
+  that the room already has, leaves the room as it was.
 - **16, on moving out.** Moving someone out of a room that the caller may see works just when they
   live there. Otherwise it changes no room or alternative.
 
