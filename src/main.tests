@@ -7,7 +7,7 @@ import server/access_test { Customer }
 import server/private_rows { Private }
 import server/request_search
 import server/scenarios {
-  Reply, TestClient, anonymous, as_user, day, kill, power_loss, start, start_command, wait,
+  Reply, TestClient, anonymous, day, kill, power_loss, start, start_command, wait,
 }
 import server/two_worlds
 import server/verbs { Verbs }
@@ -15,114 +15,31 @@ import ./alternative { Alternative }
 import ./clash { Clash }
 import ./dorm_model { Model, Sending }
 import ./geometry { Direction }
-import ./grid { Door, Grid, Length, Offset, Swing }
+import ./grid { Door, Grid, Length, Swing }
 import ./moves { Move }
 import ./piece { Clearance, Design, Owner, Pieces, Position, Rise }
 import ./room { Batch, Clashed }
-import ./samples { bed, desk, dresser, loft_bed, microwave, partition }
+import ./samples {
+  adjustable_bed, bed, desk, dresser, fridge, loft_bed, low_dresser, microwave, partition,
+  plain_microwave, wardrobe,
+}
+import ./scenes/dorm {
+  Dorm, Keyed, log_in, send_keyed, send_password, set_up_bedroom, set_up_divided_room, set_up_dorm,
+  sign_up,
+}
+import ./scenes/wire {
+  Supplied, add, add_at, batch, clashes_in, expect_unprocessable, large_room_json, lifted, on,
+  on_new, place, place_at, remove, room_json, shown_at, swap_of,
+}
 import ./views { AlternativeView, ClashView, OwnerView, PieceView, RoomView }
 
 const staff_account: [Str] = ["STAFF_NAME=housing", "STAFF_PASSWORD=housing password"]
 
-fn with_server(scenario: fn()) { scenarios.run(main, settings: staff_account, scenario) }
-
-fn send_password(path: Str, name: Str) -> Reply {
-  anonymous()
-    .post(path, json.object().put("name", name).put("password", "{name} password").finish())
-}
-
-fn sign_up(name: Str) -> TestClient { as_user(name).with_login(send_password("/join", name)) }
-fn log_in(name: Str) -> TestClient { as_user(name).with_login(send_password("/login", name)) }
-
-data Supplied is json.Json { design: Design, at: Position }
-
-// Piece 1 is a pillar on the north wall, 2 and 3 are beds along the west and east walls, and 4 is a
-// dresser between them.
-fn room_json(name: Str) -> Text {
-  built_in: List<Supplied> = [Supplied { design: partition(2), at: Position { x: 10, y: 0 } }]
-  furniture: List<Supplied> = [
-    Supplied { design: bed, at: Position { x: 0, y: 0 } },
-    Supplied { design: bed, at: Position { x: 31, y: 0 } },
-    Supplied { design: dresser, at: Position { x: 16, y: 0 } },
-  ]
-
-  json.object()
-    .put("name", name)
-    .put("grid", samples.double)
-    .put("built_in", built_in)
-    .put("furniture", furniture)
-    .finish()
-}
+pub fn with_server(scenario: fn()) { scenarios.run(main, settings: staff_account, scenario) }
 
 fn empty_room_json(name: Str, wall: Direction) -> Text {
   grid = Grid { ..samples.double, door: Door { ..samples.double.door, wall } }
   json.object().put("name", name).put("grid", grid).finish()
-}
-
-// 4.5 m by 3.6 m, with only these pieces in it.
-fn large_room_json(furniture: List<Supplied> = [], built_in: List<Supplied> = []) -> Text {
-  door = Door { wall: :south, offset: 18, width: 9 }
-  json.object()
-    .put("name", "Oak 3")
-    .put("grid", Grid { ..samples.double, width: 45, depth: 36, door })
-    .put("built_in", built_in)
-    .put("furniture", furniture)
-    .finish()
-}
-
-// Ann and Bo's room, and its path.
-data Dorm { staff: TestClient, ann: TestClient, bo: TestClient, path: Text }
-
-fn set_up_dorm(room: Str = room_json("Elm 12")) -> Dorm {
-  (staff, ann, bo) = (log_in("housing"), sign_up("ann"), sign_up("bo"))
-  path = "/rooms/{staff.post("/rooms", room).text_at("id")}"
-  for name in ["ann", "bo"] {
-    expect staff.put("{path}/roommates/{name}", "").status() == 204
-  }
-
-  Dorm { staff, ann, bo, path }
-}
-
-fn batch(base_version: Int, moves: [Text]) -> Text {
-  "\{\"base_version\":{base_version},\"moves\":[{moves.join(",")}]}"
-}
-
-fn add(design: Design, x: Offset, y: Offset, facing: Direction = :south) -> Text {
-  add_at(design, Position { x, y, facing })
-}
-
-fn add_at(design: Design, at: Position) -> Text {
-  json.object().put("type", "add").put("design", design).put("at", at).finish()
-}
-
-fn place(piece: Int, x: Offset, y: Offset, facing: Direction = :south) -> Text {
-  place_at(piece, Position { x, y, facing })
-}
-
-fn place_at(piece: Int, at: Position) -> Text {
-  json.object().put("type", "place").put("piece", piece).put("at", at).finish()
-}
-
-fn swap_of(piece: Int, other: Int) -> Text {
-  json.object().put("type", "swap").put("piece", piece).put("other", other).finish()
-}
-
-fn remove(piece: Int) -> Text {
-  json.object().put("type", "remove").put("piece", piece).finish()
-}
-
-fn Dorm.send(self, client: TestClient, base_version: Int, moves: [Text]) -> Reply {
-  client.post("{@path}/batches", batch(base_version, moves))
-}
-
-// Sends a batch that has to clash, and returns its alternative's path.
-fn Dorm.clash(self, client: TestClient, base_version: Int, moves: [Text]) -> Text {
-  "{@path}/alternatives/{@send(client, base_version, moves).text_at("alternative.id")}"
-}
-
-fn Dorm.authors(self) -> List<Text> {
-  listed = @staff.get("{@path}/alternatives")
-  List.filled_by(listed.int_at("alternatives.size"), i => listed.text_at("alternatives.{i}.author"))
 }
 
 test "only staff can supply a room" with scenarios {
@@ -301,9 +218,6 @@ test "a batch that makes no sense is refused" with scenarios {
       == "too_many_pieces"
   })
 }
-
-const wardrobe = Design { name: "wardrobe", kind: :furniture, width: 8, depth: 6, height_cm: 190 }
-const plain_microwave = Design { ..microwave, clear: Clearance {} }
 
 // A dresser that's 80 cm high.
 fn dresser_clear_from(from_cm: Rise) -> Design {
@@ -653,53 +567,6 @@ test "each roommate may keep 50 alternatives" with scenarios {
   })
 }
 
-const adjustable_bed = Design {
-  ..bed,
-  width: 20,
-  depth: 10,
-  height_cm: 60,
-  clear: Clearance { above_cm: 70 },
-  max_lift_cm: 150,
-}
-
-const low_dresser = Design { ..dresser, height_cm: 80, clear: Clearance { front: 5 } }
-const fridge = Design { ..low_dresser, name: "fridge", width: 5, height_cm: 85 }
-
-// Housing supplies a bed that can be raised as piece 1, a desk as 2, and dressers as 3 and 4.
-fn set_up_bedroom() -> Dorm {
-  set_up_dorm(large_room_json([
-    Supplied { design: adjustable_bed, at: Position { x: 0, y: 0 } },
-    Supplied { design: Design { ..desk, width: 11 }, at: Position { x: 25, y: 0 } },
-    Supplied { design: low_dresser, at: Position { x: 0, y: 20 } },
-    Supplied { design: low_dresser, at: Position { x: 35, y: 20 } },
-  ]))
-}
-
-fn lifted(x: Offset, y: Offset, lift_cm: Rise) -> Position { Position { x, y, lift_cm } }
-
-// Where a piece is in the merged plan, or else in the alternative.
-fn shown_at(reply: Reply, id: Int) -> Position? {
-  pieces = if reply.status() == 200 {
-    json.decode<RoomView>(reply.json_at("room")).pieces
-  } else {
-    json.decode<AlternativeView>(reply.json_at("alternative")).pieces
-  }
-
-  pieces.first_where(piece => piece.id == id)?.at
-}
-
-// Each has its problem, its piece and those that obstruct it.
-fn clashes_in(reply: Reply) -> List<Text> {
-  expect reply.status() == 201
-  json.decode<AlternativeView>(reply.json_at("alternative")).clashes.map(clash => {
-    "{clash.problem.name} {clash.piece?.id else 0} {clash.obstructed_by.map(label => label.id)}"
-  })
-}
-
-fn expect_unprocessable(reply: Reply, code: Str) {
-  expect reply.status() == 422 and reply.text_at("error") == code
-}
-
 fn desk_beneath_bed(lift_cm: Rise) -> List<Text> {
   [place_at(1, lifted(0, 0, lift_cm)), place(2, 4, 0)]
 }
@@ -786,10 +653,6 @@ test "my alternative stays if a roommate adopts it with another lift" with scena
     adopted = dorm.ann.post("{alternative}/adopt", batch(1, [place_at(1, lifted(0, 0, 130))]))
     expect adopted.status() == 200 and dorm.authors() == ["bo"]
   })
-}
-
-fn on(support: Int, x: Offset, y: Offset, facing: Direction = :south) -> Position {
-  Position { x, y, facing, on: support }
 }
 
 // Ann's microwave is piece 5, on dresser 3, in version 2.
@@ -947,28 +810,6 @@ test "when one roommate moves a dresser as the other puts something on it, one g
     expect statuses.sorted() == [200, 201] and dorm.ann.get(dorm.path).int_at("version") == 2
   })
 }
-
-// Piece 1 is a built-in wall with a gap of 15 cells at its east end, 2 is a bed behind it, and 3 is
-// a dresser on the door's side.
-fn set_up_divided_room() -> Dorm {
-  wall = Design { ..partition(30), height_cm: 200 }
-  low_bed = Design { ..bed, width: 20, depth: 10, height_cm: 60 }
-  set_up_dorm(
-    large_room_json(
-      furniture: [
-        Supplied { design: low_bed, at: Position { x: 0, y: 0 } },
-        Supplied { design: low_dresser, at: Position { x: 0, y: 20 } },
-      ],
-      built_in: [Supplied { design: wall, at: Position { x: 0, y: 15 } }],
-    )
-  )
-}
-
-fn Dorm.set_path_width(self, client: TestClient, path_width: Int) -> Reply {
-  client.put("{@path}/path_width", json.object().put("path_width", path_width).finish())
-}
-
-fn Dorm.shown(self) -> RoomView { json.decode<RoomView>(@staff.get(@path).body) }
 
 test "staff change a room's path width, and nothing else in it" with scenarios {
   with_server(() => {
@@ -1286,11 +1127,6 @@ test "whatever fails, a staff account is replaced wholly or not at all" with sce
   })
 }
 
-// Adds `on_new` to each `at` in this JSON.
-fn on_new(number: Int, sent: Str) -> Text {
-  sent.replace(`"at":{`, "\"at\":\{\"on_new\":{number},")
-}
-
 test "two new pieces are stacked, whichever ids a roommate has used up" with scenarios {
   with_server(() => {
     dorm = set_up_divided_room()
@@ -1434,24 +1270,6 @@ test "someone who has moved out can't see the room by repeating a request" with 
     _ = dorm.staff.delete("{dorm.path}/roommates/ann")
     expect not dorm.send_with_key(0).contains("Elm 12")
   })
-}
-
-// A batch that was sent with an idempotency key, and its reply.
-data Keyed { client: TestClient, path: Text, body: Text, reply: Reply }
-
-fn send_keyed(sender: TestClient, key: Str, path: Str, body: Str) -> Keyed {
-  client = sender.with_header("idempotency-key", key)
-  reply = client.post(path, body)
-  expect reply.status() == 200 or reply.status() == 201
-  Keyed { client, path, body, reply }
-}
-
-// Repeats the request, to see whether the server has kept its reply.
-fn Keyed.is_kept(self) -> Bool {
-  repeat = @client.post(@path, @body)
-  is_same = repeat.status() == @reply.status() and repeat.body == @reply.body
-  expect is_same or (repeat.status() == 409 and repeat.text_at("error") == "already_done")
-  is_same
 }
 
 test "moving a student out of a room that she doesn't live in is refused" with scenarios {

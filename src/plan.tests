@@ -2,7 +2,9 @@ import random
 import ./model
 import ./geometry { Direction }
 import ./piece { Clearance, Design }
-import ./samples { bed, double, dresser, microwave, numbered, on_top_of, partition, placed }
+import ./samples {
+  bed, double, dresser, microwave, numbered, on_top_of, partition, placed, plain_microwave,
+}
 
 test "an empty room is usable" { expect judge(double, Map()) is :usable(_) }
 
@@ -85,8 +87,7 @@ test "new furniture on an older piece isn't reached through a wall that's as hig
   room = [placed(older_dresser, x, y, facing), placed(wall, wall_x, wall_y, facing)]
   expect judge(double, numbered(room)) is :usable(_)
 
-  pieces =
-    numbered(room + [on_top_of(1, placed(Design { ..microwave, clear: Clearance {} }, x, y))])
+  pieces = numbered(room + [on_top_of(1, placed(plain_microwave, x, y))])
   expect model.is_usable(double, pieces) == (height_cm < 120)
   if height_cm < 120 {
     expect judge(double, pieces) is :usable(_)

@@ -17,6 +17,15 @@ pub const double = Grid {
 
 pub const bed = Design { name: "bed", kind: :bed, width: 9, depth: 20, height_cm: 50 }
 
+pub const adjustable_bed = Design {
+  ..bed,
+  width: 20,
+  depth: 10,
+  height_cm: 60,
+  clear: Clearance { above_cm: 70 },
+  max_lift_cm: 150,
+}
+
 pub const loft_bed = Design {
   name: "loft bed",
   kind: :bed,
@@ -45,6 +54,17 @@ pub const dresser = Design {
   clear: Clearance { front: 4 },
 }
 
+pub const low_dresser = Design { ..dresser, height_cm: 80, clear: Clearance { front: 5 } }
+pub const fridge = Design { ..low_dresser, name: "fridge", width: 5, height_cm: 85 }
+
+pub const wardrobe = Design {
+  name: "wardrobe",
+  kind: :furniture,
+  width: 8,
+  depth: 6,
+  height_cm: 190,
+}
+
 pub const microwave = Design {
   name: "microwave",
   kind: :furniture,
@@ -53,6 +73,8 @@ pub const microwave = Design {
   height_cm: 30,
   clear: Clearance { front: 3 },
 }
+
+pub const plain_microwave = Design { ..microwave, clear: Clearance {} }
 
 pub fn partition(width: Length) -> Design {
   Design { name: "partition", kind: :obstacle, width, depth: 1, height_cm: 260 }
