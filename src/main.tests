@@ -25,13 +25,13 @@ import ./samples {
 }
 import ./scenes/dorm {
   Dorm, Keyed, log_in, send_keyed, send_password, set_up_bedroom, set_up_divided_room, set_up_dorm,
-  sign_up,
+  sign_up, supply,
 }
 import ./scenes/wire {
   Supplied, add, add_at, batch, clashes_in, expect_unprocessable, large_room_json, lifted, on,
   on_new, place, place_at, remove, room_json, shown_at, swap_of,
 }
-import ./views { AlternativeView, ClashView, OwnerView, PieceView, RoomView }
+import ./views { AlternativeView, ClashView, OwnerView, PieceView }
 
 const staff_account: [Str] = ["STAFF_NAME=housing", "STAFF_PASSWORD=housing password"]
 
@@ -121,18 +121,18 @@ test "a room is seen by its roommates and by staff, and survives a crash" with s
 
 test "staff assign students who have signed up, while there's space" with scenarios {
   with_server(() => {
-    Dorm { staff, ann, path, .. } = set_up_dorm()
-    expect staff.put("{path}/roommates/nobody", "").status() == 404
-    expect staff.put("{path}/roommates/housing", "").text_at("error") == "is_staff"
-    expect ann.delete("{path}/roommates/bo").status() == 403
+    dorm = set_up_dorm()
+    expect dorm.move_in("nobody").status() == 404
+    expect dorm.move_in("housing").text_at("error") == "is_staff"
+    expect dorm.ann.delete("{dorm.path}/roommates/bo").status() == 403
     for number in 3..=17 {
       wait(1h)  // Sign-ups have a rate limit.
       _ = sign_up("student{number}")
       expected = if number <= 16 { 204 } else { 409 }
-      expect staff.put("{path}/roommates/student{number}", "").status() == expected
+      expect dorm.move_in("student{number}").status() == expected
     }
 
-    expect staff.put("{path}/roommates/ann", "").status() == 204
+    expect dorm.move_in("ann").status() == 204
   })
 }
 
@@ -179,7 +179,7 @@ test "a clashing batch becomes an alternative that names what's in the way" with
     expect clashed.status() == 201 and clashed.text_at("outcome") == "alternative"
     expect dorm.ann.get(dorm.path).body == before
 
-    kept = dorm.ann.get("{dorm.path}/alternatives/{clashed.text_at("alternative.id")}")
+    kept = dorm.ann.get(dorm.alternative_in(clashed))
     expect kept.body == clashed.json_at("alternative")
     expect kept.text_at("author") == "bo" and kept.int_at("version") == 2
     expect kept.int_at("pieces.1.at.y") == 12 and kept.int_at("pieces.2.at.y") == 12
@@ -198,7 +198,7 @@ test "nobody removes a roommate's belongings until they've moved out" with scena
     expect dorm.send(dorm.staff, 2, [remove(5)]).text_at("error") == "not_a_roommate"
     expect dorm.ann.get(dorm.path).body == before
 
-    _ = dorm.staff.delete("{dorm.path}/roommates/ann")
+    _ = dorm.move_out("ann")
     expect dorm.bo.get(dorm.path).text_at("pieces.4.owner") == "left_behind"
     expect dorm.send(dorm.bo, 2, [remove(5)]).int_at("room.pieces.size") == 4
   })
@@ -384,7 +384,7 @@ test "a stored room and alternative with an overhead clear space still work" wit
     expect dorm.send(dorm.bo, 2, [place(1, 20, 0)]).status() == 200
 
     adopted = dorm.ann.post("{dorm.path}/alternatives/older/adopt", batch(3, [place(3, 20, 0)]))
-    again = "{dorm.path}/alternatives/{adopted.text_at("alternative.id")}"
+    again = dorm.alternative_in(adopted)
     expect dorm.ann.post("{again}/adopt", batch(3, [place(3, 0, 0)])).int_at("room.pieces.size")
       == 3
   })
@@ -408,7 +408,7 @@ test "just the wardrobe that walls in a dresser is blamed, if moving it is enoug
 
     clashed = dorm.send(dorm.ann, 2, [add_at(plain_microwave, on(2, 1, 0))])
     expect clashes_in(clashed) == ["unreachable 2 [3]"]
-    alternative = "{dorm.path}/alternatives/{clashed.text_at("alternative.id")}"
+    alternative = dorm.alternative_in(clashed)
     expect dorm.ann.post("{alternative}/adopt", batch(2, [place(3, 30, 0)])).status() == 200
   })
 }
@@ -426,10 +426,9 @@ test "a roommate adopts an alternative, with a move that makes room for it" with
 
 // Housing supplies piece 1 at (0, 0), and piece 2 at (20, 0).
 fn set_up_two_dressers() -> Dorm {
-  design = Design { ..dresser, height_cm: 80, clear: Clearance { front: 5 } }
   set_up_dorm(large_room_json([
-    Supplied { design, at: Position { x: 0, y: 0 } },
-    Supplied { design, at: Position { x: 20, y: 0 } },
+    Supplied { design: low_dresser, at: Position { x: 0, y: 0 } },
+    Supplied { design: low_dresser, at: Position { x: 20, y: 0 } },
   ]))
 }
 
@@ -509,7 +508,7 @@ test "adopting overrules only the moves that the adopter has seen" with scenario
     again = dorm.bo.post("{first}/adopt", batch(2, []))
     expect again.text_at("alternative.clashes.0.problem") == "moved_meanwhile"
 
-    second = "{dorm.path}/alternatives/{again.text_at("alternative.id")}"
+    second = dorm.alternative_in(again)
     expect dorm.bo.post("{second}/adopt", batch(3, [])).int_at("room.pieces.3.at.x") == 14
   })
 }
@@ -551,7 +550,7 @@ test "an alternative is withdrawn by its author, or when they move out" with sce
     expect dorm.bo.delete(alternative).status() == 403
     expect dorm.staff.delete(alternative).status() == 403
     expect dorm.ann.delete(alternative).status() == 204
-    _ = dorm.staff.delete("{dorm.path}/roommates/bo")
+    _ = dorm.move_out("bo")
     expect dorm.authors() == ["ann"]
   })
 }
@@ -779,7 +778,7 @@ test "carrying a piece that I hadn't seen is a clash" with scenarios {
     unseen = dorm.send(dorm.bo, 1, [place(3, 10, 20)])
     expect clashes_in(unseen) == ["moved_meanwhile 5 []"] and shown_at(unseen, 5) == on(3, 11, 20)
 
-    alternative = "{dorm.path}/alternatives/{unseen.text_at("alternative.id")}"
+    alternative = dorm.alternative_in(unseen)
     adopted = dorm.bo.post("{alternative}/adopt", batch(2, [place(3, 12, 20)]))
     expect adopted.status() == 200 and shown_at(adopted, 5) == on(3, 13, 20)
 
@@ -849,7 +848,7 @@ test "an alternative shows what it did, and is adopted by the new path width" wi
       and clashed.int_at("alternative.version") == 1
     expect dorm.set_path_width(dorm.staff, 5).status() == 200
 
-    alternative = "{dorm.path}/alternatives/{clashed.text_at("alternative.id")}"
+    alternative = dorm.alternative_in(clashed)
     expect dorm.ann.get("{dorm.path}/alternatives").int_at("alternatives.0.version") == 1
     expect dorm.ann.get(alternative).body == clashed.json_at("alternative")
     expect dorm.ann.post("{alternative}/adopt", batch(1, [])).int_at("room.version") == 3
@@ -913,7 +912,7 @@ test "only staff set a path width, whether or not anyone lives there" with scena
     expect nowhere.set_path_width(dorm.staff, 7).status() == 404
     expect nowhere.set_path_width(dorm.ann, 7).status() == 403
 
-    for name in ["ann", "bo"] { _ = dorm.staff.delete("{dorm.path}/roommates/{name}") }
+    for name in ["ann", "bo"] { _ = dorm.move_out(name) }
     changed = dorm.set_path_width(dorm.staff, 7)
     expect changed.status() == 200 and changed.json_at("roommates") == "[]"
     expect changed.int_at("grid.path_width") == 7
@@ -960,12 +959,12 @@ test "a student who's named by an email address is moved in and out" with scenar
     dorm = set_up_divided_room()
     dee = sign_up("dee@x.edu")
     start([])
-    expect dorm.staff.put("{dorm.path}/roommates/dee@x.edu", "").status() == 204
+    expect dorm.move_in("dee@x.edu").status() == 204
     expect dee.get(dorm.path).json_at("roommates") == `["ann","bo","dee@x.edu"]`
     expect dorm.send(dee, 1, [add(fridge, 35, 0)]).status() == 200
-    expect dorm.staff.delete("{dorm.path}/roommates/DEE%40X.EDU").status() == 204
+    expect dorm.move_out("DEE%40X.EDU").status() == 204
     expect dee.get(dorm.path).status() == 404
-    expect dorm.staff.put("{dorm.path}/roommates/nobody@x.edu", "").status() == 404
+    expect dorm.move_in("nobody@x.edu").status() == 404
   })
 }
 
@@ -1267,7 +1266,7 @@ test "someone who has moved out can't see the room by repeating a request" with 
   with_server(() => {
     dorm = set_up_dorm()
     expect dorm.send_with_key(0).contains("Elm 12")
-    _ = dorm.staff.delete("{dorm.path}/roommates/ann")
+    _ = dorm.move_out("ann")
     expect not dorm.send_with_key(0).contains("Elm 12")
   })
 }
@@ -1276,23 +1275,21 @@ test "moving a student out of a room that she doesn't live in is refused" with s
   with_server(() => {
     dorm = set_up_divided_room()
     sent = send_keyed(dorm.ann, "key", "{dorm.path}/batches", batch(1, [add(fridge, 35, 0)]))
-    other = "/rooms/{dorm.staff.post("/rooms", large_room_json()).text_at("id")}"
+    other = supply(dorm.staff, large_room_json())
     refused = dorm.staff.delete("{other}/roommates/ann")
     expect refused.status() == 404 and refused.text_at("error") == "not_found"
     expect refused.text_at("message").contains("doesn't live")
     expect sent.reply.status() == 200 and sent.is_kept()
 
-    expect dorm.staff.delete("{dorm.path}/roommates/ann").status() == 204
-    expect dorm.staff.delete("{dorm.path}/roommates/ann").status() == 404
+    expect dorm.move_out("ann").status() == 204
+    expect dorm.move_out("ann").status() == 404
   })
 }
 
 test "when staff move a student out twice at once, only one is told that it worked" with scenarios {
   with_server(() => {
     dorm = set_up_dorm()
-    statuses = simulate(only: [], () => {
-      tasks.map_index(2, _ => dorm.staff.delete("{dorm.path}/roommates/ann").status())
-    })
+    statuses = simulate(only: [], () => { tasks.map_index(2, _ => dorm.move_out("ann").status()) })
 
     expect statuses.sorted() == [204, 404] and dorm.shown().roommates == ["bo"]
   })
@@ -1309,7 +1306,7 @@ test "the replies to 500 of a student's batches are kept in a day, and none is d
       sent.push(send_keyed(dorm.ann, "swap-{version}", batches, batch(version, [swap_of(2, 3)])))
       heap = batch(version + 1, [place(2, 0, 0), place(3, 0, 0)])
       adopted = send_keyed(dorm.ann, "heap-{version}", "{alternative}/adopt", heap)
-      alternative = "{dorm.path}/alternatives/{adopted.reply.text_at("alternative.id")}"
+      alternative = dorm.alternative_in(adopted.reply)
       sent.push(adopted)
     }
 
@@ -1393,14 +1390,14 @@ fn Model.expect_shown(self, shown: [PieceView], pieces: Pieces) {
 // Sends the batch to both. `ids` has the server's id for each alternative that there has been.
 fn Model.send_to_both(
   edit self,
+  dorm: Dorm,
   client: TestClient,
-  path: Str,
   sending: Sending,
   edit ids: List<Text>,
 ) {
   target = match sending.adopting {
-    none => "{path}/batches"
-    some(kept) => "{path}/alternatives/{ids[kept.number - 1]}/adopt"
+    none => "{dorm.path}/batches"
+    some(kept) => "{dorm.path}/alternatives/{ids[kept.number - 1]}/adopt"
   }
 
   reply = client.post(target, batch(sending.base_version, moves_json(sending.moves)))
@@ -1415,7 +1412,7 @@ fn Model.send_to_both(
 
       expect reply.text_at("error") == code
     }
-    :merged => expect reply.status() == 200 and reply.json_at("room") == client.get(path).body
+    :merged => expect reply.status() == 200 and reply.json_at("room") == client.get(dorm.path).body
     :set_aside(pieces, clashes) => {
       expect reply.status() == 201
       shown = json.decode<AlternativeView>(reply.json_at("alternative"))
@@ -1435,10 +1432,10 @@ fn summary_of(shown: [ClashView]) -> List<Text> {
   }))
 }
 
-fn Model.set_width_in_both(edit self, staff: TestClient, path: Str, path_width: Length) {
-  reply = staff.put("{path}/path_width", json.object().put("path_width", path_width).finish())
+fn Model.set_width_in_both(edit self, dorm: Dorm, path_width: Length) {
+  reply = dorm.set_path_width(dorm.staff, path_width)
   match @set_path_width(path_width) {
-    :set => expect reply.status() == 200 and reply.body == staff.get(path).body
+    :set => expect reply.status() == 200 and reply.body == dorm.staff.get(dorm.path).body
     :too_wide => expect reply.status() == 400
     :cuts_off(clashes) => {
       expect_unprocessable(reply, "unusable_room")
@@ -1455,25 +1452,23 @@ test "the server agrees with a plain model of a room, across crashes" (seed: u32
   with_server(() => {
     var rng = random.new(seed), ids = List<Text>()
     var model = dorm_model.random_model(edit rng)
-    staff = log_in("housing")
-    path = "/rooms/{staff.post("/rooms", model.room_json()).text_at("id")}"
-    clients = Map.of(model.roommates, name => (name, sign_up(name)))
-    for name in model.roommates {
-      expect staff.put("{path}/roommates/{name}", "").status() == 204
-    }
+    dorm = set_up_dorm(model.room_json())
+    clients =
+      Map<Text, TestClient>.of_pairs([("ann", dorm.ann), ("bo", dorm.bo), ("cy", sign_up("cy"))])
+    expect dorm.move_in("cy").status() == 204
 
     for _ in 0..46 {
       match model.random_step(edit rng) {
-        :send(sending) => model.send_to_both(clients[sending.author], path, sending, edit ids)
-        :set_path_width(path_width) => model.set_width_in_both(staff, path, path_width)
+        :send(sending) => model.send_to_both(dorm, clients[sending.author], sending, edit ids)
+        :set_path_width(path_width) => model.set_width_in_both(dorm, path_width)
         :move_in(name) => {
-          expect staff.put("{path}/roommates/{name}", "").status() == 204
+          expect dorm.move_in(name).status() == 204
           model.move_in(name)
         }
         :move_out(name) => {
           expected = if model.move_out(name) { 204 } else { 404 }
-          expect staff.delete("{path}/roommates/{name}").status() == expected
-          expect clients[name].get(path).status() == 404
+          expect dorm.move_out(name).status() == expected
+          expect clients[name].get(dorm.path).status() == 404
         }
       }
 
@@ -1482,7 +1477,7 @@ test "the server agrees with a plain model of a room, across crashes" (seed: u32
         start([])
       }
 
-      room = json.decode<RoomView>(staff.get(path).body)
+      room = dorm.shown()
       expect room.version == model.history.size and room.grid == model.grid
       expect room.roommates == model.roommates
       model.expect_shown(room.pieces, model.latest())
@@ -1492,7 +1487,7 @@ test "the server agrees with a plain model of a room, across crashes" (seed: u32
           and view.route == room.pieces.first_where(other => other.id == support)?.route
       }
 
-      expect json.decode<Listing>(staff.get("{path}/alternatives").body).alternatives
+      expect json.decode<Listing>(dorm.staff.get("{dorm.path}/alternatives").body).alternatives
         == model.alternatives.map(kept => Listed { id: ids[kept.number - 1], author: kept.author })
     }
   })
@@ -1503,7 +1498,7 @@ fn set_up_customer(name: Str) -> Customer { set_up_around(name, sign_up(name)) }
 
 fn set_up_around(name: Str, ann: TestClient) -> Customer {
   (staff, bo, spare) = (log_in("housing"), sign_up("{name}2"), sign_up("{name}3"))
-  path = "/rooms/{staff.post("/rooms", room_json("{name}'s room")).text_at("id")}"
+  path = supply(staff, room_json("{name}'s room"))
   for suffix in ["", "2", "3"] { _ = staff.put("{path}/roommates/{name}{suffix}", "") }
 
   // In the furnished room, a bed would block a door on either of these walls.
@@ -1550,7 +1545,7 @@ fn with_used_rooms(scenario: fn()) {
     (staff, graduate) = (log_in("housing"), sign_up("graduate"))
     passing = List.filled_by(68, i => "{add(desk, 0, 0)},{remove(5 + i)}")
     for name in access_test.names {
-      path = "/rooms/{staff.post("/rooms", room_json("{name}'s used room")).text_at("id")}"
+      path = supply(staff, room_json("{name}'s used room"))
       _ = staff.put("{path}/roommates/graduate", "")
       sent = batch(1, passing + [add(dresser, 35, 22, :west)])
       expect graduate.post("{path}/batches", sent).int_at("room.pieces.4.id") == 73

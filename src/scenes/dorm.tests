@@ -16,17 +16,19 @@ pub fn send_password(path: Str, name: Str) -> Reply {
 pub fn sign_up(name: Str) -> TestClient { as_user(name).with_login(send_password("/join", name)) }
 pub fn log_in(name: Str) -> TestClient { as_user(name).with_login(send_password("/login", name)) }
 
+// Returns the new room's path.
+pub fn supply(staff: TestClient, room: Str) -> Text {
+  "/rooms/{staff.post("/rooms", room).text_at("id")}"
+}
+
 // Ann and Bo's room, and its path.
 pub data Dorm { staff: TestClient, ann: TestClient, bo: TestClient, path: Text }
 
 pub fn set_up_dorm(room: Str = room_json("Elm 12")) -> Dorm {
   (staff, ann, bo) = (log_in("housing"), sign_up("ann"), sign_up("bo"))
-  path = "/rooms/{staff.post("/rooms", room).text_at("id")}"
-  for name in ["ann", "bo"] {
-    expect staff.put("{path}/roommates/{name}", "").status() == 204
-  }
-
-  Dorm { staff, ann, bo, path }
+  dorm = Dorm { staff, ann, bo, path: supply(staff, room) }
+  for name in ["ann", "bo"] { expect dorm.move_in(name).status() == 204 }
+  dorm
 }
 
 // Housing supplies a bed that can be raised as piece 1, a desk as 2, and dressers as 3 and 4.
@@ -55,13 +57,21 @@ pub fn set_up_divided_room() -> Dorm {
   )
 }
 
+pub fn Dorm.move_in(self, name: Str) -> Reply { @staff.put("{@path}/roommates/{name}", "") }
+pub fn Dorm.move_out(self, name: Str) -> Reply { @staff.delete("{@path}/roommates/{name}") }
+
 pub fn Dorm.send(self, client: TestClient, base_version: Int, moves: [Text]) -> Reply {
   client.post("{@path}/batches", batch(base_version, moves))
 }
 
 // Sends a batch that has to clash, and returns its alternative's path.
 pub fn Dorm.clash(self, client: TestClient, base_version: Int, moves: [Text]) -> Text {
-  "{@path}/alternatives/{@send(client, base_version, moves).text_at("alternative.id")}"
+  @alternative_in(@send(client, base_version, moves))
+}
+
+// The path of the alternative that a batch or an adoption became.
+pub fn Dorm.alternative_in(self, reply: Reply) -> Text {
+  "{@path}/alternatives/{reply.text_at("alternative.id")}"
 }
 
 pub fn Dorm.set_path_width(self, client: TestClient, path_width: Int) -> Reply {
