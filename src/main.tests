@@ -4,21 +4,17 @@ import random
 import shlex
 import tasks
 import server/access_test { Customer }
-import server/private_rows { Private }
 import server/request_search
 import server/scenarios {
   Reply, TestClient, anonymous, day, kill, power_loss, start, start_command, wait,
 }
 import server/two_worlds
-import server/verbs { Verbs }
-import ./alternative { Alternative }
 import ./clash { Clash }
 import ./dorm_model { Model, Sending }
 import ./geometry { Direction }
 import ./grid { Door, Grid, Length, Swing }
 import ./moves { Move }
 import ./piece { Clearance, Design, Owner, Pieces, Position, Rise }
-import ./room { Batch, Clashed }
 import ./samples {
   adjustable_bed, bed, desk, dresser, fridge, loft_bed, low_dresser, microwave, partition,
   plain_microwave, wardrobe,
@@ -33,7 +29,7 @@ import ./scenes/wire {
 }
 import ./views { AlternativeView, ClashView, OwnerView, PieceView }
 
-const staff_account: [Str] = ["STAFF_NAME=housing", "STAFF_PASSWORD=housing password"]
+pub const staff_account: [Str] = ["STAFF_NAME=housing", "STAFF_PASSWORD=housing password"]
 
 pub fn with_server(scenario: fn()) { scenarios.run(main, settings: staff_account, scenario) }
 
@@ -216,200 +212,6 @@ test "a batch that makes no sense is refused" with scenarios {
     expect dorm.send(dorm.ann, 2, [swap_of(2, 3)]).text_at("error") == "no_such_version"
     expect dorm.send(dorm.ann, 1, List.filled(61, add(desk, 0, 0))).text_at("error")
       == "too_many_pieces"
-  })
-}
-
-// A dresser that's 80 cm high.
-fn dresser_clear_from(from_cm: Rise) -> Design {
-  Design { ..dresser, height_cm: 80, clear: Clearance { front: 6, from_cm, to_cm: 240 } }
-}
-
-fn expect_clear_space_refused(reply: Reply) {
-  expect reply.status() == 400
-  expect reply.text_at("message").contains("clear.from_cm has to be less than height_cm")
-}
-
-test "nobody adds furniture whose clear space in front is all above it" with scenarios {
-  with_server(() => {
-    dorm = set_up_dorm(large_room_json())
-    for from_cm in [200, 80] {
-      overhead = add(dresser_clear_from(from_cm), 0, 0)
-      expect_clear_space_refused(dorm.send(dorm.ann, 1, [overhead, add(wardrobe, 0, 5)]))
-      expect_clear_space_refused(dorm.send(dorm.ann, 1, [overhead]))
-    }
-
-    expect dorm.ann.get(dorm.path).int_at("version") == 1 and dorm.authors() == []
-
-    alternative = dorm.clash(dorm.ann, 1, [add(wardrobe, 44, 0)])
-    mend = batch(1, [place(1, 0, 5), add(dresser_clear_from(200), 0, 0)])
-    expect_clear_space_refused(dorm.ann.post("{alternative}/adopt", mend))
-    expect dorm.ann.get(dorm.path).int_at("version") == 1
-    expect dorm.ann.get(alternative).status() == 200
-  })
-}
-
-test "staff can't supply furniture whose clear space in front is all above it" with scenarios {
-  with_server(() => {
-    staff = log_in("housing")
-    for from_cm in [200, 80] {
-      piece = Supplied { design: dresser_clear_from(from_cm), at: Position { x: 0, y: 0 } }
-      expect_clear_space_refused(staff.post("/rooms", large_room_json(furniture: [piece])))
-      expect_clear_space_refused(staff.post("/rooms", large_room_json(built_in: [piece])))
-    }
-
-    expect staff.get("/rooms").int_at("rooms.size") == 0
-  })
-}
-
-test "a clear space that starts just below a dresser's top keeps a wardrobe out" with scenarios {
-  with_server(() => {
-    dorm = set_up_dorm(large_room_json())
-    expect dorm.send(dorm.ann, 1, [add(dresser_clear_from(79), 0, 0)]).status() == 200
-    expect dorm.send(dorm.ann, 2, [add(wardrobe, 0, 5)]).json_at("alternative.clashes")
-      == `[{"problem":"clear_space_blocked","piece":{"id":1,"name":"dresser"},"obstructed_by":[{"id":2,"name":"wardrobe"}]}]`
-  })
-}
-
-test "other clear spaces may be overhead" with scenarios {
-  with_server(() => {
-    overhead = Clearance { front: 3, from_cm: 100, to_cm: 150 }
-    radiator = Design { ..partition(4), name: "radiator", height_cm: 60, clear: overhead }
-    dorm = set_up_dorm(large_room_json(built_in: [
-      Supplied { design: radiator, at: Position { x: 0, y: 30 } },
-    ]))
-
-    beside = Clearance { right: 3, from_cm: 50, to_cm: 100 }
-    chest = Design { ..dresser, name: "chest", height_cm: 50, clear: beside }
-    cabinet = Design {
-      name: "cabinet",
-      kind: :furniture,
-      width: 8,
-      depth: 3,
-      height_cm: 200,
-      raised_cm: 150,
-      leg_width: 0,
-      clear: Clearance { front: 4, from_cm: 150 },
-    }
-
-    sent = dorm.send(dorm.ann, 1, [
-      add(chest, 0, 0),
-      add(Design { ..bed, width: 20, depth: 10, height_cm: 60, clear: overhead }, 25, 0),
-      add(Design { ..desk, width: 11 }, 12, 0),
-      add(cabinet, 12, 0),
-    ])
-    expect sent.status() == 200
-  })
-}
-
-// The store's rules take a piece for an older one if its id was given out in a change before.
-fn reserve_ids(ann: http.SignedIn<Text>, room_id: Str, count: Int) {
-  database.change(ann, (stored, tx) => {
-    var room = access.room_to_arrange(stored, tx, room_id)
-    for _ in 0..count { _ = room.new_piece_id() }
-    stored.save_room(room_id, room)
-  })
-}
-
-// Stores what an earlier version accepted: Ann's walled-in dresser, and her alternative that adds
-// another in the same place.
-fn store_overhead_dressers(ann: http.SignedIn<Text>, room_id: Str) {
-  reserve_ids(ann, room_id, 3)
-  overhead = samples.owned_by(ann.id, samples.placed(dresser_clear_from(200), 0, 0))
-  wall = samples.owned_by(ann.id, samples.placed(wardrobe, 0, 5))
-  database.change(ann, (stored, tx) => {
-    var room = access.room_to_arrange(stored, tx, room_id)
-    walling_in = Batch { base_version: 1, moves: [:add(1, overhead), :add(2, wall)] }
-    another = Batch { base_version: 2, moves: [:add(3, overhead)] }
-    outcomes = [walling_in, another].map(each => {
-      room.merge(ann.id, each) catch _ { panic("it's allowed") }
-    })
-
-    [:merged, :clashed(Clashed { pieces, clashes })] = outcomes else panic("the second clashes")
-    kept = Alternative { author: ann.id, version: 2, pieces, moves: another.moves, clashes }
-    stored.alternatives.insert((room_id, "older"), Private(room_id, kept))
-    stored.save_room(room_id, room)
-  })
-}
-
-// In a room that has one piece, stores a dresser as 2, and as 3 a wardrobe that walls it in.
-fn store_walled_in_dresser(ann: http.SignedIn<Text>, room_id: Str) {
-  reserve_ids(ann, room_id, 2)
-  overhead = samples.owned_by(ann.id, samples.placed(dresser_clear_from(200), 0, 0))
-  narrow = Design { ..wardrobe, width: 3, depth: 8 }
-  wall = samples.owned_by(ann.id, samples.placed(narrow, 0, 5, :east))
-  database.change(ann, (stored, tx) => {
-    var room = access.room_to_arrange(stored, tx, room_id)
-    walling_in = Batch { base_version: 1, moves: [:add(2, overhead), :add(3, wall)] }
-    _ = room.merge(ann.id, walling_in) catch _ { panic("it's allowed") }
-    stored.save_room(room_id, room)
-  })
-}
-
-fn add_older_route(edit router: http.Router<Text>) {
-  router.write("POST /rooms/:room_id/older", store_overhead_dressers)
-  router.write("POST /rooms/:room_id/walled_in", store_walled_in_dresser)
-}
-
-fn serve_older_route() {
-  with saved_state.Store = database.open() {
-    http.serve(
-      "127.0.0.1",
-      8090,
-      http.Config {},
-      sign_in,
-      http.coded_errors,
-      add_older_route,
-      store: database.upkeep(),
-    )
-  }
-}
-
-fn either_build() -> u8 {
-  if Env.get("BUILD") != "old" { return main() }
-  serve_older_route() catch _ { return 1 }
-  0
-}
-
-test "a stored room and alternative with an overhead clear space still work" with scenarios {
-  scenarios.run(either_build, settings: staff_account, () => {
-    dorm = set_up_dorm(large_room_json())
-    start(["BUILD=old"])
-    expect dorm.ann.post("{dorm.path}/older", "").status() == 204
-    start(["BUILD=new"])
-
-    shown = dorm.bo.get(dorm.path)
-    expect shown.int_at("pieces.size") == 2 and shown.int_at("pieces.0.design.clear.from_cm") == 200
-    expect clashes_in(dorm.send(dorm.bo, 2, [add_at(plain_microwave, on(1, 0, 0))]))
-      == ["unreachable 1 [2]"]
-    expect dorm.send(dorm.bo, 2, [place(1, 20, 0)]).status() == 200
-
-    adopted = dorm.ann.post("{dorm.path}/alternatives/older/adopt", batch(3, [place(3, 20, 0)]))
-    again = dorm.alternative_in(adopted)
-    expect dorm.ann.post("{again}/adopt", batch(3, [place(3, 0, 0)])).int_at("room.pieces.size")
-      == 3
-  })
-}
-
-test "just the wardrobe that walls in a dresser is blamed, if moving it is enough" with scenarios {
-  scenarios.run(either_build, settings: staff_account, () => {
-    at = Position { x: 0, y: 9 }
-    radiator = Design { ..partition(8), name: "radiator", height_cm: 40 }
-    chest = Design { name: "chest", kind: :furniture, width: 8, depth: 2, height_cm: 40 }
-    dorm = set_up_dorm(
-      each(
-        large_room_json(built_in: [Supplied { design: radiator, at }]),
-        large_room_json(furniture: [Supplied { design: chest, at }]),
-      )
-    )
-
-    start(["BUILD=old"])
-    expect dorm.ann.post("{dorm.path}/walled_in", "").status() == 204
-    start(["BUILD=new"])
-
-    clashed = dorm.send(dorm.ann, 2, [add_at(plain_microwave, on(2, 1, 0))])
-    expect clashes_in(clashed) == ["unreachable 2 [3]"]
-    alternative = dorm.alternative_in(clashed)
-    expect dorm.ann.post("{alternative}/adopt", batch(2, [place(3, 30, 0)])).status() == 200
   })
 }
 
