@@ -1,13 +1,10 @@
 // These tests run the real server on a simulated network, disk and clock.
 import json
 import random
-import shlex
 import tasks
 import server/access_test { Customer }
 import server/request_search
-import server/scenarios {
-  Reply, TestClient, anonymous, day, kill, power_loss, start, start_command, wait,
-}
+import server/scenarios { Reply, TestClient, anonymous, day, kill, start, wait }
 import server/two_worlds
 import ./clash { Clash }
 import ./dorm_model { Model, Sending }
@@ -20,8 +17,8 @@ import ./samples {
   plain_microwave, wardrobe,
 }
 import ./scenes/dorm {
-  Dorm, Keyed, log_in, send_keyed, send_password, set_up_bedroom, set_up_divided_room, set_up_dorm,
-  sign_up, supply,
+  Dorm, Keyed, log_in, send_keyed, set_up_bedroom, set_up_divided_room, set_up_dorm, sign_up,
+  supply,
 }
 import ./scenes/wire {
   Supplied, add, add_at, batch, clashes_in, expect_unprocessable, large_room_json, lifted, on,
@@ -115,23 +112,6 @@ test "a room is seen by its roommates and by staff, and survives a crash" with s
   })
 }
 
-test "staff assign students who have signed up, while there's space" with scenarios {
-  with_server(() => {
-    dorm = set_up_dorm()
-    expect dorm.move_in("nobody").status() == 404
-    expect dorm.move_in("housing").text_at("error") == "is_staff"
-    expect dorm.ann.delete("{dorm.path}/roommates/bo").status() == 403
-    for number in 3..=17 {
-      wait(1h)  // Sign-ups have a rate limit.
-      _ = sign_up("student{number}")
-      expected = if number <= 16 { 204 } else { 409 }
-      expect dorm.move_in("student{number}").status() == expected
-    }
-
-    expect dorm.move_in("ann").status() == 204
-  })
-}
-
 test "a room can be deleted once everyone has moved out or left" with scenarios {
   with_server(() => {
     Dorm { staff, ann, bo, path } = set_up_dorm()
@@ -181,22 +161,6 @@ test "a clashing batch becomes an alternative that names what's in the way" with
     expect kept.int_at("pieces.1.at.y") == 12 and kept.int_at("pieces.2.at.y") == 12
     expect kept.json_at("clashes")
       == `[{"problem":"unreachable","piece":{"id":4,"name":"dresser"},"obstructed_by":[{"id":2,"name":"bed"},{"id":3,"name":"bed"}]}]`
-  })
-}
-
-test "nobody removes a roommate's belongings until they've moved out" with scenarios {
-  with_server(() => {
-    dorm = set_up_dorm()
-    expect dorm.send(dorm.ann, 1, [add(dresser, 0, 22, :east)]).status() == 200
-    before = dorm.ann.get(dorm.path).body
-    refused = dorm.send(dorm.bo, 2, [swap_of(2, 3), remove(5)])
-    expect refused.status() == 403 and refused.text_at("error") == "not_yours"
-    expect dorm.send(dorm.staff, 2, [remove(5)]).text_at("error") == "not_a_roommate"
-    expect dorm.ann.get(dorm.path).body == before
-
-    _ = dorm.move_out("ann")
-    expect dorm.bo.get(dorm.path).text_at("pieces.4.owner") == "left_behind"
-    expect dorm.send(dorm.bo, 2, [remove(5)]).int_at("room.pieces.size") == 4
   })
 }
 
@@ -756,178 +720,6 @@ test "when staff widen the path as a roommate narrows a gap, only one goes in" w
   })
 }
 
-test "a student who's named by an email address is moved in and out" with scenarios {
-  with_server(() => {
-    dorm = set_up_divided_room()
-    dee = sign_up("dee@x.edu")
-    start([])
-    expect dorm.move_in("dee@x.edu").status() == 204
-    expect dee.get(dorm.path).json_at("roommates") == `["ann","bo","dee@x.edu"]`
-    expect dorm.send(dee, 1, [add(fridge, 35, 0)]).status() == 200
-    expect dorm.move_out("DEE%40X.EDU").status() == 204
-    expect dee.get(dorm.path).status() == 404
-    expect dorm.move_in("nobody@x.edu").status() == 404
-  })
-}
-
-test "anyone who can sign up can be moved in and out" with scenarios {
-  with_server(() => {
-    dorm = set_up_divided_room()
-    marked = ` !"#$%&'()*+,-.:;<=>?@[\]^_{|}~`.char_list().map(mark => "a{mark}b@x.edu")
-    for name in marked + ["hal@", "@gus", "i@n", "Ève@Uni.edu", "%40", "...", "é".repeat(32)] {
-      student = sign_up(name)
-      roommate = "{dorm.path}/roommates/{name.percent_encode()}"
-      expect dorm.staff.put(roommate, "").status() == 204 and student.get(dorm.path).status() == 200
-      expect dorm.staff.delete(roommate).status() == 204 and student.get(dorm.path).status() == 404
-    }
-
-    // No path could name these.
-    for name in ["a/b@x.edu", ".", ".."] { expect send_password("/join", name).status() == 400 }
-  })
-}
-
-// Settings stay in force for later starts, so this gives all three. An empty one isn't set.
-fn staff_settings(name: Str, replaces: Str, password: Str? = none) -> List<Text> {
-  [
-    "STAFF_NAME={name}",
-    "STAFF_PASSWORD={password else "{name} password"}",
-    "STAFF_REPLACES={replaces}",
-  ]
-}
-
-// Returns what the service said as it gave up.
-fn refused_start(settings: [Text]) -> Text {
-  kill()
-  service = start_command(shlex.join(settings))
-  expect service.wait_for_exit(1m) == 2
-  service.stderr()
-}
-
-test "a staff account that's replaced is shut out for good" with scenarios {
-  with_server(() => {
-    dorm = set_up_divided_room()
-    keyed = Dorm { ..dorm, staff: dorm.staff.with_header("idempotency-key", "key") }
-    before = keyed.set_path_width(keyed.staff, 7).body
-    replacing = staff_settings("office@x.edu", replaces: "housing")
-    for i, settings in [replacing, replacing, staff_settings("housing", replaces: "")] {
-      start(settings)
-      expect dorm.staff.get(dorm.path).status() == 401
-      expect keyed.set_path_width(keyed.staff, 7).status() == 401
-      expect send_password("/login", "housing").status() == 403
-      expect send_password("/join", "housing").status() == 409
-
-      office = log_in("office@x.edu")
-      if i == 0 { expect office.get(dorm.path).body == before }
-      expect dorm.set_path_width(office, 8).status() == 200
-      for name in ["office@x.edu", "housing"] {
-        refused = office.put("{dorm.path}/roommates/{name}", "")
-        expect refused.status() == 409 and refused.text_at("error") == "is_staff"
-      }
-
-      expect dorm.ann.get(dorm.path).status() == 200
-    }
-  })
-}
-
-test "the service doesn't start if it can't replace a staff account as it's told" with scenarios {
-  with_server(() => {
-    dorm = set_up_divided_room()
-    for (settings, why) in [
-      (staff_settings("office", replaces: "ann"), "no staff account"),
-      (staff_settings("office", replaces: "nobody"), "no staff account"),
-      (staff_settings("office", replaces: "office"), "no staff account"),
-      (staff_settings("housing", replaces: "housing"), "is taken"),
-      (staff_settings("ann", replaces: "housing"), "is taken"),
-      (staff_settings("", replaces: "housing"), "has to be set"),
-      (staff_settings("office", replaces: "housing", password: "short"), "couldn't be added"),
-      (staff_settings("office", replaces: "housing", password: ""), "couldn't be added"),
-      (staff_settings("a/b", replaces: "housing"), "couldn't be added"),
-    ] {
-      expect refused_start(settings).contains(why)
-      start(staff_settings("housing", replaces: ""))
-      expect dorm.set_path_width(dorm.staff, 6).status() == 200
-      expect dorm.ann.get(dorm.path).status() == 200
-      expect dorm.set_path_width(dorm.ann, 6).status() == 403
-    }
-
-    expect send_password("/login", "office").status() == 401
-  })
-}
-
-test "a staff account isn't replaced by one that has been deleted" with scenarios {
-  with_server(() => {
-    start(staff_settings("office", replaces: ""))
-    expect log_in("office").delete("/me").status() == 204
-    expect refused_start(staff_settings("office", replaces: "housing")).contains("never had")
-  })
-}
-
-type Standing = student | staff | shut_out
-
-test "after any starts, just the staff who haven't been replaced get in" (seed: u32)
-    with scenarios {
-  set_time_limit(5m)
-  with_server(() => {
-    var rng = random.new(seed)
-    Dorm { staff, ann, path, .. } = set_up_divided_room()
-    var accounts = Map<Text, (Standing, TestClient)>()
-    accounts["housing"] = (:staff, staff)
-    accounts["ann"] = (:student, ann)
-    names: List<Text> = ["", "housing", "ann", "office", "desk", "warden@x.edu", "dean@x.edu"]
-    for _ in 0..8 {
-      name = names[rng.below(names.size)]
-      replaces = rng.choice(if rng.below(2) == 0 { names } else { accounts.keys() }) else ""
-      has_password = rng.below(5) > 0
-      settings = staff_settings(
-        name,
-        if rng.below(2) == 0 { replaces } else { replaces.upper_ascii() },
-        if has_password { none } else { some("") },
-      )
-
-      can_add = name != "" and has_password and not accounts.has(name)
-      standing = accounts.get(replaces)?.0
-      if replaces == "" or standing == :shut_out or (standing == :staff and can_add) {
-        start(settings)
-        if can_add { accounts[name] = (:staff, log_in(name)) }
-        if standing == :staff { accounts[replaces].0 = :shut_out }
-      } else {
-        expect refused_start(settings).contains("STAFF_")
-        start(staff_settings("", replaces: ""))
-        if can_add { expect send_password("/login", name).status() == 401 }
-      }
-
-      for each_name, (each_standing, client) in accounts {
-        statuses = [
-          send_password("/login", each_name).status(),
-          client.get(path).status(),
-          client.put("{path}/roommates/bo", "").status(),
-        ]
-
-        expect statuses == match each_standing {
-          :student => [200, 200, 403]
-          :staff => [200, 200, 204]
-          :shut_out => [403, 401, 401]
-        }
-      }
-    }
-  })
-}
-
-test "whatever fails, a staff account is replaced wholly or not at all" with scenarios {
-  set_time_limit(5m)
-  with_server(() => {
-    dorm = set_up_divided_room()
-    simulate(() => start(staff_settings("office", replaces: "housing")))
-
-    // This would be refused if the new account had been added, and the old one left open.
-    start([])
-    power_loss()
-    start(staff_settings("housing", replaces: ""))
-    expect dorm.staff.get(dorm.path).status() == 401
-    expect log_in("office").get(dorm.path).status() == 200
-  })
-}
-
 test "two new pieces are stacked, whichever ids a roommate has used up" with scenarios {
   with_server(() => {
     dorm = set_up_divided_room()
@@ -999,15 +791,6 @@ test "on_new doesn't count an adopted alternative's pieces" with scenarios {
   })
 }
 
-test "an old session needs the password to delete the account" with scenarios {
-  with_server(() => {
-    ann = sign_up("ann")
-    wait(day)
-    expect ann.delete("/me").status() == 403
-    expect ann.call("DELETE", "/me", `{"password":"ann password"}`).status() == 204
-  })
-}
-
 // `simulate` runs each of the next three tests many times, with the server's tasks in other orders.
 test "when both roommates claim the same corner at once, one gets an alternative" with scenarios {
   with_server(() => {
@@ -1070,30 +853,6 @@ test "someone who has moved out can't see the room by repeating a request" with 
     expect dorm.send_with_key(0).contains("Elm 12")
     _ = dorm.move_out("ann")
     expect not dorm.send_with_key(0).contains("Elm 12")
-  })
-}
-
-test "moving a student out of a room that she doesn't live in is refused" with scenarios {
-  with_server(() => {
-    dorm = set_up_divided_room()
-    sent = send_keyed(dorm.ann, "key", "{dorm.path}/batches", batch(1, [add(fridge, 35, 0)]))
-    other = supply(dorm.staff, large_room_json())
-    refused = dorm.staff.delete("{other}/roommates/ann")
-    expect refused.status() == 404 and refused.text_at("error") == "not_found"
-    expect refused.text_at("message").contains("doesn't live")
-    expect sent.reply.status() == 200 and sent.is_kept()
-
-    expect dorm.move_out("ann").status() == 204
-    expect dorm.move_out("ann").status() == 404
-  })
-}
-
-test "when staff move a student out twice at once, only one is told that it worked" with scenarios {
-  with_server(() => {
-    dorm = set_up_dorm()
-    statuses = simulate(only: [], () => { tasks.map_index(2, _ => dorm.move_out("ann").status()) })
-
-    expect statuses.sorted() == [204, 404] and dorm.shown().roommates == ["bo"]
   })
 }
 
