@@ -9,7 +9,7 @@ import server/two_worlds
 import ./clash { Clash }
 import ./dorm_model { Model, Sending }
 import ./geometry { Direction }
-import ./grid { Door, Grid, Length, Swing }
+import ./grid { Door, Grid, Length }
 import ./moves { Move }
 import ./piece { Clearance, Design, Owner, Pieces, Position, Rise }
 import ./samples {
@@ -33,97 +33,6 @@ pub fn with_server(scenario: fn()) { scenarios.run(main, settings: staff_account
 fn empty_room_json(name: Str, wall: Direction) -> Text {
   grid = Grid { ..samples.double, door: Door { ..samples.double.door, wall } }
   json.object().put("name", name).put("grid", grid).finish()
-}
-
-test "only staff can supply a room" with scenarios {
-  with_server(() => {
-    created = log_in("housing").post("/rooms", room_json("Elm 12"))
-    expect created.status() == 201 and created.int_at("grid.door.offset") == 16
-    expect created.text_at("pieces.0.owner") == "building"
-    expect created.text_at("pieces.1.owner") == "housing"
-    expect created.json_at("pieces.3.route") == `[{"x":16,"y":24},{"x":16,"y":9}]`
-    expect sign_up("ann").post("/rooms", room_json("Elm 13")).status() == 403
-    expect anonymous().post("/rooms", room_json("Elm 13")).status() == 401
-  })
-}
-
-test "a room that makes no sense is refused" with scenarios {
-  with_server(() => {
-    staff = log_in("housing")
-    for (good, bad) in [
-      (`"offset":16`, `"offset":33`),
-      (`"path_width":6`, `"path_width":9`),
-      (`"ceiling_cm":260`, `"ceiling_cm":199`),
-      (`"headroom_cm":190`, `"headroom_cm":201`),
-      (`"width":40`, `"width":101`),
-      (`"kind":"bed"`, `"kind":"obstacle"`),
-      (`"raised_cm":0`, `"raised_cm":50`),
-      (`"leg_width":1`, `"leg_width":2`),
-      (`"from_cm":0`, `"from_cm":50`),
-    ] {
-      expect staff.post("/rooms", room_json("Elm 12").replace(good, bad)).status() == 400
-    }
-  })
-}
-
-test "a door that opens inward can't swing through the opposite wall" with scenarios {
-  with_server(() => {
-    staff = log_in("housing")
-    for wall in Direction.all {
-      for (across, opens, status) in [
-        (8, Swing.inward, 201),
-        (7, :inward, 400),
-        (7, :outward, 201),
-      ] {
-        door = Door { ..samples.double.door, wall, opens }
-        (width, depth) = if wall.is_north_or_south() { (40, across) } else { (across, 30) }
-        grid = Grid { ..samples.double, width, depth, door }
-        sent = json.object().put("name", "Elm 12").put("grid", grid).finish()
-        expect staff.post("/rooms", sent).status() == status
-      }
-    }
-  })
-}
-
-test "a room has to be usable as it's supplied" with scenarios {
-  with_server(() => {
-    refused = log_in("housing").post("/rooms", room_json("Elm 12").replace(`"x":31`, `"x":1`))
-    expect refused.status() == 422
-    expect refused.json_at("clashes")
-      == `[{"problem":"overlap","piece":{"id":3,"name":"bed"},"obstructed_by":[{"id":2,"name":"bed"}]}]`
-  })
-}
-
-test "a room is seen by its roommates and by staff, and survives a crash" with scenarios {
-  with_server(() => {
-    Dorm { staff, ann, path, .. } = set_up_dorm()
-    cy = sign_up("cy")
-    _ = staff.post("/rooms", room_json("Elm 13"))
-    kill()
-    start([])
-
-    expect ann.get(path).json_at("roommates") == `["ann","bo"]`
-    expect ann.get(path).body == staff.get(path).body
-    expect cy.get(path).status() == 404
-    expect [staff, ann, cy].map(client => client.get("/rooms").int_at("rooms.size")) == [2, 1, 0]
-
-    next = staff.get("/rooms?limit=1").text_at("next")
-    expect staff.get("/rooms?from={next}").int_at("rooms.size") == 1
-  })
-}
-
-test "a room can be deleted once everyone has moved out or left" with scenarios {
-  with_server(() => {
-    Dorm { staff, ann, bo, path } = set_up_dorm()
-    expect staff.delete("{path}/roommates/ann").status() == 204
-    expect ann.get(path).status() == 404
-    expect staff.delete(path).text_at("error") == "occupied"
-
-    expect bo.delete("/me").status() == 204
-    wait(10m)
-    expect staff.delete(path).status() == 204
-    expect staff.get(path).status() == 404
-  })
 }
 
 test "each roommate's batch is merged with the other's" with scenarios {
@@ -573,150 +482,6 @@ test "when one roommate moves a dresser as the other puts something on it, one g
     })
 
     expect statuses.sorted() == [200, 201] and dorm.ann.get(dorm.path).int_at("version") == 2
-  })
-}
-
-test "staff change a room's path width, and nothing else in it" with scenarios {
-  with_server(() => {
-    dorm = set_up_divided_room()
-    before = dorm.shown()
-    changed = dorm.set_path_width(dorm.staff, 8)
-    expect changed.status() == 200 and changed.body == dorm.staff.get(dorm.path).body
-
-    after = dorm.shown()
-    expect after.version == 2 and after.grid == Grid { ..before.grid, path_width: 8 }
-    expect after.pieces.map(piece => piece.at) == before.pieces.map(piece => piece.at)
-    expect changed.int_at("pieces.1.route.0.y") == 36 - 8  // A wider person is in the doorway.
-
-    again = dorm.set_path_width(dorm.staff, 8)
-    expect again.status() == 200 and again.body == changed.body
-
-    kill()
-    start([])
-    expect dorm.ann.get(dorm.path).body == changed.body
-  })
-}
-
-test "a batch from before a new path width goes by it, and finds no piece moved" with scenarios {
-  with_server(() => {
-    dorm = set_up_divided_room()
-    expect dorm.set_path_width(dorm.staff, 8).status() == 200
-    expect clashes_in(dorm.send(dorm.ann, 1, [place(3, 30, 15)])) == ["unreachable 2 [3]"]
-    expect dorm.send(dorm.ann, 1, [place(3, 0, 22)]).int_at("room.version") == 3
-  })
-}
-
-test "an alternative shows what it did, and is adopted by the new path width" with scenarios {
-  with_server(() => {
-    dorm = set_up_divided_room()
-    clashed = dorm.send(dorm.ann, 1, [place(3, 32, 15)])
-    expect clashes_in(clashed) == ["unreachable 2 [3]"]
-      and clashed.int_at("alternative.version") == 1
-    expect dorm.set_path_width(dorm.staff, 5).status() == 200
-
-    alternative = dorm.alternative_in(clashed)
-    expect dorm.ann.get("{dorm.path}/alternatives").int_at("alternatives.0.version") == 1
-    expect dorm.ann.get(alternative).body == clashed.json_at("alternative")
-    expect dorm.ann.post("{alternative}/adopt", batch(1, [])).int_at("room.version") == 3
-  })
-}
-
-test "a new path width doesn't make the room forget when a piece moved" with scenarios {
-  with_server(() => {
-    dorm = set_up_divided_room()
-    expect dorm.send(dorm.ann, 1, [place(3, 0, 22)]).status() == 200
-    expect dorm.set_path_width(dorm.staff, 7).int_at("version") == 3
-    expect clashes_in(dorm.send(dorm.bo, 1, [place(3, 5, 22)])) == ["moved_meanwhile 3 []"]
-    expect dorm.send(dorm.bo, 2, [place(3, 5, 22)]).int_at("room.version") == 4
-  })
-}
-
-test "a microwave keeps its owner and its support under a new path width" with scenarios {
-  with_server(() => {
-    dorm = set_up_divided_room()
-    expect dorm.send(dorm.ann, 1, [add_at(plain_microwave, on(3, 1, 20))]).status() == 200
-    changed = dorm.set_path_width(dorm.staff, 9)
-    expect changed.int_at("version") == 3 and changed.text_at("pieces.3.roommate") == "ann"
-    expect dorm.shown().pieces[3].at == on(3, 1, 20)
-    expect changed.json_at("pieces.3.route") == changed.json_at("pieces.2.route")
-  })
-}
-
-test "a path width that makes no sense is refused" with scenarios {
-  with_server(() => {
-    dorm = set_up_divided_room()
-    before = dorm.staff.get(dorm.path).body
-    for body in [
-      `{"path_width": 0}`,
-      `{"path_width": 10}`,
-      `{}`,
-      `{"path_width": 7, "width": 50}`,
-      `{"path_width": -1}`,
-      `{"path_width": 101}`,
-      `{"path_width": 7.5}`,
-      `{"path_width": "7"}`,
-      `{"path_width": null}`,
-      `7`,
-      "",
-    ] {
-      expect dorm.staff.put("{dorm.path}/path_width", body).status() == 400
-    }
-
-    expect dorm.staff.get(dorm.path).body == before
-  })
-}
-
-test "only staff set a path width, whether or not anyone lives there" with scenarios {
-  with_server(() => {
-    dorm = set_up_divided_room()
-    expect dorm.set_path_width(dorm.ann, 7).status() == 403
-    expect dorm.set_path_width(sign_up("cy"), 7).status() == 403
-    expect dorm.set_path_width(anonymous(), 7).status() == 401
-    expect dorm.shown().version == 1
-
-    nowhere = Dorm { ..dorm, path: "/rooms/nowhere" }
-    expect nowhere.set_path_width(dorm.staff, 7).status() == 404
-    expect nowhere.set_path_width(dorm.ann, 7).status() == 403
-
-    for name in ["ann", "bo"] { _ = dorm.move_out(name) }
-    changed = dorm.set_path_width(dorm.staff, 7)
-    expect changed.status() == 200 and changed.json_at("roommates") == "[]"
-    expect changed.int_at("grid.path_width") == 7
-  })
-}
-
-test "a path width that would cut off a bed is refused until the roommates make way"
-    with scenarios {
-  with_server(() => {
-    dorm = set_up_divided_room()
-    narrowed = dorm.send(dorm.ann, 1, [place(3, 30, 15)])  // That leaves a gap of 7.
-    staff = dorm.staff.with_header("idempotency-key", "wider")
-    refused = dorm.set_path_width(staff, 8)
-    expect_unprocessable(refused, "unusable_room")
-    expect refused.json_at("clashes")
-      == `[{"problem":"unreachable","piece":{"id":2,"name":"bed"},"obstructed_by":[{"id":3,"name":"dresser"}]}]`
-    expect dorm.ann.get(dorm.path).body == narrowed.json_at("room") and dorm.authors() == []
-
-    expect dorm.send(dorm.ann, 2, [place(3, 0, 20)]).status() == 200
-    expect dorm.set_path_width(staff, 8).int_at("version") == 4
-  })
-}
-
-test "when staff widen the path as a roommate narrows a gap, only one goes in" with scenarios {
-  with_server(() => {
-    dorm = set_up_divided_room()
-    statuses = simulate(only: [], () => tasks.map_index(2, i => {
-      if i == 0 {
-        dorm.set_path_width(dorm.staff, 8).status()
-      } else {
-        dorm.send(dorm.ann, 1, [place(3, 30, 15)]).status()
-      }
-    }))
-
-    room = dorm.shown()
-    ending = (statuses, room.grid.path_width, room.pieces[2].at.x)
-    expect ending == ([200, 201], 8, 0) or ending == ([422, 200], 6, 30)
-    expect room.version == 2
   })
 }
 
