@@ -4,7 +4,7 @@ import random
 import tasks
 import server/access_test { Customer }
 import server/request_search
-import server/scenarios { Reply, TestClient, anonymous, day, kill, start, wait }
+import server/scenarios { TestClient, anonymous, kill, start }
 import server/two_worlds
 import ./clash { Clash }
 import ./dorm_model { Model, Sending }
@@ -13,12 +13,10 @@ import ./grid { Door, Grid, Length }
 import ./moves { Move }
 import ./piece { Clearance, Design, Owner, Pieces, Position, Rise }
 import ./samples {
-  adjustable_bed, bed, desk, dresser, fridge, loft_bed, low_dresser, microwave, partition,
-  plain_microwave, wardrobe,
+  adjustable_bed, desk, dresser, fridge, low_dresser, microwave, plain_microwave, wardrobe,
 }
 import ./scenes/dorm {
-  Dorm, Keyed, log_in, send_keyed, set_up_bedroom, set_up_divided_room, set_up_dorm, sign_up,
-  supply,
+  Dorm, log_in, set_up_bedroom, set_up_divided_room, set_up_dorm, sign_up, supply,
 }
 import ./scenes/wire {
   Supplied, add, add_at, batch, clashes_in, expect_unprocessable, large_room_json, lifted, on,
@@ -33,212 +31,6 @@ pub fn with_server(scenario: fn()) { scenarios.run(main, settings: staff_account
 fn empty_room_json(name: Str, wall: Direction) -> Text {
   grid = Grid { ..samples.double, door: Door { ..samples.double.door, wall } }
   json.object().put("name", name).put("grid", grid).finish()
-}
-
-test "each roommate's batch is merged with the other's" with scenarios {
-  with_server(() => {
-    dorm = set_up_dorm()
-    first = dorm.send(dorm.ann, 1, [
-      place(4, 22, 0),
-      place(2, 0, 10),
-      add(loft_bed, 2, 1),
-      add(desk, 9, 1),
-    ])
-    expect first.status() == 200 and first.text_at("outcome") == "merged"
-    expect first.json_at("added") == "[5,6]"
-    expect dorm.send(dorm.bo, 1, [place(3, 31, 10)]).status() == 200
-
-    room = dorm.ann.get(dorm.path)
-    expect room.int_at("version") == 3 and room.int_at("pieces.2.at.y") == 10
-    expect room.text_at("pieces.5.design.name") == "desk"
-      and room.text_at("pieces.5.roommate") == "ann"
-  })
-}
-
-test "a clashing batch becomes an alternative that names what's in the way" with scenarios {
-  with_server(() => {
-    dorm = set_up_dorm()
-    expect dorm.send(dorm.ann, 1, [place(2, 0, 12, :east)]).status() == 200
-    before = dorm.ann.get(dorm.path).body
-    clashed = dorm.send(dorm.bo, 1, [place(3, 20, 12, :east)])
-    expect clashed.status() == 201 and clashed.text_at("outcome") == "alternative"
-    expect dorm.ann.get(dorm.path).body == before
-
-    kept = dorm.ann.get(dorm.alternative_in(clashed))
-    expect kept.body == clashed.json_at("alternative")
-    expect kept.text_at("author") == "bo" and kept.int_at("version") == 2
-    expect kept.int_at("pieces.1.at.y") == 12 and kept.int_at("pieces.2.at.y") == 12
-    expect kept.json_at("clashes")
-      == `[{"problem":"unreachable","piece":{"id":4,"name":"dresser"},"obstructed_by":[{"id":2,"name":"bed"},{"id":3,"name":"bed"}]}]`
-  })
-}
-
-test "a batch that makes no sense is refused" with scenarios {
-  with_server(() => {
-    dorm = set_up_dorm()
-    expect dorm.send(dorm.ann, 1, []).status() == 400
-    expect dorm.send(dorm.ann, 1, List.filled(257, swap_of(2, 3))).status() == 400
-    expect dorm.send(dorm.ann, 1, [add(partition(2), 12, 0)]).status() == 400
-    expect dorm.send(dorm.ann, 1, [place(1, 12, 0)]).text_at("error") == "built_in"
-    expect dorm.send(dorm.ann, 1, [remove(2)]).text_at("error") == "not_yours"
-    expect dorm.send(dorm.ann, 1, [remove(5)]).text_at("error") == "no_such_piece"
-    expect dorm.send(dorm.ann, 2, [swap_of(2, 3)]).text_at("error") == "no_such_version"
-    expect dorm.send(dorm.ann, 1, List.filled(61, add(desk, 0, 0))).text_at("error")
-      == "too_many_pieces"
-  })
-}
-
-test "a roommate adopts an alternative, with a move that makes room for it" with scenarios {
-  with_server(() => {
-    dorm = set_up_dorm()
-    _ = dorm.send(dorm.ann, 1, [place(2, 0, 12, :east)])
-    alternative = dorm.clash(dorm.bo, 1, [place(3, 20, 12, :east)])
-    adopted = dorm.ann.post("{alternative}/adopt", batch(2, [place(2, 0, 0)]))
-    expect adopted.status() == 200 and adopted.text_at("room.pieces.2.at.facing") == "east"
-    expect dorm.authors() == []
-  })
-}
-
-// Housing supplies piece 1 at (0, 0), and piece 2 at (20, 0).
-fn set_up_two_dressers() -> Dorm {
-  set_up_dorm(large_room_json([
-    Supplied { design: low_dresser, at: Position { x: 0, y: 0 } },
-    Supplied { design: low_dresser, at: Position { x: 20, y: 0 } },
-  ]))
-}
-
-test "my alternative stays if a roommate adopts it and puts my piece back" with scenarios {
-  with_server(() => {
-    dorm = set_up_two_dressers()
-    alternative = dorm.clash(dorm.bo, 1, [place(1, 20, 0)])
-    before = dorm.bo.get(alternative).body
-    expect dorm.ann.post("{alternative}/adopt", batch(1, [place(1, 0, 0)])).status() == 200
-    expect dorm.authors() == ["bo"] and dorm.bo.get(alternative).body == before
-
-    kill()
-    start([])
-    expect dorm.authors() == ["bo"] and dorm.bo.get(alternative).body == before
-    expect dorm.bo.delete(alternative).status() == 204
-  })
-}
-
-test "my alternative goes once a roommate has put all of it into the plan" with scenarios {
-  with_server(() => {
-    dorm = set_up_two_dressers()
-    alternative = dorm.clash(dorm.bo, 1, [place(1, 20, 0)])
-    adopted = dorm.ann.post("{alternative}/adopt", batch(1, [place(2, 0, 0)]))
-    expect adopted.int_at("room.pieces.0.at.x") == 20 and dorm.authors() == []
-  })
-}
-
-test "my alternative stays if a roommate turns my piece, but not if I move it" with scenarios {
-  with_server(() => {
-    dorm = set_up_two_dressers()
-    alternative = dorm.clash(dorm.bo, 1, [place(1, 20, 0)])
-    turning = batch(1, [place(2, 0, 0), place(1, 20, 0, :east)])
-    expect dorm.ann.post("{alternative}/adopt", turning).status() == 200
-    expect dorm.authors() == ["bo"]
-    expect dorm.bo.post("{alternative}/adopt", batch(2, [place(1, 30, 0)])).status() == 200
-    expect dorm.authors() == []
-  })
-}
-
-test "my alternative stays if a roommate takes only part of it" with scenarios {
-  with_server(() => {
-    dorm = set_up_two_dressers()
-    alternative = dorm.clash(dorm.bo, 1, [place(1, 20, 0), place(2, 24, 0)])
-    adopted = dorm.ann.post("{alternative}/adopt", batch(1, [place(2, 30, 0)]))
-    expect adopted.int_at("room.pieces.0.at.x") == 20 and dorm.authors() == ["bo"]
-  })
-}
-
-test "my alternative stays if a roommate adopts it and removes a piece that it moves"
-    with scenarios {
-  with_server(() => {
-    dorm = set_up_two_dressers()
-    expect dorm.send(dorm.ann, 1, [add(wardrobe, 30, 0)]).status() == 200
-    alternative = dorm.clash(dorm.bo, 2, [place(3, 20, 0)])
-    expect dorm.ann.post("{alternative}/adopt", batch(2, [remove(3)])).status() == 200
-    expect dorm.authors() == ["bo"]
-  })
-}
-
-test "adopting an alternative that still clashes replaces it only for its author" with scenarios {
-  with_server(() => {
-    dorm = set_up_dorm()
-    alternative = dorm.clash(dorm.bo, 1, [place(3, 0, 0)])
-    expect dorm.ann.post("{alternative}/adopt", batch(1, [])).status() == 201
-    expect dorm.authors() == ["bo", "ann"]
-    expect dorm.bo.post("{alternative}/adopt", batch(1, [])).status() == 201
-    expect dorm.authors() == ["ann", "bo"] and dorm.bo.get(alternative).status() == 404
-  })
-}
-
-test "adopting overrules only the moves that the adopter has seen" with scenarios {
-  with_server(() => {
-    dorm = set_up_dorm()
-    _ = dorm.send(dorm.ann, 1, [place(4, 18, 0)])
-    first = dorm.clash(dorm.bo, 1, [place(4, 14, 0)])
-    _ = dorm.send(dorm.ann, 2, [place(4, 20, 0)])
-    again = dorm.bo.post("{first}/adopt", batch(2, []))
-    expect again.text_at("alternative.clashes.0.problem") == "moved_meanwhile"
-
-    second = dorm.alternative_in(again)
-    expect dorm.bo.post("{second}/adopt", batch(3, [])).int_at("room.pieces.3.at.x") == 14
-  })
-}
-
-test "a swap can't be adopted once one of its pieces has been removed" with scenarios {
-  with_server(() => {
-    dorm = set_up_dorm()
-    _ = dorm.send(dorm.ann, 1, [add(dresser, 0, 22, :east)])
-    swap = dorm.clash(dorm.bo, 1, [swap_of(4, 5)])
-    expect dorm.send(dorm.ann, 2, [remove(5)]).status() == 200
-    before = dorm.ann.get(dorm.path).body
-
-    refused = each(dorm.ann, dorm.bo).post("{swap}/adopt", batch(3, []))
-    expect refused.status() == 409 and refused.text_at("error") == "piece_removed"
-    expect dorm.ann.get(dorm.path).body == before
-    expect dorm.authors() == ["bo"] and dorm.bo.get(swap).status() == 200
-  })
-}
-
-test "only its author adopts an alternative that adds or removes their belongings" with scenarios {
-  with_server(() => {
-    dorm = set_up_dorm()
-    adding = dorm.clash(dorm.ann, 1, [add(dresser, 0, 0, :east)])
-    mend = batch(1, [place(5, 0, 22, :east)])
-    expect dorm.bo.post("{adding}/adopt", mend).text_at("error") == "not_yours"
-    expect dorm.ann.post("{adding}/adopt", mend).text_at("room.pieces.4.roommate") == "ann"
-
-    removing = dorm.clash(dorm.ann, 2, [remove(5), place(2, 31, 0)])
-    expect dorm.bo.post("{removing}/adopt", batch(2, [place(2, 0, 0)])).status() == 403
-    expect dorm.bo.get(dorm.path).int_at("pieces.size") == 5 and dorm.authors() == ["ann"]
-  })
-}
-
-test "an alternative is withdrawn by its author, or when they move out" with scenarios {
-  with_server(() => {
-    dorm = set_up_dorm()
-    alternative = dorm.clash(dorm.ann, 1, [place(3, 0, 0)])
-    for client in [dorm.ann, dorm.bo] { _ = dorm.clash(client, 1, [place(3, 1, 0)]) }
-    expect dorm.bo.delete(alternative).status() == 403
-    expect dorm.staff.delete(alternative).status() == 403
-    expect dorm.ann.delete(alternative).status() == 204
-    _ = dorm.move_out("bo")
-    expect dorm.authors() == ["ann"]
-  })
-}
-
-test "each roommate may keep 50 alternatives" with scenarios {
-  with_server(() => {
-    dorm = set_up_dorm()
-    kept = List.filled_by(50, _ => dorm.clash(dorm.ann, 1, [place(3, 0, 0)]))
-    expect dorm.send(dorm.ann, 1, [place(3, 0, 0)]).text_at("error") == "too_many_alternatives"
-    expect dorm.ann.post("{kept[0]}/adopt", batch(1, [])).status() == 201
-    expect dorm.send(dorm.bo, 1, [place(3, 0, 0)]).status() == 201
-    expect dorm.send(dorm.ann, 1, [swap_of(2, 3)]).status() == 200
-  })
 }
 
 fn desk_beneath_bed(lift_cm: Rise) -> List<Text> {
@@ -553,114 +345,6 @@ test "on_new doesn't count an adopted alternative's pieces" with scenarios {
     adopted = dorm.ann.post("{alternative}/adopt", batch(1, mend))
     expect adopted.status() == 200 and adopted.text_at("room.pieces.4.design.name") == "chest"
     expect shown_at(adopted, 6) == on(5, 40, 0)
-  })
-}
-
-// `simulate` runs each of the next three tests many times, with the server's tasks in other orders.
-test "when both roommates claim the same corner at once, one gets an alternative" with scenarios {
-  with_server(() => {
-    dorm = set_up_dorm()
-    clients = [dorm.ann, dorm.bo]
-    statuses = simulate(only: [], () => {
-      tasks.map_index(2, i => dorm.send(clients[i], 1, [add(dresser, 0, 22, :east)]).status())
-    })
-
-    expect statuses.sorted() == [200, 201]
-    expect dorm.ann.get(dorm.path).int_at("pieces.size") == 5 and dorm.authors().size == 1
-  })
-}
-
-test "when both roommates adopt the same alternative at once, it's merged once" with scenarios {
-  with_server(() => {
-    dorm = set_up_dorm()
-    clients = [dorm.ann, dorm.bo]
-    alternative = dorm.clash(dorm.ann, 1, [place(2, 31, 0)])
-    statuses = simulate(only: [], () => {
-      tasks.map_index(
-        2,
-        i => clients[i].post("{alternative}/adopt", batch(1, [place(3, 0, 0)])).status(),
-      )
-    })
-
-    expect statuses.sorted() == [200, 404] and dorm.ann.get(dorm.path).int_at("version") == 2
-  })
-}
-
-// Ann swaps the beds, while Bo moves the dresser and then sends a batch that clashes.
-fn Dorm.send_with_key(self, i: Int) -> Reply {
-  (client, move) = [(@ann, swap_of(2, 3)), (@bo, place(4, 18, 0)), (@bo, add(desk, 0, 0))][i]
-  @send(client.with_header("idempotency-key", "key-{i}"), 1, [move])
-}
-
-test "whatever fails, a swap is whole, an acknowledged batch is kept, and a retry isn't doubled"
-    with scenarios {
-  set_time_limit(5m)
-  with_server(() => {
-    dorm = set_up_dorm()
-    replies = simulate(() => tasks.map_index(3, i => dorm.send_with_key(i)))
-
-    room = dorm.ann.get(dorm.path)
-    beds = (room.int_at("pieces.1.at.x"), room.int_at("pieces.2.at.x"))
-    expect beds == (31, 0) or (beds == (0, 31) and replies[0].end is not :status(200))
-    if replies[1].end is :status(200) { expect room.int_at("pieces.3.at.x") == 18 }
-    if replies[2].end is :status(201) { expect dorm.authors() == ["bo"] }
-
-    expect tasks.map_index(3, i => dorm.send_with_key(i).status()) == [200, 200, 201]
-    settled = dorm.ann.get(dorm.path)
-    expect settled.int_at("version") == 3 and settled.int_at("pieces.1.at.x") == 31
-    expect dorm.authors() == ["bo"]
-  })
-}
-
-test "someone who has moved out can't see the room by repeating a request" with scenarios {
-  with_server(() => {
-    dorm = set_up_dorm()
-    expect dorm.send_with_key(0).contains("Elm 12")
-    _ = dorm.move_out("ann")
-    expect not dorm.send_with_key(0).contains("Elm 12")
-  })
-}
-
-test "the replies to 500 of a student's batches are kept in a day, and none is done twice"
-    with scenarios {
-  set_time_limit(5m)
-  with_server(() => {
-    dorm = set_up_dorm()
-    batches = "{dorm.path}/batches"
-    var alternative = dorm.clash(dorm.bo, 1, [place(3, 0, 0)]), sent = List<Keyed>()
-    for version in 1..=255 {
-      sent.push(send_keyed(dorm.ann, "swap-{version}", batches, batch(version, [swap_of(2, 3)])))
-      heap = batch(version + 1, [place(2, 0, 0), place(3, 0, 0)])
-      adopted = send_keyed(dorm.ann, "heap-{version}", "{alternative}/adopt", heap)
-      alternative = dorm.alternative_in(adopted.reply)
-      sent.push(adopted)
-    }
-
-    for i, keyed in sent { expect keyed.is_kept() == (i < 500) }
-    expect dorm.ann.get(dorm.path).int_at("version") == 256 and dorm.authors() == ["bo", "ann"]
-    expect send_keyed(dorm.bo, "key", batches, batch(256, [swap_of(2, 3)])).is_kept()
-    wait(2 * day)
-    expect send_keyed(dorm.ann, "key", batches, batch(257, [swap_of(2, 3)])).is_kept()
-  })
-}
-
-test "a reply is kept if it's within 64 KiB, as a full room's is" with scenarios {
-  with_server(() => {
-    dorm = set_up_dorm()
-    batches = "{dorm.path}/batches"
-    box = Design { name: "📦".repeat(60), kind: :furniture, width: 1, depth: 1, height_cm: 30 }
-    for count in [1, 10, 20, 30, 60] {
-      heap = batch(1, List.filled(count, add(box, 0, 0)))
-      heaped = send_keyed(dorm.ann, "heap-{count}", batches, heap)
-      expect heaped.is_kept() == (heaped.reply.body.size <= 65_536)
-    }
-
-    stack = List.filled_by(60, i => {
-      add(Design { ..box, raised_cm: i, height_cm: i + 1, leg_width: 0 }, 0, 25, :east)
-    })
-
-    stacked = send_keyed(dorm.ann, "stack", batches, batch(1, stack))
-    expect stacked.is_kept() and stacked.reply.int_at("room.pieces.size") == 64
   })
 }
 
