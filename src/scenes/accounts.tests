@@ -1,9 +1,19 @@
 // Sessions and deleted accounts, and the staff accounts that the settings ask for.
 import random
 import shlex
-import server/scenarios { TestClient, day, kill, power_loss, start, start_command, wait }
+import server/scenarios { TestClient, anonymous, day, kill, power_loss, start, start_command, wait }
 import ../main { with_server }
 import ./dorm { Dorm, log_in, send_password, set_up_divided_room, sign_up }
+
+test "logging out ends just that session, and the health check needs none" with scenarios {
+  with_server(() => {
+    dorm = set_up_divided_room()
+    again = log_in("ann")
+    expect again.post("/logout", "").status() == 204
+    expect again.get(dorm.path).status() == 401 and dorm.ann.get(dorm.path).status() == 200
+    expect anonymous().get("/healthz").status() == 200
+  })
+}
 
 test "an old session needs the password to delete the account" with scenarios {
   with_server(() => {
@@ -87,6 +97,19 @@ test "a staff account isn't replaced by one that has been deleted" with scenario
     start(staff_settings("office", replaces: ""))
     expect log_in("office").delete("/me").status() == 204
     expect refused_start(staff_settings("office", replaces: "housing")).contains("never had")
+  })
+}
+
+test "a staff account that has deleted itself can't be replaced, but another can be added"
+    with scenarios {
+  with_server(() => {
+    dorm = set_up_divided_room()
+    expect dorm.staff.delete("/me").status() == 204
+    expect refused_start(staff_settings("office", replaces: "housing")).contains("no staff account")
+
+    start(staff_settings("office", replaces: ""))
+    expect log_in("office").get(dorm.path).status() == 200
+    expect dorm.staff.get(dorm.path).status() == 401
   })
 }
 

@@ -3,9 +3,9 @@ import tasks
 import server/scenarios { kill, start }
 import ../main { with_server }
 import ../piece { Position }
-import ../samples { dresser, low_dresser, wardrobe }
-import ./dorm { Dorm, set_up_dorm }
-import ./wire { Supplied, add, batch, large_room_json, place, remove, swap_of }
+import ../samples { dresser, fridge, low_dresser, wardrobe }
+import ./dorm { Dorm, set_up_divided_room, set_up_dorm }
+import ./wire { Supplied, add, batch, large_room_json, place, remove, shown_at, swap_of }
 
 test "a roommate adopts an alternative, with a move that makes room for it" with scenarios {
   with_server(() => {
@@ -119,6 +119,22 @@ test "a swap can't be adopted once one of its pieces has been removed" with scen
     expect refused.status() == 409 and refused.text_at("error") == "piece_removed"
     expect dorm.ann.get(dorm.path).body == before
     expect dorm.authors() == ["bo"] and dorm.bo.get(swap).status() == 200
+  })
+}
+
+test "a batch that swapped with a missing piece is adopted without its swap" with scenarios {
+  with_server(() => {
+    dorm = set_up_divided_room()
+    expect dorm.send(dorm.ann, 1, [add(fridge, 35, 0)]).status() == 200
+    expect dorm.send(dorm.ann, 2, [remove(4)]).status() == 200
+    clashed = dorm.send(dorm.bo, 2, [swap_of(4, 2), place(3, 1, 20)])
+    expect clashed.json_at("alternative.clashes")
+      == `[{"problem":"missing","piece":{"id":4},"obstructed_by":[]}]`
+
+    adopted = dorm.bo.post("{dorm.alternative_in(clashed)}/adopt", batch(3, []))
+    expect adopted.status() == 200
+    expect shown_at(adopted, 2) == Position { x: 0, y: 0 }
+    expect shown_at(adopted, 3) == Position { x: 1, y: 20 }
   })
 }
 

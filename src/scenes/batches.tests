@@ -3,9 +3,9 @@ import tasks
 import server/scenarios { Reply, day, wait }
 import ../main { with_server }
 import ../piece { Design }
-import ../samples { bed, desk, dresser, loft_bed, partition }
-import ./dorm { Dorm, Keyed, send_keyed, set_up_dorm }
-import ./wire { add, batch, place, remove, swap_of }
+import ../samples { bed, desk, dresser, fridge, loft_bed, partition, plain_microwave }
+import ./dorm { Dorm, Keyed, send_keyed, set_up_divided_room, set_up_dorm }
+import ./wire { add, add_at, batch, lifted, on_new, place, remove, swap_of }
 
 test "each roommate's batch is merged with the other's" with scenarios {
   with_server(() => {
@@ -57,6 +57,30 @@ test "a batch that makes no sense is refused" with scenarios {
     expect dorm.send(dorm.ann, 2, [swap_of(2, 3)]).text_at("error") == "no_such_version"
     expect dorm.send(dorm.ann, 1, List.filled(61, add(desk, 0, 0))).text_at("error")
       == "too_many_pieces"
+  })
+}
+
+test "a batch with two faults is refused for the one that's checked first" with scenarios {
+  with_server(() => {
+    dorm = set_up_divided_room()
+    raised_fridge = add_at(fridge, lifted(35, 0, 1))
+    refusals = [
+      dorm.send(dorm.ann, 1, [remove(2), raised_fridge]),
+      dorm.send(dorm.ann, 1, [raised_fridge, remove(2)]),
+      dorm.send(dorm.ann, 1, [remove(2), remove(9)]),
+      dorm.send(dorm.ann, 2, [remove(9)]),
+      dorm.send(dorm.ann, 2, [on_new(2, add(plain_microwave, 35, 0))]),
+    ]
+
+    expect refusals.map(reply => "{reply.status()} {reply.text_at("error")}") == [
+      "403 not_yours",
+      "422 too_high",
+      "422 no_such_piece",
+      "422 no_such_version",
+      "422 no_such_piece",
+    ]
+
+    expect dorm.send(dorm.ann, 1, [add(fridge, 35, 0)]).json_at("added") == "[4]"
   })
 }
 

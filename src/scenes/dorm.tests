@@ -4,9 +4,9 @@
 import json
 import server/scenarios { Reply, TestClient, anonymous, as_user }
 import ../piece { Design, Position }
-import ../samples { adjustable_bed, bed, desk, low_dresser, partition }
+import ../samples { adjustable_bed, desk, low_dresser }
 import ../views { RoomView }
-import ./wire { Supplied, batch, large_room_json, room_json }
+import ./wire { Supplied, batch, divided_room_json, large_room_json, room_json }
 
 pub fn send_password(path: Str, name: Str) -> Reply {
   anonymous()
@@ -41,20 +41,13 @@ pub fn set_up_bedroom() -> Dorm {
   ]))
 }
 
-// Piece 1 is a built-in wall with a gap of 15 cells at its east end, 2 is a bed behind it, and 3 is
-// a dresser on the door's side.
-pub fn set_up_divided_room() -> Dorm {
-  wall = Design { ..partition(30), height_cm: 200 }
-  low_bed = Design { ..bed, width: 20, depth: 10, height_cm: 60 }
-  set_up_dorm(
-    large_room_json(
-      furniture: [
-        Supplied { design: low_bed, at: Position { x: 0, y: 0 } },
-        Supplied { design: low_dresser, at: Position { x: 0, y: 20 } },
-      ],
-      built_in: [Supplied { design: wall, at: Position { x: 0, y: 15 } }],
-    )
-  )
+pub fn set_up_divided_room() -> Dorm { set_up_dorm(divided_room_json()) }
+
+// Another room, for the same people.
+pub fn Dorm.another(self, room: Str, roommates: [Str]) -> Dorm {
+  other = Dorm { ..self, path: supply(@staff, room) }
+  for name in roommates { expect other.move_in(name).status() == 204 }
+  other
 }
 
 pub fn Dorm.move_in(self, name: Str) -> Reply { @staff.put("{@path}/roommates/{name}", "") }

@@ -3,8 +3,8 @@ import tasks
 import server/scenarios { start, wait }
 import ../main { with_server }
 import ../samples { dresser, fridge }
-import ./dorm { send_keyed, send_password, set_up_divided_room, set_up_dorm, sign_up, supply }
-import ./wire { add, batch, large_room_json, remove, swap_of }
+import ./dorm { send_keyed, send_password, set_up_divided_room, set_up_dorm, sign_up }
+import ./wire { add, batch, divided_room_json, large_room_json, place, remove, swap_of }
 
 test "staff assign students who have signed up, while there's space" with scenarios {
   with_server(() => {
@@ -57,8 +57,7 @@ test "moving a student out of a room that she doesn't live in is refused" with s
   with_server(() => {
     dorm = set_up_divided_room()
     sent = send_keyed(dorm.ann, "key", "{dorm.path}/batches", batch(1, [add(fridge, 35, 0)]))
-    other = supply(dorm.staff, large_room_json())
-    refused = dorm.staff.delete("{other}/roommates/ann")
+    refused = dorm.another(large_room_json(), roommates: []).move_out("ann")
     expect refused.status() == 404 and refused.text_at("error") == "not_found"
     expect refused.text_at("message").contains("doesn't live")
     expect sent.reply.status() == 200 and sent.is_kept()
@@ -90,5 +89,40 @@ test "nobody removes a roommate's belongings until they've moved out" with scena
     _ = dorm.move_out("ann")
     expect dorm.bo.get(dorm.path).text_at("pieces.4.owner") == "left_behind"
     expect dorm.send(dorm.bo, 2, [remove(5)]).int_at("room.pieces.size") == 4
+  })
+}
+
+test "someone who moves back in owns what they left behind" with scenarios {
+  with_server(() => {
+    dorm = set_up_divided_room()
+    expect dorm.send(dorm.ann, 1, [add(fridge, 35, 0)]).json_at("added") == "[4]"
+    expect dorm.move_out("ann").status() == 204 and dorm.shown().pieces[3].owner == :left_behind
+    expect dorm.move_in("ann").status() == 204 and dorm.shown().pieces[3].roommate == "ann"
+
+    refused = dorm.send(dorm.bo, 2, [remove(4)])
+    expect refused.status() == 403 and refused.text_at("error") == "not_yours"
+    expect dorm.shown().version == 2
+  })
+}
+
+test "a deleted account leaves all of its rooms, and its name's next owner inherits nothing"
+    with scenarios {
+  with_server(() => {
+    first = set_up_divided_room()
+    dorms = [first, first.another(divided_room_json(), roommates: ["ann", "bo"])]
+    for dorm in dorms {
+      expect dorm.send(dorm.ann, 1, [add(fridge, 35, 0)]).status() == 200
+      expect dorm.send(dorm.ann, 2, [place(3, 0, 0)]).status() == 201
+    }
+
+    expect first.ann.delete("/me").status() == 204
+    wait(10m)
+    newcomer = sign_up("ann")
+    for dorm in dorms {
+      expect dorm.shown().roommates == ["bo"] and dorm.authors() == []
+      expect dorm.shown().pieces[3].owner == :left_behind
+      expect newcomer.get(dorm.path).status() == 404
+      expect dorm.move_in("ann").status() == 204 and dorm.shown().pieces[3].owner == :left_behind
+    }
   })
 }

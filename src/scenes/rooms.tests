@@ -5,8 +5,8 @@ import ../geometry { Direction }
 import ../grid { Door, Grid, Swing }
 import ../main { with_server }
 import ../samples { bed }
-import ./dorm { Dorm, log_in, set_up_dorm, sign_up }
-import ./wire { room_json }
+import ./dorm { Dorm, log_in, set_up_divided_room, set_up_dorm, sign_up }
+import ./wire { divided_room_json, room_json }
 
 test "only staff can supply a room" with scenarios {
   with_server(() => {
@@ -82,6 +82,19 @@ test "a room is seen by its roommates and by staff, and survives a crash" with s
 
     next = staff.get("/rooms?limit=1").text_at("next")
     expect staff.get("/rooms?from={next}").int_at("rooms.size") == 1
+  })
+}
+
+test "a student's rooms are listed in pages of up to 200" with scenarios {
+  with_server(() => {
+    dorm = set_up_divided_room()
+    others = List.filled_by(2, _ => dorm.another(divided_room_json(), roommates: ["ann"]))
+    first = dorm.ann.get("/rooms?limit=2")
+    rest = dorm.ann.get("/rooms?limit=2&from={first.text_at("next")}")
+    expect first.int_at("rooms.size") == 2 and rest.int_at("rooms.size") == 1
+    expect "/rooms/{rest.text_at("rooms.0.id")}" == others[1].path and not rest.contains("next")
+    expect [200, 0, 201].map(limit => dorm.ann.get("/rooms?limit={limit}").status())
+      == [200, 400, 400]
   })
 }
 

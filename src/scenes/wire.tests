@@ -4,7 +4,7 @@ import server/scenarios { Reply }
 import ../geometry { Direction }
 import ../grid { Door, Grid, Offset }
 import ../piece { Design, Position, Rise }
-import ../samples { bed, dresser, partition }
+import ../samples { bed, dresser, low_dresser, partition }
 import ../views { AlternativeView, RoomView }
 
 pub data Supplied is json.Json { design: Design, at: Position }
@@ -36,6 +36,20 @@ pub fn large_room_json(furniture: List<Supplied> = [], built_in: List<Supplied> 
     .put("built_in", built_in)
     .put("furniture", furniture)
     .finish()
+}
+
+// Piece 1 is a built-in wall with a gap of 15 cells at its east end, 2 is a bed behind it, and 3 is
+// a dresser on the door's side.
+pub fn divided_room_json() -> Text {
+  wall = Design { ..partition(30), height_cm: 200 }
+  low_bed = Design { ..bed, width: 20, depth: 10, height_cm: 60 }
+  large_room_json(
+    furniture: [
+      Supplied { design: low_bed, at: Position { x: 0, y: 0 } },
+      Supplied { design: low_dresser, at: Position { x: 0, y: 20 } },
+    ],
+    built_in: [Supplied { design: wall, at: Position { x: 0, y: 15 } }],
+  )
 }
 
 pub fn batch(base_version: Int, moves: [Text]) -> Text {
