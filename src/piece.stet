@@ -44,20 +44,9 @@ pub data Design {
 
 pub Design is Json
 
-// A person reaches furniture across the clear space in front, so that has to start low enough to
-// keep out a piece that would wall it in.
-pub fn Design.can_be_walled_in(self) -> Bool {
-  @kind is :furniture and @clear.front > 0 and @clear.from_cm >= @height_cm
-}
-
-// A design that staff may supply, or a roommate may add.
-// This isn't in Design's `where`, which would make an older piece that breaks it unreadable.
-pub type NewDesign = Design
-  where not it.can_be_walled_in(),
-    "for furniture with a clear space in front, clear.from_cm has to be less than height_cm"
-
 // `x` and `y` are the north-west cell of the piece, after it has been turned. `lift_cm` is how far
 // its body and its clear spaces have been raised, and `on` is the id of the piece beneath it.
+// That piece is called its support, and a piece that's on another is a load.
 pub data Position {
   x: Offset,
   y: Offset,

@@ -4,7 +4,8 @@ import server/store
 import ./clash { Clash }
 import ./fit
 import ./grid { Grid }
-import ./piece { NewDesign, Pieces }
+import ./older_design { NewDesign }
+import ./piece { Pieces }
 import ./search
 import ./walk { Route }
 
@@ -84,8 +85,8 @@ pub proof fn nothing_is_in_midair(plan: Plan, id: Int) {
   claim piece.at.lift_cm == 0 or (piece.design.kind is :bed and piece.design.leg_width > 0)
 }
 
-// Wherever new furniture and the other pieces are put, its route doesn't end behind one of them. If
-// it's on another piece, the route leads to that, and it's as tall as the two together.
+// Rule 9. Wherever new furniture and the other pieces are put, its route doesn't end behind one of
+// them. If it's on another piece, the route leads to that, and it's as tall as the two together.
 pub proof fn new_furniture_is_never_walled_in(plan: Plan, id: Int, design: NewDesign) {
   require plan.pieces.get(id)?.design == design, design.kind is :furniture
 
@@ -94,7 +95,7 @@ pub proof fn new_furniture_is_never_walled_in(plan: Plan, id: Int, design: NewDe
     and plan.pieces.get(plan.pieces[id].at.on else id) is some(goal)
     and plan.pieces[id].level(plan.pieces) is some(level)
     and every _, other in plan.pieces {
-      not walk.is_reached_through(plan.grid, end, goal, level + design.height_cm, other)
+      not older_design.is_reached_through(plan.grid, end, goal, level + design.height_cm, other)
     }
 
   every_plan_is_usable(plan)
@@ -116,11 +117,11 @@ pub proof fn new_furniture_is_never_walled_in(plan: Plan, id: Int, design: NewDe
   spec end = route[route.size - 1]
   prove piece.level(plan.pieces) == 0 and piece.at.lift_cm == 0
   prove walk.is_at_piece(plan.grid, end.x, end.y, piece)
-  if piece.design.can_be_walled_in() {
-    prove not walk.walls_in_load(plan.grid, plan.pieces, end, goal_id)
+  if older_design.has_overhead_front(piece.design) {
+    prove not older_design.walls_in_new_furniture(plan.grid, plan.pieces, end, goal_id)
   } else {
     prove every _, other in plan.pieces {
-      not walk.is_reached_through(plan.grid, end, piece, piece.design.height_cm, other)
+      not older_design.is_reached_through(plan.grid, end, piece, piece.design.height_cm, other)
     }
   }
 }

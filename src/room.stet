@@ -3,7 +3,8 @@ import server/store
 import ./clash { Clash }
 import ./grid { Grid, Length }
 import ./moves { Move, Mover }
-import ./piece { NewDesign, Pieces, Position }
+import ./older_design { NewDesign }
+import ./piece { Pieces, Position }
 import ./plan { Plan }
 import ./search
 

@@ -2,7 +2,7 @@ import random
 import ./geometry { Direction }
 import ./grid { Grid, Offset }
 import ./dorm_model { Ending, Sending }
-import ./piece { Clearance, Design, NewDesign, Position }
+import ./piece { Clearance, Design, Position }
 import ./samples { bed, dresser, owned_by, placed }
 
 // Pieces 1 and 2 are beds along the west and east walls, and 3 is a dresser between them.

@@ -8,7 +8,8 @@ import server/saved_state { Tx }
 import server/verbs { Verbs }
 import ./access
 import ./grid { Grid, Length }
-import ./piece { NewDesign, Piece, Pieces, Position }
+import ./older_design { NewDesign }
+import ./piece { Piece, Pieces, Position }
 import ./plan
 import ./room { Room, RoomName }
 import ./search

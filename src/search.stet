@@ -4,6 +4,7 @@ part search_proof
 import ./clash { Clash }
 import ./geometry { Space }
 import ./grid { Grid }
+import ./older_design
 import ./piece { Piece, Pieces }
 import ./walk { Route, Spot }
 
@@ -13,6 +14,18 @@ pub const max_pieces = 64
 type PieceSet = u64
 
 fn only(index: Int) -> PieceSet { u64(1) << index }
+
+fn set_where(pieces: Pieces, is_wanted: fn(Piece) -> Bool) -> PieceSet {
+  claim result == 0 or any _, piece in pieces { is_wanted(piece) }
+
+  var found: PieceSet = 0, index = 0
+  for _, piece in pieces {
+    if is_wanted(piece) { found |= only(index) }
+    index += 1
+  }
+
+  found
+}
 
 // Spots are numbered row by row. For each, `blockers` has the pieces that a person would hit there,
 // and `neighbors` has the spots to its north, east, south and west, or itself where there's a wall.
@@ -118,18 +131,46 @@ fn Floor.explore(self, lifted: PieceSet = 0) -> Distances {
   distances
 }
 
-// The spots from which a person could use the piece, if they got there.
-fn Floor.goals(self, pieces: Pieces, id: Int, piece: Piece) -> List<Int> {
+// A spot from which a person could use a piece, once the `walls` between the two have gone. Only a
+// piece with an older design has any, as older_design.stet explains.
+type Approach { number: Int, walls: PieceSet }
+
+fn Floor.approaches(self, pieces: Pieces, id: Int, piece: Piece) -> List<Approach> {
+  proved require pieces.get(id) == piece
+
   claim every y in 0..@blockers.size / @columns, x in 0..@columns {
     if walk.is_at_piece(@grid, x, y, piece)
-        and not walk.walls_in_load(@grid, pieces, Spot { x, y }, id) {
-      result.has(y * @columns + x)
+        and not older_design.walls_in_new_furniture(@grid, pieces, Spot { x, y }, id) {
+      result.has(Approach { number: y * @columns + x, walls: 0 })
     }
   }
 
-  @spots_where(
-    spot => walk.can_use(@grid, spot, piece) and not walk.walls_in_load(@grid, pieces, spot, id)
-  )
+  wall_height_cm = older_design.wall_height_cm(pieces, id)
+  var found = List<Approach>()
+  for y in 0..@blockers.size / @columns {
+    for x in 0..@columns {
+      spot = Spot { x, y }
+      if not walk.can_use(@grid, spot, piece) { continue }
+      walls: PieceSet = match wall_height_cm {
+        some(top_cm) => set_where(
+          pieces,
+          other => older_design.is_wall_between(@grid, spot, piece, top_cm, other),
+        )
+        none => 0
+      }
+
+      found.push(Approach { number: y * @columns + x, walls })
+    }
+  }
+
+  found
+}
+
+fn Approach.is_open(self, lifted: PieceSet) -> Bool { (@walls & ~lifted) == 0 }
+
+// The spots at which a walk may end, as if the `lifted` pieces weren't there.
+fn goals_among(approaches: [Approach], lifted: PieceSet = 0) -> List<Int> {
+  approaches.filter(each => each.is_open(lifted)).map(each => each.number)
 }
 
 // The nearest of the goals that can be reached, and its distance.
@@ -179,10 +220,10 @@ pub fn routes(grid: Grid, pieces: Pieces) -> Map<Int, Route> {
   distances = floor.explore()
   var found = Map<Int, Route>()
   for id, piece in pieces {
-    goals = floor.goals(pieces, id, piece)
+    goals = goals_among(floor.approaches(pieces, id, piece))
     prove every route: Route {
       if walk.is_walk(grid, pieces, route, piece)
-          and not walk.walls_in_load(grid, pieces, route[route.size - 1], id) {
+          and not older_design.walls_in_new_furniture(grid, pieces, route[route.size - 1], id) {
         goals.any(goal => is_reached(distances, goal))
       }
     } by {
@@ -197,26 +238,6 @@ pub fn routes(grid: Grid, pieces: Pieces) -> Map<Int, Route> {
 
   found
 }
-
-// A spot from which a person could use a piece, once the `walls` between the two have gone.
-type Approach { number: Int, walls: PieceSet }
-
-fn Floor.approaches(self, pieces: Pieces, id: Int) -> List<Approach> {
-  (piece, all, load_top_cm) = (pieces[id], pieces.values(), walk.load_top_cm(pieces, id))
-  @spots_where(spot => walk.can_use(@grid, spot, piece)).map(number => {
-    var walls: PieceSet = 0
-    if load_top_cm is some(top_cm) {
-      spot = @spot(number)
-      for index, other in all {
-        if walk.is_wall_between(@grid, spot, piece, top_cm, other) { walls |= only(index) }
-      }
-    }
-
-    Approach { number, walls }
-  })
-}
-
-fn Approach.is_open(self, lifted: PieceSet) -> Bool { (@walls & ~lifted) == 0 }
 
 // `distances` has to be what `explore` found without those same pieces.
 fn opens_a_way(lifted: PieceSet, distances: Distances, approaches: [Approach]) -> Bool {
@@ -242,7 +263,7 @@ pub fn explain(grid: Grid, pieces: Pieces, stranded: [Int]) -> List<Clash> {
 
   stranded.map(id => {
     others = ~only(ids.find(id) else panic("a stranded piece is one of the pieces"))
-    approaches = floor.approaches(pieces, id)
+    approaches = floor.approaches(pieces, id, pieces[id])
     var culprits: PieceSet = 0
     for (one, distances) in without_one {
       if opens_a_way(one, distances, approaches) { culprits |= one & others }
@@ -266,9 +287,9 @@ pub fn explain(grid: Grid, pieces: Pieces, stranded: [Int]) -> List<Clash> {
 
 // Some of `liftable` that have to go to reach a goal, or none if lifting them all isn't enough.
 fn Floor.barrier(self, approaches: [Approach], liftable: PieceSet) -> PieceSet? {
-  goals = approaches.filter(each => each.is_open(liftable))
-  trail = try @trail(@explore(liftable), goals.map(goal => goal.number))
-  end = goals.first_where(goal => goal.number == trail[0]) else panic("a trail starts at a goal")
+  trail = try @trail(@explore(liftable), goals_among(approaches, liftable))
+  end = approaches.first_where(each => each.number == trail[0])
+    else panic("a trail starts at a goal")
   var lifted = end.walls
   for number in trail { lifted |= @blockers[number] }
 

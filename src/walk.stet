@@ -3,6 +3,7 @@
 import json { Json }
 import ./geometry { Area, Direction, Space }
 import ./grid { Grid, Offset }
+import ./older_design
 import ./piece { Gap, Piece, Pieces }
 
 // Where a person stands: the north-west cell of their square.
@@ -100,7 +101,7 @@ pub fn all_reached(grid: Grid, pieces: Pieces, routes: Map<Int, Route>) -> Bool 
     not needs_route(piece)
       or (routes.get(id) is some(route)
         and leads_to(grid, pieces, route, piece)
-        and not walls_in_load(grid, pieces, route[route.size - 1], id))
+        and not older_design.is_behind_wall(grid, pieces, route[route.size - 1], id))
   }
 }
 
@@ -116,7 +117,7 @@ pub spec fn is_walk(grid: Grid, pieces: Pieces, route: [Spot], piece: Piece) -> 
 pub spec fn is_reachable(grid: Grid, pieces: Pieces, id: Int, piece: Piece) -> Bool {
   any route: Route {
     is_walk(grid, pieces, route, piece)
-      and not walls_in_load(grid, pieces, route[route.size - 1], id)
+      and not older_design.walls_in_new_furniture(grid, pieces, route[route.size - 1], id)
   }
 }
 
@@ -195,85 +196,4 @@ spec fn is_alongside(piece: Piece, x: Int, y: Int) -> Bool {
       or piece.covers(x + 1, y)
       or piece.covers(x, y - 1)
       or piece.covers(x, y + 1))
-}
-
-// Whether `other` is solid from the floor up to `top_cm`, and has a cell between the piece's front
-// and a person who stands here.
-pub spec fn is_reached_through(
-  grid: Grid,
-  spot: Spot,
-  piece: Piece,
-  top_cm: Int,
-  other: Piece,
-) -> Bool {
-  last = grid.path_width - 1
-  nearest = min(piece.forward(spot.x, spot.y), piece.forward(spot.x + last, spot.y + last))
-  other.design.raised_cm == 0
-    and other.at.lift_cm == 0
-    and other.at.on is none
-    and other.design.height_cm >= top_cm
-    and any x: Int, y: Int {
-      other.covers(x, y)
-        and 0 <= piece.rightward(x, y) < piece.design.width
-        and piece.design.depth <= piece.forward(x, y) < nearest
-    }
-}
-
-pub fn is_wall_between(grid: Grid, spot: Spot, piece: Piece, top_cm: Int, other: Piece) -> Bool {
-  claim result == is_reached_through(grid, spot, piece, top_cm, other)
-
-  (area, person) = (piece.footprint(), swept(grid, spot, spot))
-  between = match piece.at.facing {
-    :north => Area { ..area, north: person.south, south: area.north }
-    :east => Area { ..area, west: area.east, east: person.west }
-    :south => Area { ..area, north: area.south, south: person.north }
-    :west => Area { ..area, west: person.east, east: area.west }
-  }
-
-  wall = other.footprint()
-  spec x0 = max(wall.west, between.west)
-  spec y0 = max(wall.north, between.north)
-  prove if wall.overlaps(between) { other.covers(x0, y0) and between.has(x0, y0) }
-  other.design.raised_cm + other.at.lift_cm == 0
-    and other.at.on is none
-    and other.design.height_cm >= top_cm
-    and wall.overlaps(between)
-}
-
-// An older piece may count as reached through a wall, but new furniture may not, even by standing
-// on one. So a walk to piece `id` can't end where that would happen.
-pub fn walls_in_load(grid: Grid, pieces: Pieces, spot: Spot, id: Int) -> Bool {
-  support = pieces.get(id) else return false
-  support.design.can_be_walled_in() and any _, load in pieces {
-    load.at.on == id
-      and load.fits_on(support)
-      and not load.design.can_be_walled_in()
-      and any _, other in pieces {
-        is_wall_between(
-          grid,
-          spot,
-          support,
-          support.design.height_cm + load.design.height_cm,
-          other,
-        )
-      }
-  }
-}
-
-// How tall a wall has to be to do that, if any can. That's the top of the lowest such load.
-pub fn load_top_cm(pieces: Pieces, id: Int) -> Int? {
-  claim every grid: Grid, spot: Spot {
-    walls_in_load(grid, pieces, spot, id)
-      == (result is some(top_cm)
-        and any _, other in pieces { is_wall_between(grid, spot, pieces[id], top_cm, other) })
-  }
-
-  support = try pieces.get(id)
-  if not support.design.can_be_walled_in() { return none }
-  loads = pieces.values().filter(load => {
-    load.at.on == id and load.fits_on(support) and not load.design.can_be_walled_in()
-  })
-
-  lowest = try loads.min_by(load => load.design.height_cm)
-  support.design.height_cm + lowest.design.height_cm
 }
