@@ -9,7 +9,7 @@ import server/saved_state { Tx }
 import server/verbs { Verbs }
 import ./access
 import ./alternative { Alternative }
-import ./moves { Forbidden, Move }
+import ./moves { BadMove, Move }
 import ./piece { Piece, Position }
 import ./room { BadBatch, Batch, Clashed, Outcome, Room, is_fair_change }
 import ./rooms { Movable }
@@ -215,11 +215,11 @@ fn set_aside(
 fn merge_or_refuse(edit room: Room, author: Str, batch: Batch) -> Outcome {
   room.merge(author, batch) catch refusal {
     fail match refusal {
-      Forbidden(:not_yours(id)) =>
+      BadMove(:not_yours(id)) =>
         error.forbidden("piece {id} isn't yours to add or remove", code: "not_yours")
-      Forbidden(:built_in(id)) => error.forbidden("piece {id} is built in", code: "built_in")
-      Forbidden(:too_high(id)) => rooms.too_high(id)
-      Forbidden(:carried_too_far(id)) =>
+      BadMove(:built_in(id)) => error.forbidden("piece {id} is built in", code: "built_in")
+      BadMove(:too_high(id)) => rooms.too_high(id)
+      BadMove(:carried_too_far(id)) =>
         error.new(422, "piece {id} would be carried past cell 99", code: "carried_too_far")
       BadBatch(:no_such_version) =>
         error.new(422, "the plan has never had that version", code: "no_such_version")

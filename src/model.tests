@@ -197,11 +197,11 @@ fn is_behind(walls: Set<Cell>, lines: [List<Cell>], person: [Cell]) -> Bool {
   lines.any(line => line[..gap].any(cell => walls.has(cell)))
 }
 
-// Whether a person can walk to the piece, once those in `lifted` have left the room with whatever
-// is on them.
-pub fn can_reach(grid: Grid, all_pieces: Pieces, id: Int, lifted: [Int] = []) -> Bool {
+// Whether a person can walk to the piece, once those in `taken_out` have left the room with
+// whatever is on them.
+pub fn can_reach(grid: Grid, all_pieces: Pieces, id: Int, taken_out: [Int] = []) -> Bool {
   var pieces = copy all_pieces, blocked = Set<Cell>()
-  pieces.retain((other, piece) => not lifted.has(piece.at.on else other))
+  pieces.retain((other, piece) => not taken_out.has(piece.at.on else other))
   for _, piece in pieces {
     for (x, y, z) in filled(pieces, piece) {
       if z < grid.headroom_cm { blocked.add((x, y)) }

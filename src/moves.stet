@@ -38,8 +38,8 @@ fn Mover.may_remove(self, owner: Owner) -> Bool {
   }
 }
 
-// These say which piece the move was for.
-pub type Forbidden = not_yours(Int) | built_in(Int) | too_high(Int) | carried_too_far(Int)
+// Why a move refuses its whole batch, and which piece it was for.
+pub type BadMove = not_yours(Int) | built_in(Int) | too_high(Int) | carried_too_far(Int)
 
 // `missing` has the pieces that couldn't be moved because they aren't there.
 pub data Draft { pieces: Pieces, missing: List<Int> = [] }
@@ -226,14 +226,14 @@ fn Draft.apply(edit self, mover: Mover, move: Move) {
 
   match move {
     :add(id, piece) => {
-      if piece.owner != :student(mover.id) { fail Forbidden.not_yours(id) }
-      if piece.is_too_high() { fail Forbidden.too_high(id) }
+      if piece.owner != :student(mover.id) { fail BadMove.not_yours(id) }
+      if piece.is_too_high() { fail BadMove.too_high(id) }
       if @pieces.has(id) { panic("a new piece's id is in use") }
       @pieces[id] = piece
     }
     :place(id, to) | :carry(id, to) => if @find_movable(id) is some(piece) {
       moved = Piece { ..piece, at: to }
-      if moved.is_too_high() { fail Forbidden.too_high(id) }
+      if moved.is_too_high() { fail BadMove.too_high(id) }
       if move is :carry(_, _) { @set_down(@loads(id, piece, to, except: id)) }
       @pieces[id] = moved
     }
@@ -249,7 +249,7 @@ fn Draft.apply(edit self, mover: Mover, move: Move) {
     }
     :remove(id) => {
       piece = @pieces.get(id) else return  // It's gone already, which is what was wanted.
-      if not mover.may_remove(piece.owner) { fail Forbidden.not_yours(id) }
+      if not mover.may_remove(piece.owner) { fail BadMove.not_yours(id) }
       @pieces.retain((other_id, _) => other_id != id)
     }
   }
@@ -283,7 +283,7 @@ fn Draft.loads(self, id: Int, support: Piece, to: Position, except: Int) -> Piec
     }
 
     if load_id == except or load.at.on != id or not load.fits_on(support) { continue }
-    at = load.carried_with(support, to) else fail Forbidden.carried_too_far(load_id)
+    at = load.carried_with(support, to) else fail BadMove.carried_too_far(load_id)
     loads[load_id] = Piece { ..load, at }
   }
 
@@ -319,7 +319,7 @@ fn Draft.find_movable(edit self, id: Int) -> Piece? {
     return none
   }
 
-  if piece.owner is :building { fail Forbidden.built_in(id) }
+  if piece.owner is :building { fail BadMove.built_in(id) }
   piece
 }
 

@@ -32,17 +32,17 @@ test "moves are made in order" {
 test "a roommate removes what's theirs or was left behind, and nothing else" {
   expect draft(furnished(), ann(), [:remove(3), :remove(5)]).pieces.keys() == [1, 2, 4]
   id = each(1, 2, 4)
-  expect draft(furnished(), ann(), [:remove(id)]) fails Forbidden.not_yours(_)
+  expect draft(furnished(), ann(), [:remove(id)]) fails BadMove.not_yours(_)
 }
 
 test "a roommate adds only their own belongings" {
   piece = each(placed(bed, 0, 0), owned_by("bo", placed(bed, 0, 0)))
-  expect draft(furnished(), ann(), [:add(6, piece)]) fails Forbidden.not_yours(6)
+  expect draft(furnished(), ann(), [:add(6, piece)]) fails BadMove.not_yours(6)
 }
 
 test "what's built in doesn't move" {
   move = each(Move.place(1, corner), Move.swap(1, 2), Move.swap(2, 1))
-  expect draft(furnished(), ann(), [move]) fails Forbidden.built_in(1)
+  expect draft(furnished(), ann(), [move]) fails BadMove.built_in(1)
 }
 
 test "a missing piece is noted if it was to be moved" {
@@ -108,5 +108,5 @@ test "nothing is carried past cell 99" {
     == Position { x: 99, y: 99, on: 1 }
   edge = each(Position { x: 99, y: 0 }, Position { x: 0, y: 98, facing: :east })
   moves: List<Move> = each([Move.carry(1, edge)], [Move.place(3, edge), Move.swap(3, 1)])
-  expect draft(stacked(), ann(), moves) fails Forbidden.carried_too_far(2)
+  expect draft(stacked(), ann(), moves) fails BadMove.carried_too_far(2)
 }

@@ -16,12 +16,13 @@ pub type Room {
   pub readonly name: RoomName,
   pub readonly roommates: Map<Text, Text> = Map(),  // Each one's name, by their member id.
   pub readonly plan: Plan,
-  pub readonly version: Int = 1,    // Each merged batch adds 1, as does a new path width.
-  moved_in: Map<Int, Int> = Map(),  // The version in which a roommate last placed each piece.
+  pub readonly version: Int = 1,      // Each merged batch adds 1, as does a new path width.
+  last_moved: Map<Int, Int> = Map(),  // The version in which a roommate last placed each piece.
   last_piece_id: Int,
 }
 
-pub Room is store.Row
+// Stored rooms keep the name that the field once had.
+pub Room is store.Row { last_moved as "moved_in" }
 pub Room is Equal
 
 pub fn Room.new(take name: RoomName, take plan: Plan) -> Room {
@@ -54,7 +55,7 @@ pub type WidthOutcome = set | too_wide | cuts_off(List<Clash>)
 // No piece moves, so a width that would leave one out of reach isn't set.
 pub fn Room.set_path_width(edit self, path_width: Length) -> WidthOutcome {
   // The pieces stay where they are, and none counts as moved.
-  claim identical(@plan.pieces, old @plan.pieces) and identical(@moved_in, old @moved_in)
+  claim identical(@plan.pieces, old @plan.pieces) and identical(@last_moved, old @last_moved)
   claim identical(@roommates, old @roommates) and @plan.grid.matches_but_for_path(old @plan.grid)
 
   claim if result is :set and path_width != old @plan.grid.path_width {
@@ -141,7 +142,7 @@ pub fn remembers_moves(was: Room, now: Room) -> Bool {
   (now.version > was.version or (now.version == was.version and now.plan.pieces == was.plan.pieces))
     and every id, piece in now.plan.pieces {
       has_moved = was.plan.pieces.get(id)?.at != piece.at
-      now.moved_in.get(id) == if has_moved { some(now.version) } else { was.moved_in.get(id) }
+      now.last_moved.get(id) == if has_moved { some(now.version) } else { was.last_moved.get(id) }
     }
 }
 
@@ -149,7 +150,7 @@ pub fn remembers_moves(was: Room, now: Room) -> Bool {
 pub spec fn has_same_plan(was: Room, now: Room) -> Bool {
   identical(now.plan, was.plan)
     and now.version == was.version
-    and identical(now.moved_in, was.moved_in)
+    and identical(now.last_moved, was.last_moved)
 }
 
 pub spec fn is_fair_change(was: Room, now: Room, user: Str) -> Bool {
@@ -163,7 +164,7 @@ pub spec fn is_fair_change(was: Room, now: Room, user: Str) -> Bool {
 fn Room.mover(self, author: Str) -> Mover { Mover { id: author, roommates: @roommates.keys() } }
 
 fn Room.has_moved_since(self, id: Int, version: Int) -> Bool {
-  @moved_in.get(id) is some(moved_in) and moved_in > version
+  @last_moved.get(id) is some(latest) and latest > version
 }
 
 spec fn Room.has_had(self, id: Int) -> Bool { 1 <= id <= @last_piece_id }
@@ -181,7 +182,9 @@ spec fn Room.knows_of(self, batch: Batch) -> Bool {
 
 spec fn Room.undoes_unseen_move(self, wanted: Pieces, base_version: Int) -> Bool {
   any id, piece in @plan.pieces {
-    @moved_in.get(id) is some(version) and version > base_version and wanted.get(id)?.at != piece.at
+    @last_moved.get(id) is some(version)
+      and version > base_version
+      and wanted.get(id)?.at != piece.at
   }
 }
 
@@ -226,7 +229,7 @@ pub fn Room.merge(edit self, author: Str, batch: Batch) -> Outcome {
 
   // A piece that has moved since the author looked stays where it is.
   claim every id, was in old @plan.pieces {
-    if (old @moved_in).get(id) is some(version) and version > batch.base_version {
+    if (old @last_moved).get(id) is some(version) and version > batch.base_version {
       @plan.pieces.get(id)?.at == was.at
     }
   }
@@ -234,9 +237,9 @@ pub fn Room.merge(edit self, author: Str, batch: Batch) -> Outcome {
   // The room remembers each move, for as long as the piece is there.
   claim every id, now in @plan.pieces {
     if (old @plan.pieces).get(id)?.at == now.at {
-      @moved_in.get(id) == (old @moved_in).get(id)
+      @last_moved.get(id) == (old @last_moved).get(id)
     } else {
-      @moved_in.get(id) == @version
+      @last_moved.get(id) == @version
     }
   }
 
@@ -256,7 +259,7 @@ pub fn Room.merge(edit self, author: Str, batch: Batch) -> Outcome {
       }
 
       @version += 1
-      @moved_in = @moved_in_after(merged.pieces)
+      @last_moved = @last_moved_after(merged.pieces)
       @plan = merged
       :merged
     }
@@ -286,22 +289,22 @@ fn Room.overruled(self, wanted: Pieces, base_version: Int) -> List<Int> {
   })
 }
 
-fn Room.moved_in_after(self, merged: Pieces) -> Map<Int, Int> {
-  claim every id, piece in merged { result.get(id) == @moved_in_for(id, piece.at) }
+fn Room.last_moved_after(self, merged: Pieces) -> Map<Int, Int> {
+  claim every id, piece in merged { result.get(id) == @last_moved_for(id, piece.at) }
 
-  var moved_in = Map<Int, Int>()
+  var last_moved = Map<Int, Int>()
   for id, piece in merged {
     invariant every each_id, each in merged {
-      moved_in.get(each_id)
-        == if _rest.has(each_id) { none } else { @moved_in_for(each_id, each.at) }
+      last_moved.get(each_id)
+        == if _rest.has(each_id) { none } else { @last_moved_for(each_id, each.at) }
     }
 
-    if @moved_in_for(id, piece.at) is some(version) { moved_in[id] = version }
+    if @last_moved_for(id, piece.at) is some(version) { last_moved[id] = version }
   }
 
-  moved_in
+  last_moved
 }
 
-fn Room.moved_in_for(self, id: Int, at: Position) -> Int? {
-  if @plan.pieces.get(id)?.at == at { @moved_in.get(id) } else { @version }
+fn Room.last_moved_for(self, id: Int, at: Position) -> Int? {
+  if @plan.pieces.get(id)?.at == at { @last_moved.get(id) } else { @version }
 }

@@ -174,8 +174,8 @@ fn Room.send_modeled(edit self, sending: Sending) -> Ending {
     batch.moves.push(move)
   }
 
-  outcome = room.merge(sending.author, batch) catch moves.Forbidden(forbidden) {
-    return :refused(match forbidden {
+  outcome = room.merge(sending.author, batch) catch moves.BadMove(bad_move) {
+    return :refused(match bad_move {
       :not_yours(_) => "not_yours"
       :built_in(_) => "built_in"
       :too_high(_) => "too_high"

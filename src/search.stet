@@ -96,14 +96,14 @@ fn Floor.spots_where(self, is_wanted: fn(Spot) -> Bool) -> List<Int> {
   found
 }
 
-// Walks everywhere that it can, as if the `lifted` pieces weren't there.
-fn Floor.explore(self, lifted: PieceSet = 0) -> Distances {
+// Walks everywhere that it can, as if the `taken_out` pieces weren't there.
+fn Floor.explore(self, taken_out: PieceSet = 0) -> Distances {
   claim @is_explored(result)
 
   var distances = List<i32?>.filled(@blockers.size, none), queue = List<(Int, i32)>()
   queue.reserve(@blockers.size)
   for number in @doorway {
-    if (@blockers[number] & ~lifted) != 0 { continue }
+    if (@blockers[number] & ~taken_out) != 0 { continue }
     distances[number] = 0
     queue.push((number, 0))
   }
@@ -122,7 +122,7 @@ fn Floor.explore(self, lifted: PieceSet = 0) -> Distances {
       invariant every i in 0..done - 1 { @has_left(distances, queue[i].0) }
       invariant @has_entered(distances, @neighbors[number][..tried])
 
-      if distances[next] is not none or (@blockers[next] & ~lifted) != 0 { continue }
+      if distances[next] is not none or (@blockers[next] & ~taken_out) != 0 { continue }
       distances[next] = distance + 1
       queue.push((next, distance + 1))
     }
@@ -166,11 +166,11 @@ fn Floor.approaches(self, pieces: Pieces, id: Int, piece: Piece) -> List<Approac
   found
 }
 
-fn Approach.is_open(self, lifted: PieceSet) -> Bool { (@walls & ~lifted) == 0 }
+fn Approach.is_open(self, taken_out: PieceSet) -> Bool { (@walls & ~taken_out) == 0 }
 
-// The spots at which a walk may end, as if the `lifted` pieces weren't there.
-fn goals_among(approaches: [Approach], lifted: PieceSet = 0) -> List<Int> {
-  approaches.filter(each => each.is_open(lifted)).map(each => each.number)
+// The spots at which a walk may end, as if the `taken_out` pieces weren't there.
+fn goals_among(approaches: [Approach], taken_out: PieceSet = 0) -> List<Int> {
+  approaches.filter(each => each.is_open(taken_out)).map(each => each.number)
 }
 
 // The nearest of the goals that can be reached, and its distance.
@@ -240,8 +240,8 @@ pub fn routes(grid: Grid, pieces: Pieces) -> Map<Int, Route> {
 }
 
 // `distances` has to be what `explore` found without those same pieces.
-fn opens_a_way(lifted: PieceSet, distances: Distances, approaches: [Approach]) -> Bool {
-  approaches.any(each => each.is_open(lifted) and distances[each.number] is not none)
+fn opens_a_way(taken_out: PieceSet, distances: Distances, approaches: [Approach]) -> Bool {
+  approaches.any(each => each.is_open(taken_out) and distances[each.number] is not none)
 }
 
 // Says what's in the way of each `stranded` piece. That's every movable piece whose absence alone
@@ -285,19 +285,20 @@ pub fn explain(grid: Grid, pieces: Pieces, stranded: [Int]) -> List<Clash> {
   })
 }
 
-// Some of `liftable` that have to go to reach a goal, or none if lifting them all isn't enough.
-fn Floor.barrier(self, approaches: [Approach], liftable: PieceSet) -> PieceSet? {
-  trail = try @trail(@explore(liftable), goals_among(approaches, liftable))
+// Some of the `suspects` that have to go to reach a goal, or none if taking them all out isn't
+// enough.
+fn Floor.barrier(self, approaches: [Approach], suspects: PieceSet) -> PieceSet? {
+  trail = try @trail(@explore(suspects), goals_among(approaches, suspects))
   end = approaches.first_where(each => each.number == trail[0])
     else panic("a trail starts at a goal")
-  var lifted = end.walls
-  for number in trail { lifted |= @blockers[number] }
+  var taken_out = end.walls
+  for number in trail { taken_out |= @blockers[number] }
 
   // Put back each piece that a person could walk around.
   for index in 0..max_pieces {
-    fewer = lifted & ~only(index)
-    if fewer != lifted and opens_a_way(fewer, @explore(fewer), approaches) { lifted = fewer }
+    fewer = taken_out & ~only(index)
+    if fewer != taken_out and opens_a_way(fewer, @explore(fewer), approaches) { taken_out = fewer }
   }
 
-  lifted
+  taken_out
 }
