@@ -56,7 +56,7 @@ fn SentBatch.to_moves(self, new_ids: [Int], author: Str) -> List<Move> {
         add_count += 1
         :add(new_ids[add_count - 1], Piece { design: new.design, at, owner: :student(author) })
       }
-      :place(placing) => :carry(placing.piece, placing.at.to_position(new_ids))
+      :place(placing) => :place_carrying(placing.piece, placing.at.to_position(new_ids))
       :swap(swapping) => :swap(swapping.piece, swapping.other)
       :remove(removing) => :remove(removing.piece)
     })

@@ -112,7 +112,7 @@ fn Model.drafted(self, sending: Sending) -> (Pieces, Set<Int>) {
       move: Move = match (kept.before.get(id), kept.after.get(id)) {
         (none, some(added)) => :add(id, added)
         (some(_), none) => :remove(id)
-        (some(was), some(shown)) if was != shown => :place(id, shown.at)
+        (some(was), some(shown)) if was != shown => :place_alone(id, shown.at)
         else => continue
       }
 
@@ -135,9 +135,9 @@ fn Model.make(self, move: Move, author: Str, edit now: Pieces, edit missing: Set
       :student(owner) = piece.owner else fail Refused { code: "not_yours" }
       if owner != author and @roommates.has(owner) { fail Refused { code: "not_yours" } }
     }
-    :place(id, at) | :carry(id, at) => if can_move([id], now, edit missing) {
+    :place_carrying(id, at) | :place_alone(id, at) => if can_move([id], now, edit missing) {
       if at.lift_cm > now[id].design.max_lift_cm { fail Refused { code: "too_high" } }
-      if move is :carry(_, _) { carry_loads([(id, at)], edit now) }
+      if move is :place_carrying(_, _) { carry_loads([(id, at)], edit now) }
       now[id].at = at
     }
     :swap(a, b) => if can_move([a, b], now, edit missing) {
@@ -248,7 +248,7 @@ fn random_undoing(edit rng: random.Rng, kept: Kept) -> List<Move> {
   var chosen = List<Move>()
   for id, was in kept.before {
     was_moved = kept.after.get(id) is some(shown) and shown.at != was.at
-    if was_moved and rng.below(3) == 0 { chosen.push(:carry(id, was.at)) }
+    if was_moved and rng.below(3) == 0 { chosen.push(:place_carrying(id, was.at)) }
   }
 
   chosen
@@ -261,7 +261,11 @@ fn Model.random_moves(self, edit rng: random.Rng, author: Str, count: Int) -> Li
     supports = @latest().values().filter_map(piece => piece.at.on)
     if rng.below(2) == 0 and rng.choice(supports) is some(id) and rng.choice(ids) is some(other) {
       chosen.push(
-        if rng.below(3) == 0 { :swap(id, other) } else { :carry(id, @random_place(edit rng, id)) }
+        if rng.below(3) == 0 {
+          :swap(id, other)
+        } else {
+          :place_carrying(id, @random_place(edit rng, id))
+        }
       )
       continue
     }
@@ -273,10 +277,10 @@ fn Model.random_moves(self, edit rng: random.Rng, author: Str, count: Int) -> Li
     }
 
     chosen.push(match (rng.below(10), rng.choice(ids), rng.choice(ids)) {
-      (0..=2, some(id), _) => :carry(id, @random_place(edit rng, id))
+      (0..=2, some(id), _) => :place_carrying(id, @random_place(edit rng, id))
       (3, some(a), some(b)) => :swap(a, b)
       (4, some(a), some(b)) => :remove(max(a, b))  // Students' pieces have the higher ids.
-      (5, some(a), some(b)) => :carry(max(a, b), model.random_perch(edit rng, @latest()))
+      (5, some(a), some(b)) => :place_carrying(max(a, b), model.random_perch(edit rng, @latest()))
       (6 | 7, _, _) => {
         last_id += 1
         :add(last_id, model.random_load(edit rng, @latest(), :student(author)))

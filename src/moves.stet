@@ -1,19 +1,26 @@
 // Carries out a roommate's moves on a draft of the plan, and refuses those that they may not make.
 // Nothing here looks for clashes, so a piece may pass through another on the way.
+import server/store
 import ./piece { Owner, Piece, Pieces, Position }
 
-// A roommate's "place" is a `carry`, which takes along what the piece supports. A `place` moves
-// that piece alone, and is how an alternative says where each piece goes.
+// A request's "place" is a `place_carrying`, which takes along the piece's loads. A `place_alone`
+// moves just that piece, and is how an alternative says where each piece goes.
 pub type Move =
   | add(Int, Piece)
-  | place(Int, Position)
-  | carry(Int, Position)
+  | place_alone(Int, Position)
+  | place_carrying(Int, Position)
   | swap(Int, Int)
   | remove(Int)
 
+// Stored alternatives keep the names that these cases once had.
+pub Move is store.Row {
+  place_alone as "place"
+  place_carrying as "carry"
+}
+
 pub fn Move.ids(self) -> List<Int> {
   match self {
-    :add(id, _) | :place(id, _) | :carry(id, _) | :remove(id) => [id]
+    :add(id, _) | :place_carrying(id, _) | :place_alone(id, _) | :remove(id) => [id]
     :swap(first, second) => [first, second]
   }
 }
@@ -22,7 +29,7 @@ pub fn Move.ids(self) -> List<Int> {
 pub fn Move.support(self) -> Int? {
   match self {
     :add(_, piece) => piece.at.on
-    :place(_, to) | :carry(_, to) => to.on
+    :place_carrying(_, to) | :place_alone(_, to) => to.on
     :swap(_, _) | :remove(_) => none
   }
 }
@@ -77,7 +84,10 @@ pub spec fn piece_after(pieces: Pieces, moves: [Move], count: Int, id: Int) -> P
   match moves[count - 1] {
     :add(new, piece) if new == id => piece
     :remove(gone) if gone == id => none
-    :place(moved, to) | :carry(moved, to) if moved == id => Piece { ..try was, at: to }
+    :place_carrying(moved, to) | :place_alone(moved, to) if moved == id => Piece {
+      ..try was,
+      at: to,
+    }
     :swap(a, b) if a == id or b == id => {
       other = piece_after(pieces, moves, count - 1, if a == id { b } else { a }) else return was
       traded(try was, other)
@@ -105,7 +115,7 @@ spec fn partner(move: Move, id: Int) -> Int {
 
 // Where the move takes this piece along with what it supports, if it does. `other` is its partner.
 spec fn carries_to(move: Move, id: Int, other: Piece?) -> Position? {
-  if move is :carry(moved, to) and moved == id { return to }
+  if move is :place_carrying(moved, to) and moved == id { return to }
   if partner(move, id) == id { none } else { other?.at }
 }
 
@@ -132,7 +142,7 @@ pub spec fn is_allowed(pieces: Pieces, mover: Mover, moves: [Move], index: Int) 
   match move {
     :add(_, piece) =>
       piece.owner == :student(mover.id) and piece.at.lift_cm <= piece.design.max_lift_cm
-    :place(id, to) | :carry(id, to) => {
+    :place_carrying(id, to) | :place_alone(id, to) => {
       piece = piece_after(pieces, moves, index, id) else return true
       piece.owner != :building and to.lift_cm <= piece.design.max_lift_cm
     }
@@ -149,7 +159,7 @@ pub spec fn is_allowed(pieces: Pieces, mover: Mover, moves: [Move], index: Int) 
 pub spec fn misses(pieces: Pieces, moves: [Move], index: Int, id: Int) -> Bool {
   move = moves.get(index) else return false
   is_named = match move {
-    :place(moved, _) | :carry(moved, _) => moved == id
+    :place_carrying(moved, _) | :place_alone(moved, _) => moved == id
     :swap(a, b) => a == id or b == id
     :add(_, _) | :remove(_) => false
   }
@@ -231,10 +241,10 @@ fn Draft.apply(edit self, mover: Mover, move: Move) {
       if @pieces.has(id) { panic("a new piece's id is in use") }
       @pieces[id] = piece
     }
-    :place(id, to) | :carry(id, to) => if @find_movable(id) is some(piece) {
+    :place_carrying(id, to) | :place_alone(id, to) => if @find_movable(id) is some(piece) {
       moved = Piece { ..piece, at: to }
       if moved.is_too_high() { fail BadMove.too_high(id) }
-      if move is :carry(_, _) { @set_down(@loads(id, piece, to, except: id)) }
+      if move is :place_carrying(_, _) { @set_down(@loads(id, piece, to, except: id)) }
       @pieces[id] = moved
     }
     :swap(a, b) => {
@@ -343,7 +353,7 @@ pub fn between(before: Pieces, after: Pieces) -> List<Move> {
 
     match before.get(id) {
       none => moves.push(:add(id, now))
-      some(was) => if was.at != now.at { moves.push(:place(id, now.at)) }
+      some(was) => if was.at != now.at { moves.push(:place_alone(id, now.at)) }
     }
   }
 
@@ -360,16 +370,16 @@ pub spec fn is_difference(before: Pieces, after: Pieces, moves: [Move]) -> Bool 
 spec fn brings(before: Pieces, moves: [Move], id: Int, now: Piece) -> Bool {
   match before.get(id) {
     none => moves.has(:add(id, now))
-    some(was) => was.at == now.at or moves.has(:place(id, now.at))
+    some(was) => was.at == now.at or moves.has(:place_alone(id, now.at))
   }
 }
 
 spec fn is_change(before: Pieces, after: Pieces, move: Move) -> Bool {
   match move {
     :add(id, piece) => not before.has(id) and after.get(id) == piece
-    :place(id, to) => before.get(id) is some(was) and was.at != to and after.get(id)?.at == to
+    :place_alone(id, to) => before.get(id) is some(was) and was.at != to and after.get(id)?.at == to
     :remove(id) => before.has(id) and not after.has(id)
-    :carry(_, _) | :swap(_, _) => false
+    :place_carrying(_, _) | :swap(_, _) => false
   }
 }
 
@@ -378,7 +388,7 @@ pub fn removed_piece(latest: Pieces, moves: [Move]) -> Int? {
   claim (result is none) == loses_no_move(latest, moves)
 
   for move in moves {
-    if move is :place(id, _) and not latest.has(id) { return id }
+    if move is :place_alone(id, _) and not latest.has(id) { return id }
   }
 
   none
@@ -413,7 +423,7 @@ pub proof fn adopting_is_as_shown(
 // Whether all of an alternative's moves can still be made on the `latest` plan.
 pub spec fn loses_no_move(latest: Pieces, moves: [Move]) -> Bool {
   every move in moves {
-    if move is :place(id, _) { latest.has(id) }
+    if move is :place_alone(id, _) { latest.has(id) }
   }
 }
 
@@ -485,7 +495,7 @@ pub proof fn load_comes_along(
 ) {
   require is_allowed(pieces, mover, moves, index)
   require moves.get(index) is some(move)
-    and (move is :carry(_, _) or move is :swap(_, _))
+    and (move is :place_carrying(_, _) or move is :swap(_, _))
     and move.ids().has(support_id)
     and not move.ids().has(load_id)
 

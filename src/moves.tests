@@ -25,7 +25,7 @@ test "a swap trades both place and facing, whoever owns the pieces" {
 
 test "moves are made in order" {
   lamp = owned_by("ann", placed(dresser, 5, 5))
-  changed = draft(furnished(), ann(), [:add(6, lamp), :place(2, corner), :swap(2, 6)]).pieces
+  changed = draft(furnished(), ann(), [:add(6, lamp), :place_alone(2, corner), :swap(2, 6)]).pieces
   expect changed[6].at == corner and changed[2].at == lamp.at
 }
 
@@ -41,13 +41,17 @@ test "a roommate adds only their own belongings" {
 }
 
 test "what's built in doesn't move" {
-  move = each(Move.place(1, corner), Move.swap(1, 2), Move.swap(2, 1))
+  move = each(Move.place_alone(1, corner), Move.swap(1, 2), Move.swap(2, 1))
   expect draft(furnished(), ann(), [move]) fails BadMove.built_in(1)
 }
 
 test "a missing piece is noted if it was to be moved" {
-  changed =
-    draft(furnished(), ann(), [:swap(2, 7), :place(7, corner), :place(8, corner), :remove(9)])
+  changed = draft(furnished(), ann(), [
+    :swap(2, 7),
+    :place_alone(7, corner),
+    :place_alone(8, corner),
+    :remove(9),
+  ])
   expect changed == Draft { pieces: furnished(), missing: [7, 8] }
 }
 
@@ -55,7 +59,7 @@ test "the moves between two drafts lead from one to the other" {
   lamp = owned_by("ann", placed(dresser, 5, 5))
   after = draft(furnished(), ann(), [:add(6, lamp), :swap(2, 6), :remove(3)]).pieces
   net = between(furnished(), after)
-  expect net == [:remove(3), :place(2, lamp.at), :add(6, after[6])]
+  expect net == [:remove(3), :place_alone(2, lamp.at), :add(6, after[6])]
   expect draft(furnished(), ann(), net).pieces == after
 }
 
@@ -73,7 +77,7 @@ test "a carried piece keeps its spot, however it and its support are turned" {
   support = placed(desk, 10, 10, each(Direction.all))
   load = on_top_of(1, placed(microwave, 11, 10, each(Direction.all)))
   to = Position { x: 3, y: 4, facing: each(Direction.all) }
-  expect draft(numbered([support, load]), ann(), [:carry(1, to)]).pieces[2].at
+  expect draft(numbered([support, load]), ann(), [:place_carrying(1, to)]).pieces[2].at
     == model.carried(load, support, to)
 }
 
@@ -91,22 +95,28 @@ test "a swap's own two pieces aren't carried" {
 
 test "only what's supported at that point in the batch is carried" {
   overhanging = Position { x: 4, y: 0, on: 1 }
-  left = draft(stacked(), ann(), [:carry(2, overhanging), :carry(1, corner)]).pieces
+  left =
+    draft(stacked(), ann(), [:place_carrying(2, overhanging), :place_carrying(1, corner)]).pieces
   expect left[2].at == overhanging
 
   on_desk = Position { x: 20, y: 0, facing: :east, on: 3 }
-  dropped = draft(stacked(), ann(), [:carry(1, on_desk), :carry(1, corner)]).pieces
+  dropped =
+    draft(stacked(), ann(), [:place_carrying(1, on_desk), :place_carrying(1, corner)]).pieces
   expect dropped[2].at == Position { x: 20, y: 2, facing: :east, on: 1 }
 
   joined = Position { x: 0, y: 0, on: 1 }
-  taken = draft(stacked(), ann(), [:carry(4, joined), :carry(1, Position { x: 5, y: 6 })]).pieces
+  taken = draft(stacked(), ann(), [
+    :place_carrying(4, joined),
+    :place_carrying(1, Position { x: 5, y: 6 }),
+  ]).pieces
   expect taken[4].at == Position { x: 5, y: 6, on: 1 }
 }
 
 test "nothing is carried past cell 99" {
-  expect draft(stacked(), ann(), [:carry(1, Position { x: 98, y: 99 })]).pieces[2].at
+  expect draft(stacked(), ann(), [:place_carrying(1, Position { x: 98, y: 99 })]).pieces[2].at
     == Position { x: 99, y: 99, on: 1 }
   edge = each(Position { x: 99, y: 0 }, Position { x: 0, y: 98, facing: :east })
-  moves: List<Move> = each([Move.carry(1, edge)], [Move.place(3, edge), Move.swap(3, 1)])
+  moves: List<Move> =
+    each([Move.place_carrying(1, edge)], [Move.place_alone(3, edge), Move.swap(3, 1)])
   expect draft(stacked(), ann(), moves) fails BadMove.carried_too_far(2)
 }

@@ -173,7 +173,7 @@ spec fn Room.knows_of(self, batch: Batch) -> Bool {
   1 <= batch.base_version <= @version and every move in batch.moves {
     match move {
       :add(id, piece) => @has_had(id) and @has_had(piece.at.on else id)
-      :place(id, to) | :carry(id, to) => @has_had(id) and @has_had(to.on else id)
+      :place_carrying(id, to) | :place_alone(id, to) => @has_had(id) and @has_had(to.on else id)
       :remove(id) => @has_had(id)
       :swap(a, b) => @has_had(a) and @has_had(b)
     }

@@ -13,7 +13,7 @@ fn shared_room() -> Room {
 }
 
 fn place(id: Int, x: Offset, y: Offset, facing: Direction = :south) -> Move {
-  :carry(id, Position { x, y, facing })
+  :place_carrying(id, Position { x, y, facing })
 }
 
 // Returns the batch's clashes, which are none if it was merged.

@@ -114,7 +114,7 @@ test "only staff move someone else in or out" {
 }
 
 test "only its roommates arrange a room" {
-  moved = after_batch([:place(3, Position { x: 1, y: 0 })])
+  moved = after_batch([:place_alone(3, Position { x: 1, y: 0 })])
   expect broken_by_saving("bo", moved) is none
   expect broken_by_saving(each("cy", "housing"), moved) == "only its roommates arrange a room"
 }
@@ -131,7 +131,7 @@ test "nobody removes, takes over or shrinks another roommate's belongings" {
 }
 
 test "a roommate can't change the grid, move what's built in or remove housing's furniture" {
-  expect broken_by_saving("ann", after_batch([:place(2, Position { x: 31, y: 1 })])) is none
+  expect broken_by_saving("ann", after_batch([:place_alone(2, Position { x: 31, y: 1 })])) is none
   changed = each(
     room_of(["ann", "bo"], grid: Grid { ..samples.double, ceiling_cm: 261 }),
     with_piece(1, placed(partition(2), 11, 0)),
@@ -171,7 +171,7 @@ test "not even staff change anything else in a grid" {
 test "a new path width moves, adds and removes no piece" {
   changed = narrowed(
     each(
-      after_batch([:place(2, Position { x: 31, y: 1 })]),
+      after_batch([:place_alone(2, Position { x: 31, y: 1 })]),
       after_batch([:add(4, owned_by("ann", placed(dresser, 16, 0)))]),
       after_batch([:remove(3)]),
     )
@@ -198,7 +198,7 @@ test "a piece keeps its design and its owner, and a new one belongs to whoever a
 
 test "a room isn't rolled back, or changed without noting when each piece moved" {
   rule = "a room remembers when each piece moved"
-  moved = after_batch([:place(2, Position { x: 31, y: 1 })])
+  moved = after_batch([:place_alone(2, Position { x: 31, y: 1 })])
   expect broken_by_saving("bo", first_room(), moved) == rule
   expect broken_by_saving("bo", with_piece(2, placed(bed, 31, 1))) == rule
   expect broken_by_saving("ann", room_of(["ann", "bo"], first_pieces()[..2])) == rule
@@ -223,7 +223,7 @@ test "an alternative is by the roommate who sent it" {
 // Ann has an alternative that moves housing's bed and removes her dresser. Returns the rule that's
 // broken if, in this room, the user removes that or replaces it with their own.
 fn broken_by_dropping(user_id: Str, room: Room, is_replaced: Bool = false) -> Text? {
-  changes: List<Move> = [:remove(3), :place(2, Position { x: 31, y: 1 })]
+  changes: List<Move> = [:remove(3), :place_alone(2, Position { x: 31, y: 1 })]
   pieces = after_batch(changes).plan.pieces
   kept = Alternative { author: "ann", version: 1, pieces, moves: changes, clashes: [] }
   var before = State {}
@@ -240,7 +240,7 @@ fn broken_by_dropping(user_id: Str, room: Room, is_replaced: Bool = false) -> Te
 
 test "another roommate's alternative stays until it's all in the plan" {
   rule = "another roommate's alternative stays until it's all in the plan"
-  moved = Move.place(2, Position { x: 31, y: 1 })
+  moved = Move.place_alone(2, Position { x: 31, y: 1 })
   whole = after_batch([moved, :remove(3)])
   expect broken_by_dropping("bo", whole) is none
   expect broken_by_dropping("bo", whole, is_replaced: true) == rule

@@ -30,7 +30,7 @@ fn supplied_by(owner: Owner, pieces: Pieces) -> List<Supplied> {
 fn move_json(move: Move) -> Text {
   match move {
     :add(_, piece) => add_at(piece.design, piece.at)
-    :place(id, at) | :carry(id, at) => place_at(id, at)
+    :place_carrying(id, at) | :place_alone(id, at) => place_at(id, at)
     :swap(a, b) => swap_of(a, b)
     :remove(id) => remove(id)
   }
