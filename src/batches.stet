@@ -141,13 +141,13 @@ fn send_batch(
       and state.rooms.row(room_id)?.read(reader) is some(now)
       and was.roommates.has(tx.user_id)
       and is_fair_change(was, now, tx.user_id)
-      and moves.loses_no_move(was.plan.pieces, adopted)
+      and alternative.loses_no_move(was.plan.pieces, adopted)
   }
 
   var room = access.room_to_arrange(state, tx, room_id)
 
   // Setting this aside again would keep the other moves alone, which may be half of a swap.
-  if moves.removed_piece(room.plan.pieces, adopted) is some(id) {
+  if alternative.removed_piece(room.plan.pieces, adopted) is some(id) {
     fail error.conflict("this moves piece {id}, which has been removed", code: "piece_removed")
   }
 
@@ -188,7 +188,7 @@ fn set_aside(
         is some(stored)
       and identical(stored.pieces, clashed.pieces)
       and stored.clashes == clashed.clashes
-      and moves.is_difference(room.plan.pieces, clashed.pieces, stored.moves)
+      and alternative.is_difference(room.plan.pieces, clashed.pieces, stored.moves)
   }
 
   count = state.alternatives.count_by(it => it.author, (room_id, tx.user_id))
@@ -204,7 +204,7 @@ fn set_aside(
     author: tx.user_id,
     version: room.version,
     pieces: clashed.pieces,
-    moves: moves.between(room.plan.pieces, clashed.pieces),
+    moves: alternative.moves_between(room.plan.pieces, clashed.pieces),
     clashes: clashed.clashes,
   }
 

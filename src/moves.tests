@@ -1,3 +1,4 @@
+import ./alternative
 import ./geometry { Direction }
 import ./model
 import ./samples { bed, desk, dresser, microwave, numbered, on_top_of, owned_by, partition, placed }
@@ -58,7 +59,7 @@ test "a missing piece is noted if it was to be moved" {
 test "the moves between two drafts lead from one to the other" {
   lamp = owned_by("ann", placed(dresser, 5, 5))
   after = draft(furnished(), ann(), [:add(6, lamp), :swap(2, 6), :remove(3)]).pieces
-  net = between(furnished(), after)
+  net = alternative.moves_between(furnished(), after)
   expect net == [:remove(3), :place_alone(2, lamp.at), :add(6, after[6])]
   expect draft(furnished(), ann(), net).pieces == after
 }

@@ -1,4 +1,5 @@
 import random
+import ./alternative
 import ./geometry { Direction }
 import ./grid { Grid, Offset }
 import ./dorm_model { Ending, Sending }
@@ -88,7 +89,7 @@ test "adopting a swap moves neither piece if one has since been removed" {
   expect room.send("ann", 1, [:add(id, owned_by("ann", placed(dresser, 0, 22, :east)))]) == []
   :clashed(clashed) = room.merge("bo", Batch { base_version: 1, moves: [:swap(3, id)] })
     else panic("Bo hadn't seen Ann's dresser")
-  kept = moves.between(room.plan.pieces, clashed.pieces)
+  kept = alternative.moves_between(room.plan.pieces, clashed.pieces)
 
   expect room.send("ann", 2, [:remove(id)]) == []
   before = copy room
@@ -167,8 +168,14 @@ fn Room.send_modeled(edit self, sending: Sending) -> Ending {
   }
 
   var room = copy self, batch = Batch { base_version: sending.base_version, moves: [] }
-  if sending.adopting is some(kept) { batch.moves = moves.between(kept.before, kept.after) }
-  if moves.removed_piece(@plan.pieces, batch.moves) is not none { return :refused("piece_removed") }
+  if sending.adopting is some(kept) {
+    batch.moves = alternative.moves_between(kept.before, kept.after)
+  }
+
+  if alternative.removed_piece(@plan.pieces, batch.moves) is not none {
+    return :refused("piece_removed")
+  }
+
   for move in sending.moves {
     if move is :add(id, _) { expect room.new_piece_id() == id }
     batch.moves.push(move)
