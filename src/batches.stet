@@ -1,6 +1,5 @@
 // The routes for batches of moves, and for the alternative plans that clashing ones become.
 import error
-import format
 import json { Json }
 import server/http { Request, Response, SignedIn }
 import server/private_rows { Private }
@@ -10,9 +9,9 @@ import server/verbs { Verbs }
 import ./access
 import ./alternative { Alternative }
 import ./moves { BadMove, Move }
-import ./piece { Piece, Position }
+import ./refusals
+import ./requests { SentBatch }
 import ./room { BadBatch, Batch, Clashed, Outcome, Room, is_fair_change }
-import ./rooms { Movable }
 import ./state { database, State }
 import ./views { AlternativeView, RoomView }
 
@@ -22,47 +21,6 @@ pub fn add_routes(edit router: http.Router<Text>) {
   router.read("GET /rooms/:room_id/alternatives/:id", show)
   router.write("POST /rooms/:room_id/alternatives/:id/adopt", adopt)
   router.write("DELETE /rooms/:room_id/alternatives/:id", withdraw)
-}
-
-// Which of a request's `add` moves.
-type AddNumber = Int where it >= 1
-
-data SentPosition { position: format.Flat<Position>, on_new: AddNumber? = none }
-  where position.value.on is none or on_new is none, "a piece can't have both on and on_new"
-
-data Placing { piece: Int, at: SentPosition }
-data Swapping { piece: Int, other: Int }
-data Removing { piece: Int }
-type SentMove = add(Movable<SentPosition>) | place(Placing) | swap(Swapping) | remove(Removing)
-SentMove is Json { tag = :member("type") }
-
-data SentBatch is Json { base_version: Int, moves: List<SentMove> = [] }
-  where moves.size <= 256, "a batch has at most 256 moves"
-
-fn SentPosition.to_position(self, new_ids: [Int]) -> Position {
-  number = @on_new else return @position.value
-  id = new_ids.get(number - 1)
-    else fail error.new(422, "this request adds fewer than {number} pieces", code: "no_such_piece")
-  Position { ..@position.value, on: id }
-}
-
-// Gives each new piece its owner, and the next of `new_ids`.
-fn SentBatch.to_moves(self, new_ids: [Int], author: Str) -> List<Move> {
-  var made = List<Move>(), add_count = 0
-  for move in @moves {
-    made.push(match move {
-      :add(new) => {
-        at = new.at.to_position(new_ids)
-        add_count += 1
-        :add(new_ids[add_count - 1], Piece { design: new.design, at, owner: :student(author) })
-      }
-      :place(placing) => :place_carrying(placing.piece, placing.at.to_position(new_ids))
-      :swap(swapping) => :swap(swapping.piece, swapping.other)
-      :remove(removing) => :remove(removing.piece)
-    })
-  }
-
-  made
 }
 
 // `added` has the ids of the new pieces, in the order of their moves.
@@ -148,7 +106,7 @@ fn send_batch(
 
   // Setting this aside again would keep the other moves alone, which may be half of a swap.
   if alternative.removed_piece(room.plan.pieces, adopted) is some(id) {
-    fail error.conflict("this moves piece {id}, which has been removed", code: "piece_removed")
+    fail refusals.piece_removed(id)
   }
 
   // The ids are given out first, since `on_new` may name a later move.
@@ -192,12 +150,7 @@ fn set_aside(
   }
 
   count = state.alternatives.count_by(it => it.author, (room_id, tx.user_id))
-  if count >= alternative.max_per_roommate {
-    fail error.conflict(
-      "this batch clashes, and you have too many alternatives to keep another",
-      code: "too_many_alternatives",
-    )
-  }
+  if count >= alternative.max_per_roommate { fail refusals.too_many_alternatives() }
 
   id = tx.new_id()
   kept = Alternative {
@@ -215,18 +168,8 @@ fn set_aside(
 fn merge_or_refuse(edit room: Room, author: Str, batch: Batch) -> Outcome {
   room.merge(author, batch) catch refusal {
     fail match refusal {
-      BadMove(:not_yours(id)) =>
-        error.forbidden("piece {id} isn't yours to add or remove", code: "not_yours")
-      BadMove(:built_in(id)) => error.forbidden("piece {id} is built in", code: "built_in")
-      BadMove(:too_high(id)) => rooms.too_high(id)
-      BadMove(:carried_too_far(id)) =>
-        error.new(422, "piece {id} would be carried past cell 99", code: "carried_too_far")
-      BadBatch(:no_such_version) =>
-        error.new(422, "the plan has never had that version", code: "no_such_version")
-      BadBatch(:no_such_piece(id)) =>
-        error.new(422, "there has never been a piece {id}", code: "no_such_piece")
-      BadBatch(:too_many_pieces) =>
-        error.conflict("a room holds at most 64 pieces", code: "too_many_pieces")
+      BadMove(why) => refusals.bad_move(why)
+      BadBatch(why) => refusals.bad_batch(why)
     }
   }
 }
@@ -257,10 +200,7 @@ fn show(caller: SignedIn<Text>, request: Request, room_id: Str, id: Str) -> Alte
 fn withdraw(caller: SignedIn<Text>, request: Request, room_id: Str, id: Str) -> Response {
   database.write(request, caller, (state, tx) => {
     kept = access.alternative(state, access.writer_for(state, tx, room_id), id)
-    if not access.is_author(tx, kept) {
-      fail error.forbidden("only its author withdraws an alternative", code: "not_yours")
-    }
-
+    if not access.is_author(tx, kept) { fail refusals.not_the_author() }
     state.alternatives.remove((room_id, id))
     http.empty(204)
   })

@@ -63,6 +63,9 @@ pub type Owner = building | housing | student(Text)
 
 pub data Piece { design: Design, at: Position, owner: Owner }
 
+// The most that a room holds.
+pub const max_pieces = 64
+
 // A room's pieces, by id. It takes these to tell how high one is, since it may be on another.
 pub type Pieces = Map<Int, Piece>
 

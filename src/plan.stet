@@ -5,7 +5,7 @@ import ./clash { Clash }
 import ./fit
 import ./grid { Grid }
 import ./older_design { NewDesign }
-import ./piece { Pieces }
+import ./piece { Pieces, max_pieces }
 import ./search
 import ./walk { Route }
 
@@ -28,7 +28,7 @@ pub fn Plan.route_to(self, id: Int) -> Route? { @routes.get(@pieces.get(id)?.at.
 pub type Verdict = usable(Plan) | clashing(List<Clash>)
 
 pub fn judge(grid: Grid, pieces: Pieces) -> Verdict {
-  require pieces.size <= search.max_pieces
+  require pieces.size <= max_pieces
   require every _, piece in pieces { not piece.is_too_high() }
 
   claim (result is :usable(_)) == is_usable(grid, pieces)

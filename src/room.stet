@@ -6,9 +6,8 @@ import ./clash { Clash }
 import ./grid { Grid, Length }
 import ./moves { Move, Mover }
 import ./older_design { NewDesign }
-import ./piece { Pieces, Position }
+import ./piece { Pieces, Position, max_pieces }
 import ./plan { Plan }
-import ./search
 
 pub const max_roommates = 16
 
@@ -181,7 +180,7 @@ pub fn Room.merge(edit self, author: Str, batch: Batch) -> Outcome {
 
   @check_references(batch)
   draft = moves.draft(@plan.pieces, @mover(author), batch.moves)
-  if draft.pieces.size > search.max_pieces { fail BadBatch.too_many_pieces }
+  if draft.pieces.size > max_pieces { fail BadBatch.too_many_pieces }
 
   conflicts = draft.missing.map(id => Clash { problem: :missing, piece: id })
     + @overruled(draft.pieces, batch.base_version)

@@ -5,13 +5,13 @@ import ./clash { Clash }
 import ./geometry { Space }
 import ./grid { Grid }
 import ./older_design
-import ./piece { Piece, Pieces }
+import ./piece { Piece, Pieces, max_pieces }
 import ./walk { Route, Spot }
-
-pub const max_pieces = 64
 
 // A set of pieces has one bit for each, in the order of their Map.
 type PieceSet = u64
+
+expect max_pieces <= 64  // A room with more would need a wider PieceSet.
 
 fn only(index: Int) -> PieceSet { u64(1) << index }
 

@@ -4,9 +4,10 @@ import server/scenarios { anonymous, kill, start, wait }
 import ../geometry { Direction }
 import ../grid { Door, Grid, Swing }
 import ../main { with_server }
-import ../samples { bed }
+import ../piece { Position, max_pieces }
+import ../samples { bed, fridge }
 import ./dorm { Dorm, log_in, set_up_divided_room, set_up_dorm, sign_up }
-import ./wire { divided_room_json, room_json }
+import ./wire { Supplied, add, divided_room_json, large_room_json, room_json }
 
 test "only staff can supply a room" with scenarios {
   with_server(() => {
@@ -36,6 +37,17 @@ test "a room that makes no sense is refused" with scenarios {
     ] {
       expect staff.post("/rooms", room_json("Elm 12").replace(good, bad)).status() == 400
     }
+  })
+}
+
+test "a new room and a batch are told the same limit on pieces" with scenarios {
+  with_server(() => {
+    dorm = set_up_dorm(large_room_json())
+    heap = List.filled(max_pieces + 1, Supplied { design: fridge, at: Position { x: 0, y: 0 } })
+    supplied = dorm.staff.post("/rooms", large_room_json(furniture: heap))
+    sent = dorm.send(dorm.ann, 1, List.filled(max_pieces + 1, add(fridge, 0, 0)))
+    expect supplied.status() == 400 and sent.status() == 409
+    expect supplied.text_at("message").contains(sent.text_at("message"))
   })
 }
 
