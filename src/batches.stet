@@ -80,6 +80,7 @@ fn adopt(
   })
 }
 
+// Merges the `adopted` moves and the request's as one batch, or else keeps that as an alternative.
 fn send_batch(
   edit state: State,
   edit tx: Tx,
@@ -103,32 +104,36 @@ fn send_batch(
   }
 
   var room = access.room_to_arrange(state, tx, room_id)
+  spec found = room
+  check_adoptable(room, adopted)
+  batch = sent.to_batch(edit room, tx.user_id, adopted)
+  outcome = merge_or_refuse(edit room, tx.user_id, batch)
+  prove is_fair_change(found, room, tx.user_id)
 
-  // Setting this aside again would keep the other moves alone, which may be half of a swap.
+  // Even a batch that clashes changes the room, which reserves the ids of its new pieces.
+  state.save_room(room_id, room)
+  match outcome {
+    :merged => :merged(Merged { added: batch.added(), room: views.room_view(room_id, room) })
+    :clashed(clashed) => {
+      kept = set_aside(edit state, edit tx, room_id, room, clashed)
+      :alternative(SetAside { added: batch.added(), alternative: kept })
+    }
+  }
+}
+
+// Refuses an alternative that moves a piece that's gone. Setting it aside again would keep its
+// other moves alone, which may be half of a swap.
+fn check_adoptable(room: Room, adopted: [Move]) {
   if alternative.removed_piece(room.plan.pieces, adopted) is some(id) {
     fail refusals.piece_removed(id)
   }
+}
 
-  // The ids are given out first, since `on_new` may name a later move.
-  spec found = room
-  var new_ids = List<Int>()
-  for move in sent.moves {
-    if move is :add(_) { new_ids.push(room.new_piece_id()) }
-  }
-
-  own_moves = sent.to_moves(new_ids, tx.user_id)
-  batch = Batch { base_version: sent.base_version, moves: adopted + own_moves }
-  added = batch.moves.filter_map(move => if move is :add(id, _) { some(id) } else { none })
-
-  // Even a batch that clashes changes the room, which reserves the ids of its new pieces.
-  outcome = merge_or_refuse(edit room, tx.user_id, batch)
-  prove is_fair_change(found, room, tx.user_id)
-  state.save_room(room_id, room)
-  match outcome {
-    :merged => :merged(Merged { added, room: views.room_view(room_id, room) })
-    :clashed(clashed) => {
-      kept = set_aside(edit state, edit tx, room_id, room, clashed)
-      :alternative(SetAside { added, alternative: kept })
+fn merge_or_refuse(edit room: Room, author: Str, batch: Batch) -> Outcome {
+  room.merge(author, batch) catch refusal {
+    fail match refusal {
+      BadMove(why) => refusals.bad_move(why)
+      BadBatch(why) => refusals.bad_batch(why)
     }
   }
 }
@@ -163,15 +168,6 @@ fn set_aside(
 
   state.alternatives.insert((room_id, id), Private(room_id, kept))
   views.alternative_view(id, kept, room)
-}
-
-fn merge_or_refuse(edit room: Room, author: Str, batch: Batch) -> Outcome {
-  room.merge(author, batch) catch refusal {
-    fail match refusal {
-      BadMove(why) => refusals.bad_move(why)
-      BadBatch(why) => refusals.bad_batch(why)
-    }
-  }
 }
 
 data AlternativeSummary { id: Text, author: Text, version: Int }

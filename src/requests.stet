@@ -8,7 +8,7 @@ import ./moves { Move }
 import ./older_design { NewDesign }
 import ./piece { Piece, Pieces, Position, max_pieces }
 import ./refusals
-import ./room { RoomName }
+import ./room { Batch, Room, RoomName }
 
 pub data BuiltIn { design: NewDesign, at: Position }
 
@@ -64,14 +64,19 @@ SentMove is Json { tag = :member("type") }
 pub data SentBatch is Json { base_version: Int, moves: List<SentMove> = [] }
   where moves.size <= 256, "a batch has at most 256 moves"
 
-fn SentPosition.to_position(self, new_ids: [Int]) -> Position {
-  number = @on_new else return @position.value
-  id = new_ids.get(number - 1) else fail refusals.no_such_add(number)
-  Position { ..@position.value, on: id }
+// The `adopted` moves, and then the request's own. The room gives out its new pieces' ids.
+pub fn SentBatch.to_batch(self, edit room: Room, author: Str, adopted: [Move]) -> Batch {
+  // The ids are given out first, since `on_new` may name a later move.
+  var new_ids = List<Int>()
+  for move in @moves {
+    if move is :add(_) { new_ids.push(room.new_piece_id()) }
+  }
+
+  Batch { base_version: @base_version, moves: adopted + @to_moves(new_ids, author) }
 }
 
 // Gives each new piece its owner, and the next of `new_ids`.
-pub fn SentBatch.to_moves(self, new_ids: [Int], author: Str) -> List<Move> {
+fn SentBatch.to_moves(self, new_ids: [Int], author: Str) -> List<Move> {
   var made = List<Move>(), add_count = 0
   for move in @moves {
     made.push(match move {
@@ -87,4 +92,10 @@ pub fn SentBatch.to_moves(self, new_ids: [Int], author: Str) -> List<Move> {
   }
 
   made
+}
+
+fn SentPosition.to_position(self, new_ids: [Int]) -> Position {
+  number = @on_new else return @position.value
+  id = new_ids.get(number - 1) else fail refusals.no_such_add(number)
+  Position { ..@position.value, on: id }
 }

@@ -90,6 +90,11 @@ pub fn Room.set_path_width(edit self, path_width: Length) -> WidthOutcome {
 // `base_version` is the plan that the batch's author was looking at.
 pub data Batch { base_version: Int, moves: List<Move> }
 
+// The ids of the new pieces, in the order of their moves.
+pub fn Batch.added(self) -> List<Int> {
+  @moves.filter_map(move => if move is :add(id, _) { some(id) } else { none })
+}
+
 pub type BadBatch = no_such_version | no_such_piece(Int) | too_many_pieces
 
 // `pieces` is the shared plan as it would have been with the batch.
