@@ -65,7 +65,7 @@ pub fn is_wall_between(grid: Grid, spot: Spot, piece: Piece, top_cm: Int, other:
     and wall.overlaps(between)
 }
 
-// Whether a walk to piece `id` can't end at this spot.
+// Whether a wall keeps a walk to piece `id` from ending at this spot.
 pub fn is_behind_wall(grid: Grid, pieces: Pieces, spot: Spot, id: Int) -> Bool {
   claim result == walls_in_new_furniture(grid, pieces, spot, id)
 
@@ -73,7 +73,8 @@ pub fn is_behind_wall(grid: Grid, pieces: Pieces, spot: Spot, id: Int) -> Bool {
   any _, other in pieces { is_wall_between(grid, spot, pieces[id], top_cm, other) }
 }
 
-// The same for the claims, in terms that call none of the code above.
+// Whether a person who stands here would reach new furniture on piece `id` through a wall. This and
+// the specs below call none of the code above.
 pub spec fn walls_in_new_furniture(grid: Grid, pieces: Pieces, spot: Spot, id: Int) -> Bool {
   support = pieces.get(id) else return false
   has_overhead_front(support.design) and any _, piece in pieces {
@@ -92,6 +93,7 @@ pub spec fn walls_in_new_furniture(grid: Grid, pieces: Pieces, spot: Spot, id: I
   }
 }
 
+// What the claims mean by an older design.
 pub spec fn has_overhead_front(design: Design) -> Bool {
   design.kind is :furniture and design.clear.front > 0 and design.height_cm <= design.clear.from_cm
 }

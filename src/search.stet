@@ -15,12 +15,14 @@ expect max_pieces <= 64  // A room with more would need a wider PieceSet.
 
 fn only(index: Int) -> PieceSet { u64(1) << index }
 
-fn set_where(pieces: Pieces, is_wanted: fn(Piece) -> Bool) -> PieceSet {
+// The pieces that are wanted, or none as soon as one of those isn't `allowed`.
+fn subset_where(pieces: Pieces, allowed: PieceSet, is_wanted: fn(Piece) -> Bool) -> PieceSet? {
   claim result == 0 or any _, piece in pieces { is_wanted(piece) }
 
   var found: PieceSet = 0, index = 0
   for _, piece in pieces {
     if is_wanted(piece) { found |= only(index) }
+    if (found & ~allowed) != 0 { return none }
     index += 1
   }
 
@@ -75,21 +77,24 @@ fn Floor.new(grid: Grid, pieces: Pieces) -> Floor {
   })
 
   var floor = Floor { columns, grid, blockers, neighbors }
-  floor.doorway = floor.spots_where(spot => walk.is_in_doorway(grid, spot))
+  floor.doorway =
+    floor.spots_where(spot => walk.is_in_doorway(grid, spot)).map(spot => floor.number(spot))
   floor
 }
 
 fn Floor.spot(self, number: Int) -> Spot { Spot { x: number % @columns, y: number / @columns } }
 
-fn Floor.spots_where(self, is_wanted: fn(Spot) -> Bool) -> List<Int> {
+fn Floor.number(self, spot: Spot) -> Int { spot.y * @columns + spot.x }
+
+fn Floor.spots_where(self, is_wanted: fn(Spot) -> Bool) -> List<Spot> {
   claim every y in 0..@blockers.size / @columns, x in 0..@columns {
-    if is_wanted(Spot { x, y }) { result.has(y * @columns + x) }
+    if is_wanted(Spot { x, y }) { result.has(Spot { x, y }) }
   }
 
-  var found = List<Int>()
+  var found = List<Spot>()
   for y in 0..@blockers.size / @columns {
     for x in 0..@columns {
-      if is_wanted(Spot { x, y }) { found.push(y * @columns + x) }
+      if is_wanted(Spot { x, y }) { found.push(Spot { x, y }) }
     }
   }
 
@@ -135,43 +140,58 @@ fn Floor.explore(self, taken_out: PieceSet = 0) -> Distances {
 // piece with an older design has any, as older_design.stet explains.
 type Approach { number: Int, walls: PieceSet }
 
-fn Floor.approaches(self, pieces: Pieces, id: Int, piece: Piece) -> List<Approach> {
-  proved require pieces.get(id) == piece
+// The approaches to this piece that have no walls but the `suspects`.
+fn Floor.approaches(
+  self,
+  pieces: Pieces,
+  id: Int,
+  piece: Piece,
+  suspects: PieceSet = 0,
+) -> List<Approach> {
+  proved require @columns > 0 and pieces.get(id) == piece
 
-  claim every y in 0..@blockers.size / @columns, x in 0..@columns {
-    if walk.is_at_piece(@grid, x, y, piece)
-        and not older_design.walls_in_new_furniture(@grid, pieces, Spot { x, y }, id) {
-      result.has(Approach { number: y * @columns + x, walls: 0 })
+  claim every spot: Spot {
+    if spot.x < @columns
+        and spot.y < @blockers.size / @columns
+        and walk.is_at_piece(@grid, spot.x, spot.y, piece)
+        and not older_design.walls_in_new_furniture(@grid, pieces, spot, id) {
+      result.has(Approach { number: spot.y * @columns + spot.x, walls: 0 })
     }
   }
 
   wall_height_cm = older_design.wall_height_cm(pieces, id)
   var found = List<Approach>()
-  for y in 0..@blockers.size / @columns {
-    for x in 0..@columns {
-      spot = Spot { x, y }
-      if not walk.can_use(@grid, spot, piece) { continue }
-      walls: PieceSet = match wall_height_cm {
-        some(top_cm) => set_where(
-          pieces,
-          other => older_design.is_wall_between(@grid, spot, piece, top_cm, other),
-        )
-        none => 0
-      }
-
-      found.push(Approach { number: y * @columns + x, walls })
+  spots = @spots_where(spot => walk.can_use(@grid, spot, piece))
+  prove every spot: Spot {
+    if spot.x < @columns
+        and spot.y < @blockers.size / @columns
+        and walk.can_use(@grid, spot, piece) {
+      spots.has(Spot { x: spot.x, y: spot.y })
     }
+  }
+
+  for done, spot in spots {
+    invariant every i in 0..done {
+      older_design.walls_in_new_furniture(@grid, pieces, spots[i], id)
+        or found.has(Approach { number: spots[i].y * @columns + spots[i].x, walls: 0 })
+    }
+
+    walls: PieceSet = match wall_height_cm {
+      some(top_cm) => subset_where(
+        pieces,
+        suspects,
+        other => older_design.is_wall_between(@grid, spot, piece, top_cm, other),
+      ) else continue
+      none => 0
+    }
+
+    found.push(Approach { number: @number(spot), walls })
   }
 
   found
 }
 
 fn Approach.is_open(self, taken_out: PieceSet) -> Bool { (@walls & ~taken_out) == 0 }
-
-// The spots at which a walk may end, as if the `taken_out` pieces weren't there.
-fn goals_among(approaches: [Approach], taken_out: PieceSet = 0) -> List<Int> {
-  approaches.filter(each => each.is_open(taken_out)).map(each => each.number)
-}
 
 // The nearest of the goals that can be reached, and its distance.
 fn nearest(distances: Distances, goals: [Int]) -> (Int, i32)? {
@@ -220,7 +240,7 @@ pub fn routes(grid: Grid, pieces: Pieces) -> Map<Int, Route> {
   distances = floor.explore()
   var found = Map<Int, Route>()
   for id, piece in pieces {
-    goals = goals_among(floor.approaches(pieces, id, piece))
+    goals = floor.approaches(pieces, id, piece).map(each => each.number)
     prove every route: Route {
       if walk.is_walk(grid, pieces, route, piece)
           and not older_design.walls_in_new_furniture(grid, pieces, route[route.size - 1], id) {
@@ -263,7 +283,7 @@ pub fn explain(grid: Grid, pieces: Pieces, stranded: [Int]) -> List<Clash> {
 
   stranded.map(id => {
     others = ~only(ids.find(id) else panic("a stranded piece is one of the pieces"))
-    approaches = floor.approaches(pieces, id, pieces[id])
+    approaches = floor.approaches(pieces, id, pieces[id], suspects: others)
     var culprits: PieceSet = 0
     for (one, distances) in without_one {
       if opens_a_way(one, distances, approaches) { culprits |= one & others }
@@ -288,9 +308,9 @@ pub fn explain(grid: Grid, pieces: Pieces, stranded: [Int]) -> List<Clash> {
 // Some of the `suspects` that have to go to reach a goal, or none if taking them all out isn't
 // enough.
 fn Floor.barrier(self, approaches: [Approach], suspects: PieceSet) -> PieceSet? {
-  trail = try @trail(@explore(suspects), goals_among(approaches, suspects))
-  end = approaches.first_where(each => each.number == trail[0])
-    else panic("a trail starts at a goal")
+  goals = approaches.filter(each => each.is_open(suspects))
+  trail = try @trail(@explore(suspects), goals.map(goal => goal.number))
+  end = goals.first_where(goal => goal.number == trail[0]) else panic("a trail starts at a goal")
   var taken_out = end.walls
   for number in trail { taken_out |= @blockers[number] }
 
