@@ -1,17 +1,19 @@
 # Roommates' Floor Plan
 
-An HTTP service where incoming roommates arrange their dorm room. Housing staff supply the grid and
-assign the students, who send batches of moves. A batch is merged into the shared plan if everything
-still fits and can be walked to. Otherwise it's kept as an alternative plan that names the pieces in
-the way. NOTES.md has the rules.
+This is an HTTP service where new students arrange their shared dorm room before they meet. Housing
+staff supply the room as a grid with its furniture, and assign the students, who send batches of
+moves. A batch is merged into the shared plan if everything still fits and can be walked to.
+Otherwise it's kept as an alternative plan that names the pieces in the way. NOTES.md has the rules.
 
 ## Running it
+
+Build the service, and start it with a first staff account:
 
     stet build
     STAFF_NAME=housing STAFF_PASSWORD='a long password' tmp/main
 
 It listens on 127.0.0.1:8080 and keeps its data in data/. `HOST`, `PORT` and `DATA` change those.
-Then try this:
+Then run this in another terminal. It needs curl 7.82 or later, and Python 3.
 
 ```sh
 URL=http://127.0.0.1:8080
@@ -36,7 +38,7 @@ ALTERNATIVE=$ROOM/alternatives/$(curl -s $ROOM/batches -H "$ANN" --json '{
   "moves": [{"type": "add", "at": {"x": 0, "y": 0}, "design": {"name": "desk", "kind": "furniture",
              "width": 12, "depth": 6, "height_cm": 75, "clear": {"front": 6, "to_cm": 130}}}]
 }' | field "['alternative']['id']")
-curl -s $ALTERNATIVE -H "$ANN" | field "['clashes']"
+curl -s $ALTERNATIVE -H "$ANN" | field "['clashes'][0]"
 
 # She slides it between the legs, and it's merged.
 curl -s $ALTERNATIVE/adopt -H "$ANN" --json '{
@@ -66,6 +68,17 @@ curl -s $ROOM/batches -H "$ANN" --json '{
 curl -s -X PUT $ROOM/path_width -H "$STAFF" --json '{"path_width": 7}' | field "['grid']['path_width']"
 ```
 
+That prints the first of the desk's clashes, the outcome of mending it, the new pieces' ids, where
+the microwave ends up, and the new path width:
+
+```text
+{'problem': 'overlap', 'piece': {'id': 2, 'name': 'desk'}, 'obstructed_by': [{'id': 1, 'name': 'loft bed'}]}
+merged
+[3, 4, 5]
+{'x': 37, 'y': 12, 'facing': 'west', 'lift_cm': 0, 'on': 4}
+7
+```
+
 ## Staff accounts
 
 To add another staff account, start the service with another `STAFF_NAME`. `STAFF_PASSWORD` counts
@@ -81,6 +94,10 @@ usual, with or without that setting.
 Otherwise, if `STAFF_REPLACES` names no staff account, or the new one can't be added, the service
 says why and exits with 2, and no account changes. The new one needs a valid password, and a free
 name that no staff account has ever had.
+
+Whoever has the leaked password may already have deleted that account. Its tokens then get 401, and
+there's nothing left to replace, so the start above exits with 2. Run the same command without
+`STAFF_REPLACES`. That adds `office`, which sees all of the rooms.
 
 ## Routes
 
@@ -100,10 +117,13 @@ name that no staff account has ever had.
 | `DELETE /rooms/:room/alternatives/:id` | its author | Withdraws it |
 | `GET /healthz` | anyone | Says that the server is up |
 
-An error is `{"error": code, "message": …}`. To retry a batch safely, send an `idempotency-key`
-header. A repeat within a day isn't done again, and gets the first reply. It gets 409 `already_done`
-instead if that was over 64 KiB, or if you'd already sent 500 batches in the day before it. Being
-moved out of any room does the same to your earlier replies, for all of your rooms.
+An error is `{"error": code, "message": …}`. Someone else's room is 404, as if it didn't exist. A
+page of rooms has 50, or the `limit` that you give, from 1 to 200.
+
+To retry a batch safely, send an `idempotency-key` header. A repeat within a day isn't done again,
+and gets the first reply. It gets 409 `already_done` instead if that was over 64 KiB, or if you'd
+already sent 500 batches in the day before it. Being moved out of any room does the same to your
+earlier replies, for all of your rooms.
 
 **The grid.** Lengths along the floor are in cells, and heights in centimeters. Cell (0, 0) is the
 north-west corner. A person is a square of `path_width` cells, `headroom_cm` tall (190), who starts
@@ -133,7 +153,8 @@ where its front is `facing`: `south` (the default), `west`, `north` or `east`. I
 
 New `furniture` with a `clear.front` has to have `clear.from_cm` below its `height_cm`, or the
 request is 400. Across a clear space, a person still reaches over what's below it and under what's
-above it, however far that is.
+above it, however far that is. So furniture may count as reached across a lower piece, or through a
+taller one on legs, however short those are.
 
 **Raising a bed.** With `lift_cm` (0) in its `at`, a bed's body and clear spaces rise by that much,
 and its legs grow to reach the floor. More than its `max_lift_cm` is 422 `too_high`.
@@ -177,90 +198,44 @@ alternatives. A batch has up to 256 moves.
 - It doesn't check which part of a long support a person gets to. A fridge at one end of a bench
   counts as reached even if only the other end can be.
 
-## How we know that it works
+## What is proved, and what is only tested
 
-The numbers are those of the rules in NOTES.md. The proofs trust sign-in and the store.
+`stet prove` proves the statements below for every input. It trusts the libraries for sign-in and
+storage, and doesn't prove that a request never crashes or runs out of time.
 
-**Proved**
-- **1 and 2.** In a shared plan, no two pieces occupy the same space, and none sticks out of the
-  room. No piece stands in a clear space or in the door's space, and no piece's clear space goes
-  through a wall or the ceiling. That holds for each way of facing, and for pieces that are raised
-  or on another.
-- **3.** In a shared plan, every bed and all other furniture has a route. It starts in the door's
-  opening, and a person on it hits nothing. It ends squarely against a side of a bed, and never just
-  at its corner. For other furniture it ends squarely in front, on the clear space there or right
-  next to it. It doesn't matter how high up the bed or that space is. A piece that's on another has
-  its support's route. Each route that the search finds is checked on every call, by a proved judge.
-- **4.** A merge makes the shared plan just what the moves ask for, or leaves it as it was. A swap
-  moves both pieces or neither, and stands unless a later move names one of them or what it's on.
-  A batch is merged only if no piece is missing or unsupported, it undoes no unseen move, and the
-  result keeps rules 1 to 3. One that's set aside comes with the plan that it asked for, and at
-  least one clash.
-- **4, on adoption.** An alternative's moves put each piece that it changed where it shows it, on
-  any later plan, and leave the others alone. If a piece that they move has been removed, the
-  adoption is refused.
-- **5.** No request removes, takes over or reshapes a piece that belongs to another current
-  roommate.
-- **6.** A merge never moves or removes a piece that has been moved since the batch's base version,
-  and no request moves a piece without recording when. It takes the client's word for what they saw.
-- **7.** Only roommates change a room's pieces. A stored room is read only for its roommates and for
-  staff, and anyone else gets the same 404 whether or not it exists. Moving someone out leaves them
-  no longer a roommate.
-- **8.** No request changes anything in a room's grid but its path width, moves what's built in or
-  removes housing's furniture, short of deleting a room that nobody lives in. None changes a piece's
-  design or owner, or adds a piece to a room in another's name. That a new piece doesn't take the id
-  of one in the plan is checked on every call.
-- **9.** In a shared plan, furniture with a design that's accepted today is never reached through a
-  piece that's solid from the floor up and at least as tall. If it's on another piece, that goes for
-  the way to the support's front, and their two heights together. It may still be reached across a
-  lower piece, or through a taller one on legs, however short those are.
-- **10.** No request changes an alternative of someone else who still lives in the room. None removes
-  it, unless every change that it shows is then in the plan.
-- **11.** In a shared plan, a piece that's on another has all of its cells on that one's top, and
-  both are furniture. Only a bed with legs has a `lift_cm`, and no more than its design allows.
-- **12.** After a batch's place or swap, each other piece that the moved one supported is over the
-  same cells of its top, and the same way around. It stays there until a later move names it or its
-  support. Carrying refuses a batch only if that spot would be past cell 99. This doesn't cover an
-  adopted alternative's moves, which carry nothing.
-- **13 and 14.** No request changes a room's path width for anyone but staff. None moves, adds or
-  removes a piece as it does so, or makes one count as moved.
-- **14, on a new path width.** It's set only if it's no wider than the door or the room, and the
-  plan keeps rules 1 to 3 with it. That adds 1 to the version. A width that's refused, or the one
-  that the room already has, leaves the room as it was.
-- **16, on moving out.** Moving someone out of a room that the caller may see works just when they
-  live there. Otherwise it changes no room or alternative.
+- **A shared plan is usable.** No two pieces occupy the same space, and none sticks out of the room
+  or stands in a space that a door or a drawer needs. A stacked piece lies wholly on its support,
+  and no bed is raised by more than its design allows.
+- **Every bed and all other furniture can be walked to,** by a path of the required width, and a
+  stacked piece by way of its support. Furniture whose design is accepted today is never reached
+  through a piece that's solid from the floor up and at least as high. For a stacked piece, that
+  goes for the way to its support's front. The search misses no route, and each one that it finds
+  is checked on every call by a proved function.
+- **A batch goes in whole or not at all.** A merge does just what the moves ask, so a swap moves
+  both pieces or neither, and a piece that's placed or swapped carries what it supports. An allowed
+  batch within the limits is merged exactly when the result is usable, no piece is missing, and it
+  undoes no move made since its `base_version`. Otherwise it has at least one clash.
+- **An alternative's moves put each piece that it changed where it shows it,** on any later plan,
+  and carry nothing. If a piece that they move is gone, the adoption is refused. While its author
+  lives in the room, nobody else can change an alternative, or remove it before all of it is in the
+  plan.
+- **Nobody can remove, take over or reshape another current roommate's belongings.** While a room
+  exists, housing's furniture stays in it, and what's built in stays where it is.
+- **A stored room is read only for its roommates and for staff,** and only roommates rearrange it.
+  Only staff add or delete a room, or change its path width. The rest of its grid never changes.
+- **A new path width moves no piece,** and is set exactly when it fits the door and the room, and
+  leaves the plan usable.
+- **Moving a student out works exactly when they live in the room.** Finding them by their name is
+  only tested.
 
-Each of those about what no request does is also checked at every save, as is who changes the
-pieces.
+Three rules aren't proved, but are checked whenever anything is saved. Only staff move someone else
+in or out, a new piece has a design that's accepted today, and an alternative is by whoever sent it.
 
-**Partly proved:** that nothing good is refused. It's proved that the search misses no route, and
-that an allowed batch or path width goes in if it's within the limits and meets the conditions
-above. But those proofs take one check on trust, the one that keeps new furniture off an older piece
-that's walled in. That it refuses nothing else is only tested.
+Everything else is only tested, by `stet test --scripts`. That includes:
 
-**Only checked at every save:** that only staff add or delete a room, or move someone else in or
-out, that a new room's door doesn't swing through the opposite wall, that a new piece has a
-design that's accepted today, and that an alternative is by whoever sent it.
-
-**Only tested**
-- **17.** That a clash names the right pieces, against a plain model on random rooms.
-- What the handlers do around a merge: passing it the request's moves and base version, after an
-  adopted alternative's, turning `on_new` into `on`, keeping alternatives, dropping those that are
-  withdrawn or used up, and writing the JSON. The whole server is compared with a plain model of a
-  room, in which students send and adopt batches and move out and back in, staff change the path
-  width, and the server crashes.
-- What the handler does around a new path width: passing on the request's, saving the room, leaving
-  its alternatives alone and choosing the status. Also that a narrower path is never refused.
-- That a request's `place` is the kind of move that carries, and that a new room refuses `on` and
-  answers `too_high`.
-- **The rest of 16.** Finding the student whom staff name, moving them in, choosing the status, and
-  keeping their replies if they weren't moved out. Also moving out someone who has deleted their
-  account.
-- **15.** That replacing a staff account shuts out that one alone, whatever starts and faults come
-  before or after, and that a refused start changes no account. The compiler does check that no code
-  calls the library to enable an account again.
-- That a design is refused just when it should be, and that stored ones like it still work.
-- That an outsider can't tell from any reply, including the list of rooms, what someone has
-  brought, and that someone who has moved out can't see the room by repeating a request.
-- That the replies which are kept for one student's retries are limited in number and size.
-- Races, disk faults, retries, strangers' requests, the largest room and the largest load.
+- A clash names the right pieces. The tests compare it with a slow, plain model, on random rooms.
+- The routes turn each request into the right moves, keep and drop alternatives, and give the right
+  status and JSON. The whole server is compared with a model while it's crashed and restarted.
+- Staff can move students in, and a staff account that has been replaced stays shut out.
+- No reply tells an outsider what's in a room, even if they once lived there.
+- The service copes with races, disk faults, retries, older data and the largest requests.

@@ -1,5 +1,5 @@
 // A server where incoming roommates arrange their dorm room. NOTES.md lists the rules that must
-// always hold, and README.md says what checks each of them.
+// always hold, and README.md says which of them are proved.
 
 import cores
 import settings
